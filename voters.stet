@@ -1,0 +1,91 @@
+// Who votes, how much each vote weighs, and whose turn it is to propose.
+
+// A voter is known by its position in the list of weights.
+pub type Voter = Size
+
+// A position in the sequence of values.
+pub type Height = Int where it >= 0
+
+// One attempt to agree on a height's value. Each height starts at round 0.
+pub type Round = Int where it >= 0
+
+pub type BadWeights = negative(Voter) | no_weight | total_too_large
+
+BadWeights is Shown {
+  fn text(self) -> Text {
+    match self {
+      :negative(voter) => "voter {voter} has a negative weight"
+      :no_weight => "no voter has any weight"
+      :total_too_large => "the total weight doesn't fit in an Int"
+    }
+  }
+}
+
+pub type Voters { pub readonly weights: List<Int>, pub readonly total: Int, rota: Rota }
+  claim every weight in @weights { weight >= 0 }
+  claim @total == @weights.sum() and @total > 0
+
+// Every voter has to be given the same weights in the same order. A voter of weight 0 follows
+// along, but never counts or proposes.
+pub fn Voters.new(weights: [Int]) -> Voters fails BadWeights {
+  claim succeeds == (weights.all(weight => weight >= 0) and 0 < weights.sum() <= Int.max_value())
+  claim if succeeds { result.weights == weights }
+
+  if weights.find_where(weight => weight < 0) is some(voter) { fail :negative(voter) }
+
+  var total = 0
+  for weight in weights { total = total.checked_add(weight) else fail :total_too_large }
+  if total == 0 { fail :no_weight }
+
+  Voters { weights: copy weights, total, rota: Rota.new(weights) }
+}
+
+pub fn Voters.has(self, voter: Voter) -> Bool { voter < @weights.size }
+
+// Any two quorums share more than a third of the weight, and so an honest voter.
+pub fn Voters.is_quorum(self, weight: Int) -> Bool {
+  claim result == (3 * weight > 2 * @weights.sum())
+
+  3 * i128(weight) > 2 * i128(@total)
+}
+
+// That much weight can't all be faulty.
+pub fn Voters.is_over_a_third(self, weight: Int) -> Bool {
+  claim result == (3 * weight > @weights.sum())
+
+  3 * i128(weight) > i128(@total)
+}
+
+// The turn passes on with each height and each round, and comes to each voter in proportion to its
+// weight.
+pub fn Voters.proposer(self, height: Height, round: Round) -> Voter {
+  @rota.voter_at(i128(height) + i128(round))
+}
+
+// The voters own stretches of a circle, as long as their weights, and each turn moves a fixed
+// stride around it. That needs no history, so a voter that skips ahead finds the proposer at once.
+type Rota { stretch_ends: List<Int>, length: Int, stride: Int }
+
+fn Rota.new(weights: [Int]) -> Rota {
+  // Without their common factor, equal weights of any size take strict turns.
+  var factor = 0
+  for weight in weights { factor = factor.gcd(weight) }
+
+  var stretch_ends = List<Int>(), length = 0
+  for weight in weights {
+    length += weight / factor
+    stretch_ends.push(length)
+  }
+
+  // The golden ratio spreads the turns evenly, so that a heavy voter doesn't get its own in one
+  // long run. A stride that shares no factor with the length visits every point once in each cycle.
+  var stride = Int(i128(length) * 618_033_988_749_894_848 / 1_000_000_000_000_000_000)
+  while stride.gcd(length) != 1 { stride += 1 }
+
+  Rota { stretch_ends, length, stride }
+}
+
+fn Rota.voter_at(self, turn: i128) -> Voter {
+  point = Int(turn % i128(@length) * i128(@stride) % i128(@length))
+  @stretch_ends.partition_point(end => end <= point)
+}
