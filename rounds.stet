@@ -2,6 +2,7 @@
 
 pub module
 
+import ./messages
 import ./voters
 
 pub type Voters = voters.Voters
@@ -9,3 +10,10 @@ pub type BadWeights = voters.BadWeights
 pub type Voter = voters.Voter
 pub type Height = voters.Height
 pub type Round = voters.Round
+
+pub type Step = messages.Step
+pub type Vote<V: Key + Copy + Owned> = messages.Vote<V>
+pub type Proposal<V: Key + Copy + Owned> = messages.Proposal<V>
+pub type Message<V: Key + Copy + Owned> = messages.Message<V>
+pub type Decision<V: Key + Copy + Owned> = messages.Decision<V>
+pub type Evidence<V: Key + Copy + Owned> = messages.Evidence<V>

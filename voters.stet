@@ -56,10 +56,48 @@ pub fn Voters.is_over_a_third(self, weight: Int) -> Bool {
   3 * i128(weight) > i128(@total)
 }
 
+// The weight of the voters that pass a test.
+pub spec fn Voters.weight_where(self, passes: fn(Int) -> Bool) -> Int {
+  range_list(0, @weights.size).sum(voter => if passes(voter) { @weights[voter] } else { 0 })
+}
+
 // The turn passes on with each height and each round, and comes to each voter in proportion to its
 // weight.
 pub fn Voters.proposer(self, height: Height, round: Round) -> Voter {
   @rota.voter_at(i128(height) + i128(round))
+}
+
+// Some of the voters, with a running total of their weight.
+pub type Group { pub readonly members: Set<Voter> = Set(), pub readonly weight: Int = 0 }
+
+pub fn Group.new() -> Group { Group {} }
+
+pub spec fn Group.adds_up(self, voters: Voters) -> Bool {
+  @weight == voters.weight_where(voter => @members.has(voter))
+}
+
+// A voter that's added again still counts once.
+pub fn Group.add(edit self, voters: Voters, voter: Voter) {
+  require voters.has(voter)
+  claim every other: Voter {
+    @members.has(other) == (other == voter or (old @members).has(other))
+  }
+
+  claim if (old self).adds_up(voters) { @adds_up(voters) }
+
+  spec before = @members
+  if @members.add(voter) { @weight += voters.weights[voter] }
+  proof sum_differs_at(
+    range_list(0, voters.weights.size),
+    voter,
+    each => if before.has(each) { voters.weights[each] } else { 0 },
+    each => if @members.has(each) { voters.weights[each] } else { 0 },
+  )
+}
+
+pub proof fn same_weight(voters: Voters, a: fn(Int) -> Bool, b: fn(Int) -> Bool) {
+  require every voter in 0..voters.weights.size { a(voter) == b(voter) }
+  claim voters.weight_where(a) == voters.weight_where(b)
 }
 
 // The voters own stretches of a circle, as long as their weights, and each turn moves a fixed

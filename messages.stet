@@ -1,0 +1,129 @@
+// What voters say to each other. None of it is trusted, apart from who said it.
+
+import bytes { Bytes }
+import json { Json }
+import ./voters { Group, Height, Round, Voter, Voters, same_weight }
+
+// A round has a proposal and then two votes, which Tendermint calls prevote and precommit.
+pub type Step = preliminary | final
+
+// A value of none is a vote for nothing, which helps to end a round that has failed.
+pub data Vote<V: Key + Copy + Owned> {
+  voter: Voter,
+  height: Height,
+  round: Round,
+  step: Step,
+  value: V?,
+}
+
+// If the value is being proposed again, quorum_round is the earlier round in which a quorum of
+// preliminary votes backed it.
+pub data Proposal<V: Key + Copy + Owned> {
+  voter: Voter,
+  height: Height,
+  round: Round,
+  value: V,
+  quorum_round: Round? = none,
+}
+
+pub type Message<V: Key + Copy + Owned> = proposal(Proposal<V>) | vote(Vote<V>)
+
+// A height's value, with the final votes that decided it.
+pub data Decision<V: Key + Copy + Owned> {
+  height: Height,
+  round: Round,
+  value: V,
+  votes: List<Vote<V>>,
+}
+
+// Two messages that no honest voter would both send.
+pub type Evidence<V: Key + Copy + Owned> =
+  | double_vote(Vote<V>, Vote<V>)
+  | double_proposal(Proposal<V>, Proposal<V>)
+
+pub Message<V: Key + Copy + Owned + Bytes<For>> is Bytes
+pub Message<V: Key + Copy + Owned + Json> is Json
+pub Decision<V: Key + Copy + Owned + Bytes<For>> is Bytes
+pub Decision<V: Key + Copy + Owned + Json> is Json
+pub Evidence<V: Key + Copy + Owned + Bytes<For>> is Bytes
+pub Evidence<V: Key + Copy + Owned + Json> is Json
+
+// The voter whose signature the message needs.
+pub fn Message.sender(self) -> Voter {
+  match self {
+    :proposal(proposal) => proposal.voter
+    :vote(vote) => vote.voter
+  }
+}
+
+pub fn Message.height(self) -> Height {
+  match self {
+    :proposal(proposal) => proposal.height
+    :vote(vote) => vote.height
+  }
+}
+
+pub fn Message.round(self) -> Round {
+  match self {
+    :proposal(proposal) => proposal.round
+    :vote(vote) => vote.round
+  }
+}
+
+// Whether the two messages really conflict. The caller checks their signatures.
+pub fn Evidence.is_conflict(self) -> Bool {
+  match self {
+    :double_vote(a, b) => a != b and Vote { ..a, value: b.value } == b
+    :double_proposal(a, b) =>
+      a != b and a.voter == b.voter and a.height == b.height and a.round == b.round
+  }
+}
+
+// Whether the votes are all final votes for this value in this round, and come from more than two
+// thirds of the weight. A voter that's listed twice counts once. The caller checks their
+// signatures.
+pub fn Decision.is_supported(self, voters: Voters) -> Bool {
+  claim result == @has_support(voters)
+
+  if not @votes.all(vote => voters.has(vote.voter) and @is_backed_by(vote)) { return false }
+
+  var backers = Group()
+  for at, vote in @votes {
+    invariant backers.adds_up(voters)
+    invariant every voter: Voter {
+      backers.members.has(voter) == any done in @votes[..at] { done.voter == voter }
+    }
+
+    backers.add(voters, vote.voter)
+  }
+
+  prove every voter in 0..voters.weights.size {
+    backers.members.has(voter) == any vote in @votes { vote.voter == voter }
+  }
+
+  proof same_weight(
+    voters,
+    voter => backers.members.has(voter),
+    voter => any vote in @votes { vote.voter == voter },
+  )
+  voters.is_quorum(backers.weight)
+}
+
+fn Decision.is_backed_by(self, vote: Vote<V>) -> Bool {
+  vote.height == @height
+    and vote.round == @round
+    and vote.step == :final
+    and vote.value == some(@value)
+}
+
+pub spec fn Decision.has_support(self, voters: Voters) -> Bool {
+  (every vote in @votes {
+    vote.voter < voters.weights.size
+      and vote.height == @height
+      and vote.round == @round
+      and vote.step == :final
+      and vote.value == some(@value)
+  })
+    and 3 * voters.weight_where(voter => any vote in @votes { vote.voter == voter })
+      > 2 * voters.weights.sum()
+}
