@@ -3,6 +3,9 @@
 pub module
 
 import ./messages
+import ./node
+import ./progress
+import ./tally
 import ./voters
 
 pub type Voters = voters.Voters
@@ -17,3 +20,14 @@ pub type Proposal<V: Key + Copy + Owned> = messages.Proposal<V>
 pub type Message<V: Key + Copy + Owned> = messages.Message<V>
 pub type Decision<V: Key + Copy + Owned> = messages.Decision<V>
 pub type Evidence<V: Key + Copy + Owned> = messages.Evidence<V>
+
+pub type Node<V: Key + Copy + Owned> = node.Node<V>
+pub type Options = node.Options
+pub type Event<V: Key + Copy + Owned> = node.Event<V>
+pub type Output<V: Key + Copy + Owned> = node.Output<V>
+pub type Timer = node.Timer
+pub type Stage = progress.Stage
+pub type Turn = node.Turn
+pub type Backed<V: Key + Copy + Owned> = tally.Backed<V>
+pub type Rejection = node.Rejection
+pub type BadStart = node.BadStart

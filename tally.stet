@@ -17,8 +17,8 @@ pub fn Choice.cast_by(self, voter: Voter) -> Vote<V> {
 // A value that had a quorum, and the round in which it did.
 pub data Backed<V: Key + Copy + Owned> { round: Round, value: V }
 
-pub fn Backed.choice(self, height: Height, step: Step) -> Choice<V> {
-  Choice { height, round: @round, step, value: some(@value) }
+pub fn Choice.behind(backed: Backed<V>, height: Height, step: Step) -> Choice<V> {
+  Choice { height, round: backed.round, step, value: some(backed.value) }
 }
 
 // One voter's one chance to vote in a step.

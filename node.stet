@@ -1,0 +1,331 @@
+// One voter's side of the protocol. It does no input or output, and never reads the clock.
+
+import ./messages { Decision, Evidence, Message, Proposal, Vote }
+import ./progress { Place, Progress, Stage }
+import ./safety { Safety }
+import ./tally { Backed, Choice }
+import ./voters { Height, Round, Voter, Voters }
+
+pub data Options {
+  // How long round 0 waits for its proposal.
+  proposal_timeout: Duration = 3s,
+  // How long round 0 waits for the rest of a step's votes, once a quorum has voted without
+  // agreeing.
+  vote_timeout: Duration = 1s,
+  // What each further round adds to both, so that they come to outlast a slow network's delays.
+  timeout_growth: Duration = 500ms,
+}
+
+// Hand it back as a :timeout once the delay has passed. It never needs to be canceled.
+pub data Timer { height: Height, round: Round, stage: Stage, delay: Duration }
+
+// A round in which this voter is the proposer.
+pub data Turn { height: Height, round: Round }
+
+pub type Event<V: Key + Copy + Owned> =
+  // Starts work on the node's height. Every earlier decision has to be saved and applied by now.
+  | start
+  // A message whose signature has been checked.
+  | message(Message<V>)
+  | timeout(Timer)
+  // The answer to an Output's value_wanted.
+  | value(Turn, V)
+
+pub data Output<V: Key + Copy + Owned> {
+  // Sign these, and send them to all the other voters.
+  send: List<Message<V>> = [],
+  timers: List<Timer> = [],
+  // It's this voter's turn, so answer with a :value.
+  value_wanted: Turn? = none,
+  // Save it and apply it, and then :start the next height.
+  decision: Decision<V>? = none,
+  // A quorum decided this, but it fails the validity test, so the node stays at its height. Either
+  // the test is wrong here, or a third of the weight is faulty.
+  invalid_decision: Decision<V>? = none,
+  evidence: Evidence<V>? = none,
+}
+
+pub type Rejection =
+  | unknown_voter(Voter)
+  | not_the_proposer
+  | quorum_round_not_earlier
+  | not_sent_by_me
+  | invalid_value
+
+Rejection is Shown {
+  fn text(self) -> Text {
+    match self {
+      :unknown_voter(voter) => "there's no voter {voter}"
+      :not_the_proposer => "the proposal is from a voter whose turn it isn't"
+      :quorum_round_not_earlier => "the proposal cites a quorum that isn't from an earlier round"
+      :not_sent_by_me => "this voter has no record of a message in its name, so it may have lost saved messages or be running twice"
+      :invalid_value => "the value fails the validity test"
+    }
+  }
+}
+
+pub type BadStart = unknown_voter(Voter)
+
+BadStart is Shown {
+  fn text(self) -> Text {
+    match self {
+      :unknown_voter(voter) => "there's no voter {voter}"
+    }
+  }
+}
+
+// The first proposal of a round, which is the only one that this voter considers.
+data Offer<V: Key + Copy + Owned> { proposal: Proposal<V>, is_exposed: Bool = false }
+
+pub type Node<V: Key + Copy + Owned> {
+  safety: Safety<V>,
+  options: Options,
+  progress: Progress = Progress(),
+  offers: Map<Turn, Offer<V>> = Map(),
+  is_started: Bool = false,
+  // The stages of this round whose timers have been set.
+  timed: Set<Stage> = Set(),
+  // The last round of the height before this one, if this node took part in that.
+  previous: Turn? = none,
+}
+
+// Makes the node of voter `me`, whose next value to decide is the one at `height`.
+pub fn Node.new(
+  take voters: Voters,
+  me: Voter,
+  height: Height = 0,
+  options: Options = Options {},
+) -> Node<V> fails BadStart {
+  if not voters.has(me) { fail :unknown_voter(me) }
+
+  Node { safety: Safety.new(voters, me, height), options }
+}
+
+pub fn Node.height(self) -> Height { @safety.height }
+
+pub fn Node.round(self) -> Round { @safety.round }
+
+pub fn Node.lock(self) -> Backed<V>? { @safety.lock }
+
+fn Node.turn(self) -> Turn { Turn { height: @safety.height, round: @safety.round } }
+
+// Takes in one event, and returns what to do about it. A rejected event changes nothing.
+//
+// is_valid says whether a value may be decided at the node's height. It's only asked between a
+// :start and the next decision, and may be asked about the same value several times.
+pub fn Node.handle(edit self, event: Event<V>, is_valid: fn(V) -> Bool) -> Output<V>
+    fails Rejection {
+  var output = Output<V> {}
+  match event {
+    :start => @is_started = true
+    :message(message) => output.evidence = @receive(message)
+    :timeout(timer) => @time_out(timer, edit output)
+    :value(turn, value) => if turn == @turn() and @owes_proposal() {
+      if not is_valid(value) { fail :invalid_value }
+      @propose(value, none, edit output)
+    }
+  }
+
+  if @is_started { @advance(is_valid, edit output) }
+  output
+}
+
+fn Node.receive(edit self, message: Message<V>) -> Evidence<V>? fails Rejection {
+  if malformed(@safety.tally.voters, message) is some(rejection) { fail rejection }
+  if @is_stale(message) or @holds(message) { return none }
+  if message.sender() == @safety.me { fail :not_sent_by_me }
+
+  @note_progress(message)
+  match message {
+    :proposal(proposal) => @add_proposal(proposal)
+    :vote(vote) => @safety.hear(vote)
+  }
+}
+
+fn malformed<V: Key + Copy + Owned>(voters: Voters, message: Message<V>) -> Rejection? {
+  if not voters.has(message.sender()) { return :unknown_voter(message.sender()) }
+  :proposal(proposal) = message else return none
+  if proposal.voter != voters.proposer(proposal.height, proposal.round) { return :not_the_proposer }
+  if proposal.quorum_round is some(round) and round >= proposal.round {
+    return :quorum_round_not_earlier
+  }
+
+  none
+}
+
+// Of the heights that are over, only the last is kept, and only for the sake of evidence.
+fn Node.is_stale(self, message: Message<V>) -> Bool {
+  if message.height() >= @safety.height { return false }
+  previous = @previous else return true
+  message.height() < previous.height or message.round() > previous.round
+}
+
+fn Node.holds(self, message: Message<V>) -> Bool {
+  match message {
+    :proposal(proposal) => @offers.get(Turn { height: proposal.height, round: proposal.round })
+        is some(offer)
+      and offer.proposal == proposal
+    :vote(vote) => @safety.tally.has(vote)
+  }
+}
+
+fn Node.note_progress(edit self, message: Message<V>) {
+  @progress.note(@safety.tally.voters, message.sender(), Place.of(message))
+}
+
+fn Node.add_proposal(edit self, proposal: Proposal<V>) -> Evidence<V>? {
+  edit offer = @offers.get_or_insert(
+    Turn { height: proposal.height, round: proposal.round },
+    Offer { proposal },
+  )
+  if offer.is_exposed or offer.proposal == proposal { return none }
+  offer.is_exposed = true
+  :double_proposal(offer.proposal, proposal)
+}
+
+fn Node.time_out(edit self, timer: Timer, edit output: Output<V>) {
+  if not @is_started or timer.height != @safety.height or timer.round != @safety.round { return }
+
+  match timer.stage {
+    :proposal => if @safety.voted is none { @cast_preliminary(none, none, edit output) }
+    :preliminary => if @safety.voted == :preliminary { @cast_final(none, edit output) }
+    // Only a faulty third could bring a node to the last round, which then lasts until a decision.
+    :final => if timer.round.checked_add(1) is some(next) { @enter_round(next) }
+  }
+}
+
+// Does all that has become possible. No step makes an earlier one possible, apart from a decision.
+fn Node.advance(edit self, is_valid: fn(V) -> Bool, edit output: Output<V>) {
+  @decide(is_valid, edit output)
+  if not @is_started { return }
+
+  if not @timed.has(:proposal) { @open_round(is_valid, edit output) }
+  if @safety.voted is none { @answer_proposal(is_valid, edit output) }
+  if @safety.voted == :preliminary { @answer_quorum(is_valid, edit output) }
+  if not output.send.is_empty() { @decide(is_valid, edit output) }
+  if @is_started { @wait_for_votes(edit output) }
+}
+
+fn Node.enter_round(edit self, round: Round) {
+  require round > @safety.round
+
+  @safety.enter_round(round)
+  @timed.clear()
+}
+
+fn Node.open_round(edit self, is_valid: fn(V) -> Bool, edit output: Output<V>) {
+  @set_timer(:proposal, edit output)
+  if not @owes_proposal() { return }
+
+  // Some voters may be locked, and the value with the newest quorum is one that they can all back.
+  newest = @safety.tally.newest_quorum(@safety.height, :preliminary)
+  if newest is some(backed) and backed.round < @safety.round and is_valid(backed.value) {
+    @propose(backed.value, backed.round, edit output)
+  } else {
+    output.value_wanted = @turn()
+  }
+}
+
+fn Node.owes_proposal(self) -> Bool {
+  @is_started
+    and not @offers.has(@turn())
+    and @safety.tally.voters.proposer(@safety.height, @safety.round) == @safety.me
+}
+
+fn Node.propose(edit self, value: V, quorum_round: Round?, edit output: Output<V>) {
+  proposal = Proposal {
+    voter: @safety.me,
+    height: @safety.height,
+    round: @safety.round,
+    value,
+    quorum_round,
+  }
+
+  @offers[@turn()] = Offer { proposal }
+  @send(:proposal(proposal), edit output)
+}
+
+fn Node.answer_proposal(edit self, is_valid: fn(V) -> Bool, edit output: Output<V>) {
+  require @safety.voted is none
+
+  offer = @offers.get(@turn()) else return
+  value = offer.proposal.value
+  quorum_round = offer.proposal.quorum_round
+  if @safety.may_back(value, quorum_round) {
+    @cast_preliminary(if is_valid(value) { some(value) } else { none }, quorum_round, edit output)
+    return
+  }
+
+  // The votes that would free the lock may still be on their way.
+  if @safety.lock is some(lock) and quorum_round is some(round) and round > lock.round { return }
+  @cast_preliminary(none, none, edit output)
+}
+
+fn Node.answer_quorum(edit self, is_valid: fn(V) -> Bool, edit output: Output<V>) {
+  require @safety.voted == :preliminary
+
+  newest = @safety.tally.newest_quorum(@safety.height, :preliminary)
+  if newest is some(backed) and backed.round == @safety.round {
+    @cast_final(if is_valid(backed.value) { some(backed.value) } else { none }, edit output)
+  } else if @safety.has_seen_quorum(@safety.round, none) {
+    @cast_final(none, edit output)
+  }
+}
+
+fn Node.cast_preliminary(edit self, value: V?, quorum_round: Round?, edit output: Output<V>) {
+  vote = @safety.cast_preliminary(value, quorum_round)
+  @send(:vote(vote), edit output)
+}
+
+fn Node.cast_final(edit self, value: V?, edit output: Output<V>) {
+  vote = @safety.cast_final(value)
+  @send(:vote(vote), edit output)
+}
+
+fn Node.send(edit self, message: Message<V>, edit output: Output<V>) {
+  @note_progress(message)
+  output.send.push(message)
+}
+
+// The quorum may be from any round of this height.
+fn Node.decide(edit self, is_valid: fn(V) -> Bool, edit output: Output<V>) {
+  height = @safety.height
+  backed = @safety.tally.newest_quorum(height, :final) else return
+  votes = @safety.tally.votes_for(Choice.behind(backed, height, :final))
+  decision = Decision { height, round: backed.round, value: backed.value, votes }
+  if is_valid(decision.value) {
+    @finish_height(decision, edit output)
+  } else {
+    output.invalid_decision = decision
+  }
+}
+
+fn Node.finish_height(edit self, take decision: Decision<V>, edit output: Output<V>) {
+  height = @safety.height
+  @previous = Turn { height, round: max(@safety.round, decision.round) }
+  @safety.enter_next_height()
+  @offers.retain((turn, _) => turn.height >= height)
+  @timed.clear()
+  @is_started = false
+  output.decision = decision
+}
+
+// A step's timer waits for a quorum, so that a voter who's cut off doesn't run ahead by itself.
+fn Node.wait_for_votes(edit self, edit output: Output<V>) {
+  if @safety.voted == :preliminary { @time_after_quorum(:preliminary, edit output) }
+  @time_after_quorum(:final, edit output)
+}
+
+fn Node.time_after_quorum(edit self, stage: Stage, edit output: Output<V>) {
+  place = Place { height: @safety.height, round: @safety.round, stage }
+  if not @timed.has(stage) and @progress.has_quorum_reached(@safety.tally.voters, place) {
+    @set_timer(stage, edit output)
+  }
+}
+
+fn Node.set_timer(edit self, stage: Stage, edit output: Output<V>) {
+  base = if stage == :proposal { @options.proposal_timeout } else { @options.vote_timeout }
+  delay = base + @options.timeout_growth * @safety.round
+  @timed.add(stage)
+  output.timers.push(Timer { height: @safety.height, round: @safety.round, stage, delay })
+}

@@ -1,0 +1,138 @@
+import rounds { Node, Output, Proposal, Timer, Turn, Voters }
+import ./helpers { feed, four, hear, locked_on_tea, proposal, started, time_out, vote }
+
+test "a good round goes from a proposal through two votes to a decision" {
+  var node = Node<Text>.new(four(), 0)
+  turn = Turn { height: 0, round: 0 }
+  expect feed(edit node, :start) == Output<Text> {
+    value_wanted: turn,
+    timers: [Timer { height: 0, round: 0, stage: :proposal, delay: 3s }],
+  }
+
+  expect feed(edit node, :value(turn, "tea")).send
+    == [proposal(0, "tea"), vote(0, 0, :preliminary, "tea")]
+  expect hear(edit node, [1], 0, :preliminary, "tea") == Output {}
+  expect hear(edit node, [2], 0, :preliminary, "tea").send == [vote(0, 0, :final, "tea")]
+  expect hear(edit node, [1], 0, :final, "tea") == Output {}
+
+  decision = hear(edit node, [3], 0, :final, "tea").decision else panic("no decision")
+  expect decision.value == "tea" and decision.votes.map(each => each.voter) == [0, 1, 3]
+  expect decision.is_supported(four()) and node.height() == 1 and node.lock() is none
+}
+
+test "a voter that's a quorum by itself decides one height for each start" {
+  var node = Node<Text>.new(Voters([5]), 0)
+  for height in 0..3 {
+    expect feed(edit node, :start).value_wanted == Turn { height, round: 0 }
+    expect feed(edit node, :value(Turn { height, round: 0 }, "tea")).decision?.height == height
+  }
+}
+
+test "a round without a proposal times out, and the next one waits longer" {
+  var node = started(1)
+  expect time_out(edit node, :proposal).send == [vote(1, 0, :preliminary, none)]
+  expect hear(edit node, [2, 3], 0, :preliminary, none).send == [vote(1, 0, :final, none)]
+  expect hear(edit node, [2, 3], 0, :final, none).timers
+    == [Timer { height: 0, round: 0, stage: :final, delay: 1s }]
+  expect time_out(edit node, :final).timers
+    == [Timer { height: 0, round: 1, stage: :proposal, delay: 3.5s }]
+}
+
+test "split votes time out, and a timer that's out of date does nothing" {
+  var node = started(1)
+  feed(edit node, :message(proposal(0, "tea")))
+  [timer] = hear(edit node, [2, 3], 0, :preliminary, none).timers else panic("no timer")
+  expect feed(edit node, :timeout(timer)).send == [vote(1, 0, :final, none)]
+  expect feed(edit node, :timeout(timer)) == Output {}
+    and time_out(edit node, :proposal) == Output {}
+
+  time_out(edit node, :final)
+  expect feed(edit node, :timeout(Timer { ..timer, stage: :final })) == Output {}
+    and node.round() == 1
+}
+
+test "an invalid value gets no vote and isn't decided, whoever backs it" {
+  var node = started(1)
+  expect feed(edit node, :message(proposal(0, "bad"))).send == [vote(1, 0, :preliminary, none)]
+  expect hear(edit node, [0, 2, 3], 0, :preliminary, "bad").send == [vote(1, 0, :final, none)]
+  output = hear(edit node, [0, 2, 3], 0, :final, "bad")
+  expect output.decision is none and output.invalid_decision?.value == "bad" and node.height() == 0
+}
+
+test "a proposer offers one valid value, and only in its turn" {
+  var node = started(0)
+  turn = Turn { height: 0, round: 0 }
+  expect feed(edit node, :value(turn, "bad")) fails :invalid_value
+  expect feed(edit node, :value(Turn { ..turn, round: 4 }, "tea")) == Output {}
+  expect feed(edit node, :value(turn, "tea")).send.size == 2
+  expect feed(edit node, :value(turn, "coffee")) == Output {}
+
+  var other = started(1)
+  expect feed(edit other, :value(turn, "tea")) == Output {}
+}
+
+test "a locked voter backs its own value again, and no fresh one" {
+  var node = locked_on_tea()
+  time_out(edit node, :final)
+  (value, backed) = each(("tea", some("tea")), ("coffee", none))
+  expect feed(edit node, :message(proposal(1, value))).send
+    == [vote(1, 1, :preliminary, backed.map(text => copy text))]
+}
+
+test "a locked voter waits to see the newer quorum that a proposal cites" {
+  var node = locked_on_tea()
+  for _ in 0..2 { time_out(edit node, :final) }
+  expect feed(edit node, :message(proposal(2, "coffee", 1))).send.is_empty()
+  expect hear(edit node, [0, 2, 3], 1, :preliminary, "coffee").send
+    == [vote(1, 2, :preliminary, "coffee")]
+}
+
+test "a proposer offers the value with the newest quorum again" {
+  var node = locked_on_tea()
+  for _ in 0..2 { time_out(edit node, :final) }
+  hear(edit node, [0, 2, 3], 1, :preliminary, "coffee")
+  output = time_out(edit node, :final)
+  expect output.value_wanted is none
+  expect output.send == [proposal(3, "coffee", 1), vote(1, 3, :preliminary, "coffee")]
+}
+
+test "final votes from an earlier round decide, and those from different rounds don't add up" {
+  var node = started(1)
+  time_out(edit node, :final)
+  hear(edit node, [0, 2], 0, :final, "tea")
+  expect hear(edit node, [3], 1, :final, "tea").decision is none
+  expect hear(edit node, [3], 0, :final, "tea").decision?.round == 0
+}
+
+test "messages for the next height wait until it starts" {
+  var node = locked_on_tea()
+  expect feed(edit node, :message(proposal(0, "scone", height: 1))) == Output {}
+  hear(edit node, [0, 2], 0, :final, "tea")
+  expect time_out(edit node, :proposal) == Output {}
+  expect feed(edit node, :start).send == [vote(1, 0, :preliminary, "scone", height: 1)]
+}
+
+test "malformed messages are rejected" {
+  var node = started(1)
+  expect Node<Text>.new(four(), 4) fails :unknown_voter(4)
+  expect hear(edit node, [4], 0, :final, "tea") fails :unknown_voter(4)
+  expect feed(edit node, :message(proposal(0, "tea", 0))) fails :quorum_round_not_earlier
+  stolen = Proposal<Text> { voter: 2, height: 0, round: 0, value: "tea" }
+  expect feed(edit node, :message(:proposal(stolen))) fails :not_the_proposer
+}
+
+test "a voter's own vote may come back to it, but not one that it never cast" {
+  var node = locked_on_tea()
+  expect hear(edit node, [1], 0, :final, "tea") == Output {}
+  expect hear(edit node, [1], 0, :final, "coffee") fails :not_sent_by_me
+}
+
+test "double votes and proposals are reported once, even just after the decision" {
+  var node = locked_on_tea()
+  if each(false, true) { hear(edit node, [0, 2], 0, :final, "tea") }
+
+  for lie in [vote(2, 0, :preliminary, none), proposal(0, "coffee")] {
+    expect feed(edit node, :message(lie)).evidence is some(evidence) and evidence.is_conflict()
+    expect feed(edit node, :message(lie)) == Output {}
+  }
+}
