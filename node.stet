@@ -6,6 +6,8 @@ import ./safety { Safety }
 import ./tally { Backed, Choice }
 import ./voters { Height, Round, Voter, Voters }
 
+pub type MessageCount = Int where it >= 1
+
 pub data Options {
   // How long round 0 waits for its proposal.
   proposal_timeout: Duration = 3s,
@@ -14,6 +16,9 @@ pub data Options {
   vote_timeout: Duration = 1s,
   // What each further round adds to both, so that they come to outlast a slow network's delays.
   timeout_growth: Duration = 500ms,
+  // How many of each voter's messages to hold for later rounds and heights. Without a limit, one
+  // faulty voter could fill the memory.
+  max_early_messages: MessageCount = 64,
 }
 
 // Hand it back as a :timeout once the delay has passed. It never needs to be canceled.
@@ -21,6 +26,8 @@ pub data Timer { height: Height, round: Round, stage: Stage, delay: Duration }
 
 // A round in which this voter is the proposer.
 pub data Turn { height: Height, round: Round }
+
+fn Turn.is_before(self, other: Turn) -> Bool { (@height, @round) < (other.height, other.round) }
 
 pub type Event<V: Key + Copy + Owned> =
   // Starts work on the node's height. Every earlier decision has to be saved and applied by now.
@@ -50,6 +57,7 @@ pub type Rejection =
   | not_the_proposer
   | quorum_round_not_earlier
   | not_sent_by_me
+  | too_early
   | invalid_value
 
 Rejection is Shown {
@@ -59,6 +67,7 @@ Rejection is Shown {
       :not_the_proposer => "the proposal is from a voter whose turn it isn't"
       :quorum_round_not_earlier => "the proposal cites a quorum that isn't from an earlier round"
       :not_sent_by_me => "this voter has no record of a message in its name, so it may have lost saved messages or be running twice"
+      :too_early => "the sender already has max_early_messages waiting for later rounds"
       :invalid_value => "the value fails the validity test"
     }
   }
@@ -82,6 +91,8 @@ pub type Node<V: Key + Copy + Owned> {
   options: Options,
   progress: Progress = Progress(),
   offers: Map<Turn, Offer<V>> = Map(),
+  // When each voter's early messages are due. Some may have come due since.
+  early: Map<Voter, List<Turn>> = Map(),
   is_started: Bool = false,
   // The stages of this round whose timers have been set.
   timed: Set<Stage> = Set(),
@@ -134,6 +145,7 @@ fn Node.receive(edit self, message: Message<V>) -> Evidence<V>? fails Rejection 
   if malformed(@safety.tally.voters, message) is some(rejection) { fail rejection }
   if @is_stale(message) or @holds(message) { return none }
   if message.sender() == @safety.me { fail :not_sent_by_me }
+  @make_room_if_early(message)
 
   @note_progress(message)
   match message {
@@ -158,6 +170,17 @@ fn Node.is_stale(self, message: Message<V>) -> Bool {
   if message.height() >= @safety.height { return false }
   previous = @previous else return true
   message.height() < previous.height or message.round() > previous.round
+}
+
+fn Node.make_room_if_early(edit self, message: Message<V>) fails Rejection {
+  now = @turn()
+  due = Turn { height: message.height(), round: message.round() }
+  if not now.is_before(due) { return }
+
+  var waiting = (@early.get(message.sender()) else []).filter(turn => now.is_before(turn))
+  if waiting.size >= @options.max_early_messages { fail :too_early }
+  waiting.push(due)
+  @early[message.sender()] = waiting
 }
 
 fn Node.holds(self, message: Message<V>) -> Bool {
@@ -198,6 +221,10 @@ fn Node.time_out(edit self, timer: Timer, edit output: Output<V>) {
 fn Node.advance(edit self, is_valid: fn(V) -> Bool, edit output: Output<V>) {
   @decide(is_valid, edit output)
   if not @is_started { return }
+
+  if @progress.round_to_join(@safety.tally.voters, @safety.height, @safety.round) is some(round) {
+    @enter_round(round)
+  }
 
   if not @timed.has(:proposal) { @open_round(is_valid, edit output) }
   if @safety.voted is none { @answer_proposal(is_valid, edit output) }
