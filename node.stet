@@ -39,6 +39,9 @@ pub type Event<V: Key + Copy + Owned> =
   | value(Turn, V)
 
 pub data Output<V: Key + Copy + Owned> {
+  // Save these durably before you do anything else with this Output. A voter that sent a vote and
+  // then forgot it could vote twice, or break its lock.
+  save: List<Message<V>> = [],
   // Sign these, and send them to all the other voters.
   send: List<Message<V>> = [],
   timers: List<Timer> = [],
@@ -73,12 +76,15 @@ Rejection is Shown {
   }
 }
 
-pub type BadStart = unknown_voter(Voter)
+pub type BadStart = unknown_voter(Voter) | saved_at_later_height(Height) | saved_under_other_weights
 
 BadStart is Shown {
   fn text(self) -> Text {
     match self {
       :unknown_voter(voter) => "there's no voter {voter}"
+      :saved_at_later_height(height) =>
+        "a saved message is from height {height}, which is after the one to start at"
+      :saved_under_other_weights => "a saved message doesn't fit these voters"
     }
   }
 }
@@ -101,15 +107,36 @@ pub type Node<V: Key + Copy + Owned> {
 }
 
 // Makes the node of voter `me`, whose next value to decide is the one at `height`.
+//
+// `saved` is all that its Outputs ever said to save, in any order, and so is empty only the first
+// time. Messages from heights whose decisions have been saved may be left out.
 pub fn Node.new(
   take voters: Voters,
   me: Voter,
-  height: Height = 0,
+  height: Height,
+  saved: [Message<V>],
   options: Options = Options {},
 ) -> Node<V> fails BadStart {
   if not voters.has(me) { fail :unknown_voter(me) }
 
-  Node { safety: Safety.new(voters, me, height), options }
+  var node = Node<V> { safety: Safety.new(voters, me, height), options }
+  for message in saved {
+    // Going on would have it vote at that height again, with no memory of the first time.
+    if message.height() > height { fail :saved_at_later_height(message.height()) }
+    if message.height() == height { node.restore(message) }
+  }
+
+  node
+}
+
+fn Node.restore(edit self, message: Message<V>) fails BadStart {
+  if malformed(@safety.tally.voters, message) is not none { fail :saved_under_other_weights }
+
+  @note_progress(message)
+  match message {
+    :proposal(proposal) => _ = @add_proposal(proposal)
+    :vote(vote) => @safety.restore(vote)
+  }
 }
 
 pub fn Node.height(self) -> Height { @safety.height }
@@ -305,12 +332,22 @@ fn Node.cast_preliminary(edit self, value: V?, quorum_round: Round?, edit output
 }
 
 fn Node.cast_final(edit self, value: V?, edit output: Output<V>) {
+  // The quorum behind a lock is saved too. After a restart it may be the only copy that's left, and
+  // voters with older locks need to see it.
+  if value is not none {
+    quorum = Choice { height: @safety.height, round: @safety.round, step: :preliminary, value }
+    for backer in @safety.tally.votes_for(quorum) {
+      if backer.voter != @safety.me { output.save.push(:vote(backer)) }
+    }
+  }
+
   vote = @safety.cast_final(value)
   @send(:vote(vote), edit output)
 }
 
 fn Node.send(edit self, message: Message<V>, edit output: Output<V>) {
   @note_progress(message)
+  output.save.push(message)
   output.send.push(message)
 }
 

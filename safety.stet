@@ -29,6 +29,24 @@ pub fn Safety.hear(edit self, vote: Vote<V>) -> Evidence<V>? {
   @tally.add(vote)
 }
 
+// Counts a vote that was saved at this height. If it's this voter's own, it binds it as it did
+// before.
+pub fn Safety.restore(edit self, vote: Vote<V>) {
+  require @tally.voters.has(vote.voter) and vote.height == @height
+
+  _ = @tally.add(vote)
+  if vote.voter != @me { return }
+
+  if vote.round > @round or (vote.round == @round and @voted != :final) {
+    @round = vote.round
+    @voted = vote.step
+  }
+
+  value = vote.value else return
+  if vote.step == :preliminary or (@lock is some(lock) and lock.round >= vote.round) { return }
+  @lock = Backed { round: vote.round, value }
+}
+
 // Whether this voter has seen a quorum of preliminary votes for the value in that round.
 pub fn Safety.has_seen_quorum(self, round: Round, value: V?) -> Bool {
   @tally.has_quorum(Choice { height: @height, round, step: :preliminary, value })

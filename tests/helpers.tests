@@ -15,7 +15,7 @@ pub fn feed(edit node: Node<Text>, event: Event<Text>) -> ignorable Output<Text>
 }
 
 pub fn started(me: Voter) -> Node<Text> {
-  var node = Node<Text>.new(four(), me)
+  var node = Node<Text>.new(four(), me, 0, [])
   feed(edit node, :start)
   node
 }

@@ -2,7 +2,7 @@ import rounds { Node, Output, Proposal, Timer, Turn, Voters }
 import ./helpers { feed, four, hear, locked_on_tea, proposal, started, time_out, vote }
 
 test "a good round goes from a proposal through two votes to a decision" {
-  var node = Node<Text>.new(four(), 0)
+  var node = Node<Text>.new(four(), 0, 0, [])
   turn = Turn { height: 0, round: 0 }
   expect feed(edit node, :start) == Output<Text> {
     value_wanted: turn,
@@ -21,7 +21,7 @@ test "a good round goes from a proposal through two votes to a decision" {
 }
 
 test "a voter that's a quorum by itself decides one height for each start" {
-  var node = Node<Text>.new(Voters([5]), 0)
+  var node = Node<Text>.new(Voters([5]), 0, 0, [])
   for height in 0..3 {
     expect feed(edit node, :start).value_wanted == Turn { height, round: 0 }
     expect feed(edit node, :value(Turn { height, round: 0 }, "tea")).decision?.height == height
@@ -114,7 +114,7 @@ test "messages for the next height wait until it starts" {
 
 test "malformed messages are rejected" {
   var node = started(1)
-  expect Node<Text>.new(four(), 4) fails :unknown_voter(4)
+  expect Node<Text>.new(four(), 4, 0, []) fails :unknown_voter(4)
   expect hear(edit node, [4], 0, :final, "tea") fails :unknown_voter(4)
   expect feed(edit node, :message(proposal(0, "tea", 0))) fails :quorum_round_not_earlier
   stolen = Proposal<Text> { voter: 2, height: 0, round: 0, value: "tea" }

@@ -25,7 +25,7 @@ test "the last round doesn't overflow" {
 }
 
 test "a voter that floods the future uses up only its own room, until the node gets there" {
-  var node = Node<Text>.new(four(), 1, options: Options { max_early_messages: 2 })
+  var node = Node<Text>.new(four(), 1, 0, [], options: Options { max_early_messages: 2 })
   feed(edit node, :start)
   for round in [1, 1, 9] { hear(edit node, [3], round, :final, none) }
   expect hear(edit node, [3], 10, :final, none) fails :too_early
