@@ -34,6 +34,8 @@ pub type Event<V: Key + Copy + Owned> =
   | start
   // A message whose signature has been checked.
   | message(Message<V>)
+  // Another voter's decision, whose votes' signatures have all been checked.
+  | decision(Decision<V>)
   | timeout(Timer)
   // The answer to an Output's value_wanted.
   | value(Turn, V)
@@ -52,7 +54,7 @@ pub data Output<V: Key + Copy + Owned> {
   // A quorum decided this, but it fails the validity test, so the node stays at its height. Either
   // the test is wrong here, or a third of the weight is faulty.
   invalid_decision: Decision<V>? = none,
-  evidence: Evidence<V>? = none,
+  evidence: List<Evidence<V>> = [],
 }
 
 pub type Rejection =
@@ -61,6 +63,8 @@ pub type Rejection =
   | quorum_round_not_earlier
   | not_sent_by_me
   | too_early
+  | unsupported_decision
+  | height_not_started
   | invalid_value
 
 Rejection is Shown {
@@ -71,6 +75,8 @@ Rejection is Shown {
       :quorum_round_not_earlier => "the proposal cites a quorum that isn't from an earlier round"
       :not_sent_by_me => "this voter has no record of a message in its name, so it may have lost saved messages or be running twice"
       :too_early => "the sender already has max_early_messages waiting for later rounds"
+      :unsupported_decision => "the decision's votes aren't a quorum of final votes for it"
+      :height_not_started => "the decision is for a height that this node hasn't started"
       :invalid_value => "the value fails the validity test"
     }
   }
@@ -145,6 +151,33 @@ pub fn Node.round(self) -> Round { @safety.round }
 
 pub fn Node.lock(self) -> Backed<V>? { @safety.lock }
 
+// The latest height at which that voter has been heard. If it's below this node's, send that voter
+// the decisions from there on.
+pub fn Node.height_of(self, voter: Voter) -> Height? { @progress.height_of(voter) }
+
+// What to send to the others every so often, to make up for messages that were lost, or that a
+// faulty voter sent only to some. It has other voters' messages too, which go out with their own
+// signatures.
+pub fn Node.recent_messages(self) -> List<Message<V>> {
+  height = @safety.height
+  first_round = max(@safety.round - 1, 0)
+  var votes = @safety.tally.votes_since(height, first_round)
+  if @safety.tally.newest_quorum(height, :preliminary) is some(backed)
+      and backed.round < first_round {
+    votes += @safety.tally.votes_for(Choice.behind(backed, height, :preliminary))
+  }
+
+  var messages = List<Message<V>>()
+  for turn, offer in @offers {
+    if turn.height == height and turn.round >= first_round {
+      messages.push(:proposal(offer.proposal))
+    }
+  }
+
+  for vote in take votes { messages.push(:vote(vote)) }
+  messages
+}
+
 fn Node.turn(self) -> Turn { Turn { height: @safety.height, round: @safety.round } }
 
 // Takes in one event, and returns what to do about it. A rejected event changes nothing.
@@ -156,7 +189,8 @@ pub fn Node.handle(edit self, event: Event<V>, is_valid: fn(V) -> Bool) -> Outpu
   var output = Output<V> {}
   match event {
     :start => @is_started = true
-    :message(message) => output.evidence = @receive(message)
+    :message(message) => if @receive(message) is some(evidence) { output.evidence.push(evidence) }
+    :decision(decision) => @catch_up(decision, is_valid, edit output)
     :timeout(timer) => @time_out(timer, edit output)
     :value(turn, value) => if turn == @turn() and @owes_proposal() {
       if not is_valid(value) { fail :invalid_value }
@@ -170,7 +204,12 @@ pub fn Node.handle(edit self, event: Event<V>, is_valid: fn(V) -> Bool) -> Outpu
 
 fn Node.receive(edit self, message: Message<V>) -> Evidence<V>? fails Rejection {
   if malformed(@safety.tally.voters, message) is some(rejection) { fail rejection }
-  if @is_stale(message) or @holds(message) { return none }
+  if @holds(message) { return none }
+  if @is_stale(message) {
+    @note_progress(message)  // This is how a voter that's behind gets noticed.
+    return none
+  }
+
   if message.sender() == @safety.me { fail :not_sent_by_me }
   @make_room_if_early(message)
 
@@ -231,6 +270,21 @@ fn Node.add_proposal(edit self, proposal: Proposal<V>) -> Evidence<V>? {
   if offer.is_exposed or offer.proposal == proposal { return none }
   offer.is_exposed = true
   :double_proposal(offer.proposal, proposal)
+}
+
+fn Node.catch_up(edit self, decision: Decision<V>, is_valid: fn(V) -> Bool, edit output: Output<V>)
+    fails Rejection {
+  if decision.height < @safety.height { return }
+  if decision.height > @safety.height or not @is_started { fail :height_not_started }
+  if not decision.is_supported(@safety.tally.voters) { fail :unsupported_decision }
+
+  for vote in decision.votes {
+    if vote.voter != @safety.me and @safety.hear(vote) is some(evidence) {
+      output.evidence.push(evidence)
+    }
+  }
+
+  @conclude(decision, is_valid, edit output)
 }
 
 fn Node.time_out(edit self, timer: Timer, edit output: Output<V>) {
@@ -356,15 +410,24 @@ fn Node.decide(edit self, is_valid: fn(V) -> Bool, edit output: Output<V>) {
   height = @safety.height
   backed = @safety.tally.newest_quorum(height, :final) else return
   votes = @safety.tally.votes_for(Choice.behind(backed, height, :final))
-  decision = Decision { height, round: backed.round, value: backed.value, votes }
-  if is_valid(decision.value) {
-    @finish_height(decision, edit output)
-  } else {
-    output.invalid_decision = decision
-  }
+  @conclude(
+    Decision { height, round: backed.round, value: backed.value, votes },
+    is_valid,
+    edit output,
+  )
 }
 
-fn Node.finish_height(edit self, take decision: Decision<V>, edit output: Output<V>) {
+fn Node.conclude(
+  edit self,
+  take decision: Decision<V>,
+  is_valid: fn(V) -> Bool,
+  edit output: Output<V>,
+) {
+  if not is_valid(decision.value) {
+    output.invalid_decision = decision
+    return
+  }
+
   height = @safety.height
   @previous = Turn { height, round: max(@safety.round, decision.round) }
   @safety.enter_next_height()

@@ -63,6 +63,12 @@ pub fn Tally.votes_for(self, choice: Choice<V>) -> List<Vote<V>> {
   group.members.keys().map(voter => choice.cast_by(voter))
 }
 
+pub fn Tally.votes_since(self, height: Height, round: Round) -> List<Vote<V>> {
+  @backers.keys()
+    .filter(choice => choice.height == height and choice.round >= round)
+    .flat_map(choice => @votes_for(choice))
+}
+
 // Counts a vote, and returns evidence the first time that its voter votes twice in that step.
 //
 // A double vote counts toward both values. Another voter may have locked on the strength of either

@@ -132,7 +132,7 @@ test "double votes and proposals are reported once, even just after the decision
   if each(false, true) { hear(edit node, [0, 2], 0, :final, "tea") }
 
   for lie in [vote(2, 0, :preliminary, none), proposal(0, "coffee")] {
-    expect feed(edit node, :message(lie)).evidence is some(evidence) and evidence.is_conflict()
+    expect feed(edit node, :message(lie)).evidence is [evidence] and evidence.is_conflict()
     expect feed(edit node, :message(lie)) == Output {}
   }
 }

@@ -1,0 +1,52 @@
+import rounds { Decision, Height, Node, Output, Vote, Voter }
+import ./helpers { feed, four, hear, locked_on_tea, proposal, started, time_out, vote }
+
+fn decision_by(voters: [Voter], value: Text, height: Height = 0) -> Decision<Text> {
+  votes = voters.map(voter => Vote<Text> { voter, height, round: 5, step: :final, value })
+  Decision { height, round: 5, value, votes }
+}
+
+test "a node catches up from decisions, one height at a time and whatever its lock" {
+  var node = locked_on_tea()
+  first = decision_by([0, 2, 3], "coffee")
+  second = decision_by([0, 2, 3], "scone", height: 1)
+  expect feed(edit node, :decision(second)) fails :height_not_started
+  expect feed(edit node, :decision(first)).decision == first
+  expect feed(edit node, :decision(second)) fails :height_not_started
+
+  feed(edit node, :start)
+  expect feed(edit node, :decision(first)) == Output {}
+  expect feed(edit node, :decision(second)).decision == second
+}
+
+test "a decision needs a quorum and a valid value" {
+  var node = started(1)
+  expect feed(edit node, :decision(decision_by([0, 2, 2], "tea"))) fails :unsupported_decision
+  expect feed(edit node, :decision(decision_by([0, 2, 3], "bad"))).invalid_decision?.value == "bad"
+  expect node.height() == 0
+}
+
+test "a decision exposes a voter who told this node something else" {
+  var node = started(1)
+  hear(edit node, [3], 5, :final, none)
+  expect feed(edit node, :decision(decision_by([0, 2, 3], "tea"))).evidence
+      is [:double_vote(first, _)]
+    and first.voter == 3
+}
+
+test "a node notices a voter that's behind" {
+  var node = Node<Text>.new(four(), 1, 9, [])
+  expect node.height_of(2) is none
+  expect feed(edit node, :message(vote(2, 0, :final, none, height: 4))) == Output {}
+  expect node.height_of(2) == 4
+}
+
+test "the messages to send again are those of the last two rounds, and the newest quorum" {
+  var node = locked_on_tea()
+  quorum = [1, 0, 2].map(voter => vote(voter, 0, :preliminary, "tea"))
+  expect node.recent_messages() == [proposal(0, "tea")] + quorum + [vote(1, 0, :final, "tea")]
+
+  for _ in 0..2 { time_out(edit node, :final) }
+  time_out(edit node, :proposal)
+  expect node.recent_messages() == [vote(1, 2, :preliminary, none)] + quorum
+}
