@@ -1,0 +1,303 @@
+// Runs whole networks through a storm of lies, lost messages, early timers and crashes, and then
+// through calm weather. The rules are checked against all that was cast, by code of this file's
+// own.
+
+import random
+import rounds {
+  Decision, Event, Message, Node, Options, Output, Proposal, Step, Vote, Voter, Voters,
+}
+
+const tick = 100ms
+const invalid = 0
+
+const options = Options {
+  proposal_timeout: 3 * tick,
+  vote_timeout: tick,
+  timeout_growth: tick,
+  max_early_messages: 4,
+}
+
+// What an honest voter has on its disk outlasts its node.
+data Host { node: Node<Int>, saved: List<Message<Int>> = [], decisions: List<Decision<Int>> = [] }
+
+data Delivery { due: Int, to: Voter, event: Event<Int> }
+
+type Network {
+  voters: Voters,
+  hosts: Map<Voter, Host>,
+  faulty: List<Voter>,
+  rng: random.Rng,
+  now: Int = 0,
+  is_stormy: Bool = true,
+  // The honest voter that the others can't reach or hear for now.
+  cut_off: Voter? = none,
+  queue: List<Delivery> = [],
+  // Every message that has been saved or sent.
+  cast: Set<Message<Int>> = Set(),
+}
+
+fn Network.new(weights: [Int], faulty: [Voter], seed: Int) -> Network {
+  var network = Network { voters: Voters(weights), hosts: Map(), faulty, rng: random.new(seed) }
+  for me in 0..weights.size {
+    if faulty.has(me) { continue }
+    network.hosts[me] = Host { node: Node.new(network.voters, me, 0, [], options) }
+    network.schedule(me, :start, 0)
+  }
+
+  network
+}
+
+fn Network.schedule(edit self, to: Voter, take event: Event<Int>, ticks: Int) {
+  @queue.push(Delivery { due: @now + ticks, to, event })
+}
+
+fn Network.transmit(edit self, from: Voter, to: Voter, take event: Event<Int>) {
+  if not @is_stormy {
+    @schedule(to, event, 1 + @rng.below(2))
+  } else if @cut_off != from and @cut_off != to and @rng.chance(0.85) {
+    @schedule(to, event, 1 + @rng.below(if @rng.chance(0.1) { 30 } else { 2 }))
+  }
+}
+
+fn Network.step(edit self) {
+  now = @now
+  if @rng.chance(0.2) { @cut_off = @rng.below(@voters.weights.size) }
+
+  var due = @queue.filter(delivery => delivery.due <= now)
+  @queue.retain(delivery => delivery.due > now)
+  @rng.shuffle(edit due)
+  for delivery in take due { @deliver(delivery.to, delivery.event) }
+
+  if now % 10 == 9 {
+    for me in @hosts.keys() { @send_again(me) }
+  }
+
+  @now += 1
+}
+
+fn Network.deliver(edit self, me: Voter, event: Event<Int>) {
+  output = @hosts[me].node.handle(event, value => value != invalid) catch rejection {
+    expect rejection is :too_early | :height_not_started
+    return
+  }
+
+  // A crash may come partway through the save, or between that and the rest.
+  if @is_stormy and not output.save.is_empty() and @rng.chance(0.08) {
+    @save(me, output.save[..@rng.below(output.save.size + 1)])
+    @restart(me)
+    return
+  }
+
+  @save(me, output.save)
+  @carry_out(me, output)
+}
+
+fn Network.save(edit self, me: Voter, messages: [Message<Int>]) {
+  @hosts[me].saved.extend(messages)
+  @cast.extend(messages)
+}
+
+fn Network.restart(edit self, me: Voter) {
+  edit host = @hosts[me]
+  host.node = Node.new(@voters, me, host.decisions.size, host.saved, options)
+  @queue.retain(delivery => delivery.to != me)
+  @schedule(me, :start, 1)
+}
+
+fn Network.carry_out(edit self, me: Voter, output: Output<Int>) {
+  for message in output.send {
+    @broadcast(me, message)
+    if @is_stormy { @lie_to(me, message) }
+  }
+
+  for timer in output.timers {
+    ticks = timer.delay.ms() / tick.ms()
+    @schedule(me, :timeout(timer), if @is_stormy { 1 + @rng.below(6) } else { ticks })
+    if @is_stormy and timer.stage == :proposal { @propose_falsely(me, timer.height, timer.round) }
+  }
+
+  if output.value_wanted is some(turn) { @schedule(me, :value(turn, 1 + @rng.below(1000)), 0) }
+
+  for evidence in output.evidence {
+    (first, second) = match evidence {
+      :double_vote(a, b) => (Message.vote(a), Message.vote(b))
+      :double_proposal(a, b) => (Message.proposal(a), Message.proposal(b))
+    }
+
+    expect @faulty.has(first.sender())
+      and @cast.has(first)
+      and @cast.has(second)
+      and evidence.is_conflict()
+  }
+
+  expect output.invalid_decision is none
+  if output.decision is some(decision) {
+    expect decision.height == @hosts[me].decisions.size
+    @hosts[me].decisions.push(decision)
+    @hosts[me].saved.clear()
+    @schedule(me, :start, 1)
+  }
+}
+
+fn Network.broadcast(edit self, me: Voter, message: Message<Int>) {
+  @cast.add(message)
+  for peer in @hosts.keys() {
+    if peer != me { @transmit(me, peer, :message(message)) }
+  }
+}
+
+fn Network.send_again(edit self, me: Voter) {
+  for message in @hosts[me].node.recent_messages() { @broadcast(me, message) }
+
+  for peer in @hosts.keys() {
+    height = @hosts[me].node.height_of(peer) else continue
+    decision = @hosts[me].decisions.get(height) else continue
+    @transmit(me, peer, :decision(decision))
+  }
+}
+
+// The liars mostly tell each voter that they agree with it, which is the surest way to split them.
+fn Network.lie_to(edit self, victim: Voter, message: Message<Int>) {
+  :vote(vote) = message else return
+  for liar in copy @faulty {
+    echo = Vote { ..vote, voter: liar }
+    if @rng.chance(0.85) { @whisper(victim, :vote(echo)) }
+    if @rng.chance(0.2) {
+      @whisper(victim, :vote(Vote { ..echo, value: @rng.below(3) }))
+    }
+
+    if @rng.chance(0.05) {
+      @whisper(victim, :vote(Vote { ..echo, round: vote.round + @rng.below(50) }))
+    }
+  }
+}
+
+fn Network.propose_falsely(edit self, victim: Voter, height: Int, round: Int) {
+  voter = @voters.proposer(height, round)
+  if not @faulty.has(voter) { return }
+
+  quorum_round = if round > 0 and @rng.chance(0.5) { some(@rng.below(round)) } else { none }
+  @whisper(victim, :proposal(Proposal { voter, height, round, value: @rng.below(3), quorum_round }))
+}
+
+fn Network.whisper(edit self, victim: Voter, message: Message<Int>) {
+  @cast.add(message)
+  @schedule(victim, :message(message), 1)
+}
+
+fn Network.has_quorum(
+  self,
+  votes: [Vote<Int>],
+  height: Int,
+  round: Int,
+  step: Step,
+  value: Int,
+) -> Bool {
+  var weight = 0
+  for voter, own in @voters.weights {
+    if votes.has(Vote { voter, height, round, step, value }) { weight += own }
+  }
+
+  3 * weight > 2 * @voters.weights.sum()
+}
+
+fn Network.is_split(self) -> Bool {
+  var values = Map<Int, Int>()
+  for _, host in @hosts {
+    for decision in host.decisions {
+      if values.get_or_insert(decision.height, decision.value) != decision.value { return true }
+    }
+  }
+
+  false
+}
+
+fn Network.check_rules(self) {
+  expect not @is_split()
+  for _, host in @hosts {
+    for decision in host.decisions {
+      expect decision.value != invalid
+      expect @has_quorum(decision.votes, decision.height, decision.round, :final, decision.value)
+    }
+  }
+
+  var votes = List<Vote<Int>>(), turns = Set<(Int, Int)>()
+  for message in @cast {
+    match message {
+      :vote(vote) => votes.push(vote)
+      :proposal(proposal) => if not @faulty.has(proposal.voter) {
+        expect turns.add((proposal.height, proposal.round))
+      }
+    }
+  }
+
+  for _, at_height in votes.group_by(vote => vote.height) {
+    for vote in at_height {
+      if not @faulty.has(vote.voter) { @check_vote(vote, at_height) }
+    }
+  }
+}
+
+fn Network.check_vote(self, vote: Vote<Int>, votes: [Vote<Int>]) {
+  own = votes.filter(other => other.voter == vote.voter)
+  expect own.count(other => other.round == vote.round and other.step == vote.step) == 1
+
+  value = vote.value else return
+  expect value != invalid
+  if vote.step == :final {
+    expect @has_quorum(votes, vote.height, vote.round, :preliminary, value)
+    return
+  }
+
+  for lock in own {
+    if lock.step == :final
+        and lock.round < vote.round
+        and lock.value is some(locked)
+        and locked != value {
+      newer = List.filled_by(vote.round - lock.round - 1, i => lock.round + 1 + i)
+      expect newer.any(round => @has_quorum(votes, vote.height, round, :preliminary, value))
+    }
+  }
+}
+
+// In the calm the liars fall silent, so the honest voters have to manage without their weight.
+fn weather_the_storm(weights: [Int], faulty: [Voter], seed: Int) {
+  var network = Network(weights, faulty, seed)
+  for _ in 0..150 { network.step() }
+
+  network.is_stormy = false
+  goal = (network.hosts.values().map(host => host.decisions.size).max() else panic("no hosts")) + 2
+  while network.hosts.any((_, host) => host.decisions.size < goal) {
+    expect network.now < 1000
+    network.step()
+  }
+
+  network.check_rules()
+}
+
+test "four equal voters with one liar keep every rule, and go on deciding" (seed: Int) {
+  set_time_limit(120s)
+  weather_the_storm([1, 1, 1, 1], [seed.floor_mod(4)], seed)
+}
+
+test "so do unequal voters, with liars just under a third" (seed: Int) {
+  set_time_limit(120s)
+  weather_the_storm([30, 20, 25, 13, 12, 0], [1, 3], seed)
+}
+
+test "so does an honest voter that's a quorum by itself" (seed: Int) {
+  set_time_limit(120s)
+  weather_the_storm([7, 2, 1], [1], seed)
+}
+
+// This shows that the storm is harsh enough to matter.
+test "liars with half the weight can split the honest voters" {
+  var splits = 0
+  for seed in 0..40 {
+    var network = Network([1, 1, 1, 1], [0, 3], seed)
+    while network.now < 150 and not network.is_split() { network.step() }
+    if network.is_split() { splits += 1 }
+  }
+
+  expect splits > 0
+}
