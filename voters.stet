@@ -57,7 +57,7 @@ pub fn Voters.is_over_a_third(self, weight: Int) -> Bool {
 }
 
 // The weight of the voters that pass a test.
-pub spec fn Voters.weight_where(self, passes: fn(Int) -> Bool) -> Int {
+pub spec fn Voters.weight_where(self, passes: fn(Voter) -> Bool) -> Int {
   range_list(0, @weights.size).sum(voter => if passes(voter) { @weights[voter] } else { 0 })
 }
 
@@ -95,9 +95,17 @@ pub fn Group.add(edit self, voters: Voters, voter: Voter) {
   )
 }
 
-pub proof fn same_weight(voters: Voters, a: fn(Int) -> Bool, b: fn(Int) -> Bool) {
+pub proof fn same_weight(voters: Voters, a: fn(Voter) -> Bool, b: fn(Voter) -> Bool) {
   require every voter in 0..voters.weights.size { a(voter) == b(voter) }
   claim voters.weight_where(a) == voters.weight_where(b)
+}
+
+pub proof fn more_weight(voters: Voters, few: fn(Voter) -> Bool, many: fn(Voter) -> Bool) {
+  require every voter in 0..voters.weights.size {
+    if few(voter) { many(voter) }
+  }
+
+  claim voters.weight_where(few) <= voters.weight_where(many)
 }
 
 // The voters own stretches of a circle, as long as their weights, and each turn moves a fixed

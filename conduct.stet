@@ -1,0 +1,118 @@
+// What it means to vote honestly, and why honest votes can't decide two values. None of this is
+// compiled.
+
+part proofs/conduct
+
+import ./messages { Decision, Message, Step, Vote }
+import ./voters { Height, Round, Voter, Voters, more_weight }
+
+// Every message that anyone has signed, whether honest or not, and whoever has received it.
+pub spec data History<V: Key + Copy + Owned> { messages: List<Message<V>> }
+
+pub spec fn History.has(self, vote: Vote<V>) -> Bool { @messages.has(:vote(vote)) }
+
+pub spec fn History.then(self, more: [Message<V>]) -> History<V> {
+  History { messages: @messages + more }
+}
+
+pub spec fn History.has_quorum(
+  self,
+  voters: Voters,
+  height: Height,
+  round: Round,
+  step: Step,
+  value: V?,
+) -> Bool {
+  3 * voters.weight_where(voter => @has(Vote { voter, height, round, step, value }))
+    > 2 * voters.weights.sum()
+}
+
+// The decision's votes are a quorum, and none of them is made up.
+pub spec fn History.supports(self, voters: Voters, decision: Decision<V>) -> Bool {
+  decision.has_support(voters) and every vote in decision.votes { @has(vote) }
+}
+
+pub spec fn History.is_honest(self, voters: Voters, voter: Voter) -> Bool {
+  @votes_once(voter) and @locks_on_quorums(voters, voter) and @keeps_locks(voters, voter)
+}
+
+// The voter has never cast two votes in one step of a round.
+pub spec fn History.votes_once(self, voter: Voter) -> Bool {
+  every a: Vote<V> {
+    every b: Vote<V> {
+      if @has(a)
+          and @has(b)
+          and a.voter == voter
+          and b.voter == voter
+          and a.height == b.height
+          and a.round == b.round
+          and a.step == b.step {
+        a.value == b.value
+      }
+    }
+  }
+}
+
+// It has given a final vote only to a value with a quorum of preliminary votes in that round.
+pub spec fn History.locks_on_quorums(self, voters: Voters, voter: Voter) -> Bool {
+  every lock: Vote<V> {
+    if @has(lock) and lock.voter == voter and locks(lock) {
+      @has_quorum(voters, lock.height, lock.round, :preliminary, lock.value)
+    }
+  }
+}
+
+// After a lock, it has backed another value only if that had a quorum in a round between the two.
+pub spec fn History.keeps_locks(self, voters: Voters, voter: Voter) -> Bool {
+  every lock: Vote<V> {
+    every vote: Vote<V> {
+      if @has(lock) and @has(vote) and lock.voter == voter and departs_from(vote, lock) {
+        any round: Round {
+          lock.round < round < vote.round
+            and @has_quorum(voters, vote.height, round, :preliminary, vote.value)
+        }
+      }
+    }
+  }
+}
+
+pub spec fn locks<V: Key + Copy + Owned>(vote: Vote<V>) -> Bool {
+  vote.step == :final and vote.value is not none
+}
+
+pub spec fn departs_from<V: Key + Copy + Owned>(vote: Vote<V>, lock: Vote<V>) -> Bool {
+  locks(lock)
+    and vote.voter == lock.voter
+    and vote.height == lock.height
+    and vote.round > lock.round
+    and vote.step == :preliminary
+    and vote.value is not none
+    and vote.value != lock.value
+}
+
+// All the voters are honest apart from the faulty ones, who have under a third of the weight.
+pub spec fn History.is_mostly_honest(self, voters: Voters, faulty: [Voter]) -> Bool {
+  3 * voters.weight_where(voter => faulty.has(voter)) < voters.weights.sum()
+    and every voter in 0..voters.weights.size { faulty.has(voter) or @is_honest(voters, voter) }
+}
+
+// Two decisions for one height are for the same value, whatever their rounds.
+pub proof fn decisions_agree<V: Key + Copy + Owned>(
+  history: History<V>,
+  voters: Voters,
+  faulty: [Voter],
+  a: Decision<V>,
+  b: Decision<V>,
+) {
+  require history.is_mostly_honest(voters, faulty)
+  require history.supports(voters, a), history.supports(voters, b), a.height == b.height
+  claim a.value == b.value
+
+  decision_has_quorums(history, voters, faulty, a)
+  decision_has_quorums(history, voters, faulty, b)
+  if a.round <= b.round {
+    no_later_rival(history, voters, faulty, a, b.round, b.value)
+  } else {
+    no_later_rival(history, voters, faulty, b, a.round, a.value)
+  }
+}
