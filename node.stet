@@ -407,14 +407,8 @@ fn Node.send(edit self, message: Message<V>, edit output: Output<V>) {
 
 // The quorum may be from any round of this height.
 fn Node.decide(edit self, is_valid: fn(V) -> Bool, edit output: Output<V>) {
-  height = @safety.height
-  backed = @safety.tally.newest_quorum(height, :final) else return
-  votes = @safety.tally.votes_for(Choice.behind(backed, height, :final))
-  @conclude(
-    Decision { height, round: backed.round, value: backed.value, votes },
-    is_valid,
-    edit output,
-  )
+  decision = @safety.tally.decision(@safety.height) else return
+  @conclude(decision, is_valid, edit output)
 }
 
 fn Node.conclude(

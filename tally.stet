@@ -1,7 +1,8 @@
 // Counts the votes, and notices quorums and double votes.
 
-import ./messages { Evidence, Step, Vote }
-import ./voters { Group, Height, Round, Voter, Voters }
+import ./conduct { History }
+import ./messages { Decision, Evidence, Step, Vote }
+import ./voters { Group, Height, Round, Voter, Voters, more_weight }
 
 // What a vote is for, whoever casts it.
 pub data Choice<V: Key + Copy + Owned> { height: Height, round: Round, step: Step, value: V? }
@@ -40,8 +41,17 @@ pub type Tally<V: Key + Copy + Owned> {
   ballots: Map<Ballot, Cast<V>>,
   newest: Map<(Height, Step), Backed<V>>,
 }
+  claim every _, group in @backers { group.adds_up(@voters) }
+  claim every vote: Vote<V> {
+    if @has(vote) { @voters.has(vote.voter) }
+  }
+  claim every ballot, cast in @ballots { @has(ballot.vote_for(cast.first_value)) }
+  claim every key, backed in @newest { @has_quorum(Choice.behind(backed, key.0, key.1)) }
 
 pub fn Tally.new(take voters: Voters) -> Tally<V> {
+  claim identical(result.voters, old voters)
+  claim every vote: Vote<V> { not result.has(vote) }
+
   Tally { voters, backers: Map(), ballots: Map(), newest: Map() }
 }
 
@@ -55,10 +65,41 @@ pub fn Tally.has_quorum(self, choice: Choice<V>) -> Bool {
 
 // The value with a quorum in the latest round that has one in this step.
 pub fn Tally.newest_quorum(self, height: Height, step: Step) -> Backed<V>? {
+  claim if result is some(backed) { @has_quorum(Choice.behind(backed, height, step)) }
+
   try @newest.get((height, step))
 }
 
+// The value with a quorum of final votes at this height, along with those votes.
+pub fn Tally.decision(self, height: Height) -> Decision<V>? {
+  claim if result is some(decision) {
+    decision.height == height
+      and decision.has_support(@voters)
+      and every vote in decision.votes { @has(vote) }
+  }
+
+  backed = try @newest_quorum(height, :final)
+  choice = Choice.behind(backed, height, :final)
+  votes = @votes_for(choice)
+  proof @quorum_is_held(choice)
+  prove every voter in 0..@voters.weights.size {
+    if @has(choice.cast_by(voter)) { votes.has(choice.cast_by(voter)) }
+  }
+
+  proof more_weight(
+    @voters,
+    voter => @has(choice.cast_by(voter)),
+    voter => any vote in votes { vote.voter == voter },
+  )
+  Decision { height, round: backed.round, value: backed.value, votes }
+}
+
 pub fn Tally.votes_for(self, choice: Choice<V>) -> List<Vote<V>> {
+  claim every vote in result { @has(vote) and Choice.of(vote) == choice }
+  claim every voter: Voter {
+    if @has(choice.cast_by(voter)) { result.has(choice.cast_by(voter)) }
+  }
+
   group = @backers.get(choice) else return []
   group.members.keys().map(voter => choice.cast_by(voter))
 }
@@ -76,21 +117,30 @@ pub fn Tally.votes_since(self, height: Height, round: Round) -> List<Vote<V>> {
 // any further vote of its counts only for a value that has a backer already. A real quorum has.
 pub fn Tally.add(edit self, vote: Vote<V>) -> Evidence<V>? {
   require @voters.has(vote.voter)
+  claim every other: Vote<V> { other == vote or @has(other) == (old self).has(other) }
+  claim if result is some(evidence) {
+    evidence.is_conflict()
+      and evidence is :double_vote(first, second)
+      and (old self).has(first)
+      and second == vote
+  }
 
-  edit cast = @ballots.get_or_insert(Ballot.of(vote), Cast { first_value: vote.value })
+  ballot = Ballot.of(vote)
+  cast = @ballots.get(ballot) else Cast { first_value: vote.value }
   if cast.is_exposed {
     if @backers.has(Choice.of(vote)) { @count(vote) }
     return none
   }
 
-  first = Ballot.of(vote).vote_for(cast.first_value)
-  cast.is_exposed = first != vote
+  first = ballot.vote_for(cast.first_value)
   @count(vote)
+  @ballots[ballot] = Cast { first_value: first.value, is_exposed: first != vote }
   if first == vote { none } else { :double_vote(first, vote) }
 }
 
 fn Tally.count(edit self, vote: Vote<V>) {
   require @voters.has(vote.voter)
+  claim every other: Vote<V> { @has(other) == (other == vote or (old self).has(other)) }
 
   edit group = @backers.get_or_insert(Choice.of(vote), Group())
   group.add(@voters, vote.voter)
@@ -102,7 +152,39 @@ fn Tally.count(edit self, vote: Vote<V>) {
 }
 
 pub fn Tally.forget_before(edit self, height: Height) {
+  claim every vote: Vote<V> {
+    @has(vote) == ((old self).has(vote) and vote.height >= height)
+  }
+
   @backers.retain((choice, _) => choice.height >= height)
   @ballots.retain((ballot, _) => ballot.height >= height)
   @newest.retain((key, _) => key.0 >= height)
+}
+
+// The tally holds no vote that wasn't really cast.
+pub spec fn Tally.is_within(self, history: History<V>) -> Bool {
+  every vote: Vote<V> {
+    if @has(vote) { history.has(vote) }
+  }
+}
+
+proof fn Tally.quorum_is_held(self, choice: Choice<V>) {
+  require @has_quorum(choice)
+  claim 3 * @voters.weight_where(voter => @has(choice.cast_by(voter))) > 2 * @voters.weights.sum()
+
+  if @backers.get(choice) is some(group) {
+    more_weight(@voters, voter => group.members.has(voter), voter => @has(choice.cast_by(voter)))
+  }
+}
+
+pub proof fn Tally.quorum_is_real(self, history: History<V>, choice: Choice<V>) {
+  require @is_within(history), @has_quorum(choice)
+  claim history.has_quorum(@voters, choice.height, choice.round, choice.step, choice.value)
+
+  @quorum_is_held(choice)
+  more_weight(
+    @voters,
+    voter => @has(choice.cast_by(voter)),
+    voter => history.has(choice.cast_by(voter)),
+  )
 }

@@ -70,7 +70,12 @@ pub fn Voters.proposer(self, height: Height, round: Round) -> Voter {
 // Some of the voters, with a running total of their weight.
 pub type Group { pub readonly members: Set<Voter> = Set(), pub readonly weight: Int = 0 }
 
-pub fn Group.new() -> Group { Group {} }
+pub fn Group.new() -> Group {
+  claim result.members.is_empty()
+  claim every voters: Voters { result.adds_up(voters) }
+
+  Group {}
+}
 
 pub spec fn Group.adds_up(self, voters: Voters) -> Bool {
   @weight == voters.weight_where(voter => @members.has(voter))
@@ -84,6 +89,7 @@ pub fn Group.add(edit self, voters: Voters, voter: Voter) {
   }
 
   claim if (old self).adds_up(voters) { @adds_up(voters) }
+  claim @weight >= old @weight
 
   spec before = @members
   if @members.add(voter) { @weight += voters.weights[voter] }
