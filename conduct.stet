@@ -90,6 +90,44 @@ pub spec fn departs_from<V: Key + Copy + Owned>(vote: Vote<V>, lock: Vote<V>) ->
     and vote.value != lock.value
 }
 
+// The later history has all of the earlier one, and no more of this voter's votes.
+pub spec fn History.grows_without(self, voter: Voter, later: History<V>) -> Bool {
+  every vote: Vote<V> {
+    (if @has(vote) { later.has(vote) })
+      and if later.has(vote) and vote.voter == voter { @has(vote) }
+  }
+}
+
+pub proof fn History.quorums_last(self, later: History<V>, voters: Voters) {
+  require every vote: Vote<V> {
+    if @has(vote) { later.has(vote) }
+  }
+
+  claim every height: Height {
+    every round: Round {
+      every value: V? {
+        if @has_quorum(voters, height, round, :preliminary, value) {
+          later.has_quorum(voters, height, round, :preliminary, value)
+        }
+      }
+    }
+  } by {
+    more_weight(
+      voters,
+      voter => @has(Vote { voter, height, round, step: :preliminary, value }),
+      voter => later.has(Vote { voter, height, round, step: :preliminary, value }),
+    )
+  }
+}
+
+// Nothing that the others do can make a voter dishonest.
+pub proof fn History.stays_honest(self, later: History<V>, voters: Voters, voter: Voter) {
+  require @is_honest(voters, voter), @grows_without(voter, later)
+  claim later.is_honest(voters, voter)
+
+  @quorums_last(later, voters)
+}
+
 // All the voters are honest apart from the faulty ones, who have under a third of the weight.
 pub spec fn History.is_mostly_honest(self, voters: Voters, faulty: [Voter]) -> Bool {
   3 * voters.weight_where(voter => faulty.has(voter)) < voters.weights.sum()

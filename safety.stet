@@ -1,6 +1,9 @@
 // The part of a node that agreement rests on: the votes that it has seen, the votes that it has
 // cast, and its lock. The rest of the node only chooses when to vote.
 
+part proofs/safety
+
+import ./conduct { History, departs_from, locks }
 import ./messages { Evidence, Step, Vote }
 import ./tally { Backed, Choice, Tally }
 import ./voters { Height, Round, Voter, Voters }
@@ -25,6 +28,9 @@ pub fn Safety.new(take voters: Voters, me: Voter, height: Height) -> Safety<V> {
 // Counts another voter's vote.
 pub fn Safety.hear(edit self, vote: Vote<V>) -> Evidence<V>? {
   require @tally.voters.has(vote.voter)
+  claim every history: History<V> {
+    if (old self).fits(history) and history.has(vote) { @fits(history) }
+  }
 
   @tally.add(vote)
 }
@@ -65,6 +71,14 @@ pub fn Safety.may_back(self, value: V, quorum_round: Round?) -> Bool {
 pub fn Safety.cast_preliminary(edit self, value: V?, quorum_round: Round?) -> Vote<V> {
   require @voted is none
   require if value is some(backed) { @may_back(backed, quorum_round) } else { true }
+  claim result == Vote { voter: @me, height: @height, round: @round, step: :preliminary, value }
+  claim every history: History<V> {
+    if (old self).fits(history) { @fits(history.then([:vote(result)])) }
+  } by {
+    if (old self).fits(history) {
+      (old self).preliminary_is_honest(history, result, quorum_round)
+    }
+  }
 
   @cast(:preliminary, value)
 }
@@ -73,6 +87,12 @@ pub fn Safety.cast_preliminary(edit self, value: V?, quorum_round: Round?) -> Vo
 pub fn Safety.cast_final(edit self, value: V?) -> Vote<V> {
   require @voted == :preliminary
   require value is none or @has_seen_quorum(@round, value)
+  claim result == Vote { voter: @me, height: @height, round: @round, step: :final, value }
+  claim every history: History<V> {
+    if (old self).fits(history) { @fits(history.then([:vote(result)])) }
+  } by {
+    if (old self).fits(history) { (old self).final_is_honest(history, result) }
+  }
 
   if value is some(backed) { @lock = Backed { round: @round, value: backed } }
   @cast(:final, value)
@@ -87,6 +107,9 @@ fn Safety.cast(edit self, step: Step, value: V?) -> Vote<V> {
 
 pub fn Safety.enter_round(edit self, round: Round) {
   require round > @round
+  claim every history: History<V> {
+    if (old self).fits(history) { @fits(history) }
+  }
 
   @round = round
   @voted = none
@@ -94,9 +117,37 @@ pub fn Safety.enter_round(edit self, round: Round) {
 
 // The height that has just ended stays in the tally, since a double vote often arrives late.
 pub fn Safety.enter_next_height(edit self) {
+  claim every history: History<V> {
+    if (old self).fits(history) { @fits(history) }
+  }
+
   @tally.forget_before(@height)
   @height += 1
   @round = 0
   @voted = none
   @lock = none
+}
+
+// This voter has been honest so far, and remembers enough of the history to stay so.
+pub spec fn Safety.fits(self, history: History<V>) -> Bool {
+  history.is_honest(@tally.voters, @me) and @knows_only(history) and every vote: Vote<V> {
+    if history.has(vote) and vote.voter == @me { @is_bound_by(vote) }
+  }
+}
+
+// Neither the tally nor the lock has anything that didn't happen.
+pub spec fn Safety.knows_only(self, history: History<V>) -> Bool {
+  @tally.is_within(history)
+    and if @lock is some(lock) {
+      history.has(Choice.behind(lock, @height, :final).cast_by(@me))
+    }
+}
+
+// It's past the step in which it cast this vote, and its lock is no older than the vote's.
+pub spec fn Safety.is_bound_by(self, vote: Vote<V>) -> Bool {
+  if vote.height != @height { return vote.height < @height }
+
+  is_past =
+    vote.round < @round or (vote.round == @round and (@voted == :final or @voted == vote.step))
+  is_past and if locks(vote) { @lock is some(lock) and lock.round >= vote.round }
 }
