@@ -3,7 +3,7 @@
 
 part proofs/conduct
 
-import ./messages { Decision, Message, Step, Vote }
+import ./messages { Decision, Evidence, Message, Step, Vote }
 import ./voters { Height, Round, Voter, Voters, more_weight }
 
 // Every message that anyone has signed, whether honest or not, and whoever has received it.
@@ -30,6 +30,11 @@ pub spec fn History.has_quorum(
 // The decision's votes are a quorum, and none of them is made up.
 pub spec fn History.supports(self, voters: Voters, decision: Decision<V>) -> Bool {
   decision.has_support(voters) and every vote in decision.votes { @has(vote) }
+}
+
+// A double vote really happened. This says nothing about a double proposal.
+pub spec fn History.shows(self, evidence: Evidence<V>) -> Bool {
+  if evidence is :double_vote(a, b) { evidence.is_conflict() and @has(a) and @has(b) }
 }
 
 pub spec fn History.is_honest(self, voters: Voters, voter: Voter) -> Bool {

@@ -1,5 +1,6 @@
 // One voter's side of the protocol. It does no input or output, and never reads the clock.
 
+import ./conduct { History }
 import ./messages { Decision, Evidence, Message, Proposal, Vote }
 import ./progress { Place, Progress, Stage }
 import ./safety { Safety }
@@ -123,10 +124,26 @@ pub fn Node.new(
   saved: [Message<V>],
   options: Options = Options {},
 ) -> Node<V> fails BadStart {
+  claim if succeeds { result.me() == me and identical(result.voters(), old voters) }
+  claim every history: History<V> {
+    if succeeds and history.is_honest(old voters, me) and is_complete(saved, history, me, height) {
+      result.fits(history)
+    }
+  }
+
   if not voters.has(me) { fail :unknown_voter(me) }
 
   var node = Node<V> { safety: Safety.new(voters, me, height), options }
-  for message in saved {
+  for at, message in saved {
+    invariant node.height() == height
+    invariant every history: History<V> {
+      if is_complete(saved, history, me, height) { node.safety.knows_only(history) }
+    }
+
+    invariant every vote: Vote<V> {
+      if saved[..at].has(:vote(vote)) and vote.voter == me { node.safety.is_bound_by(vote) }
+    }
+
     // Going on would have it vote at that height again, with no memory of the first time.
     if message.height() > height { fail :saved_at_later_height(message.height()) }
     if message.height() == height { node.restore(message) }
@@ -144,6 +161,10 @@ fn Node.restore(edit self, message: Message<V>) fails BadStart {
     :vote(vote) => @safety.restore(vote)
   }
 }
+
+pub fn Node.voters(self) -> read Voters { @safety.tally.voters }
+
+pub fn Node.me(self) -> Voter { @safety.me }
 
 pub fn Node.height(self) -> Height { @safety.height }
 
@@ -186,10 +207,18 @@ fn Node.turn(self) -> Turn { Turn { height: @safety.height, round: @safety.round
 // :start and the next decision, and may be asked about the same value several times.
 pub fn Node.handle(edit self, event: Event<V>, is_valid: fn(V) -> Bool) -> Output<V>
     fails Rejection {
+  claim if fails { identical(self, old self) }
+  claim @me() == (old self).me() and identical(@voters(), (old self).voters())
+  claim every history: History<V> {
+    if succeeds and (old self).fits(history) and event.is_authentic(history) {
+      @is_faithful(history, result)
+    }
+  }
+
   var output = Output<V> {}
   match event {
     :start => @is_started = true
-    :message(message) => if @receive(message) is some(evidence) { output.evidence.push(evidence) }
+    :message(message) => @receive(message, edit output)
     :decision(decision) => @catch_up(decision, is_valid, edit output)
     :timeout(timer) => @time_out(timer, edit output)
     :value(turn, value) => if turn == @turn() and @owes_proposal() {
@@ -202,12 +231,19 @@ pub fn Node.handle(edit self, event: Event<V>, is_valid: fn(V) -> Bool) -> Outpu
   output
 }
 
-fn Node.receive(edit self, message: Message<V>) -> Evidence<V>? fails Rejection {
+fn Node.receive(edit self, message: Message<V>, edit output: Output<V>) fails Rejection {
+  claim if fails { identical(self, old self) }
+  claim every history: History<V> {
+    if (old self).is_faithful(history, old output) and history.messages.has(message) {
+      @is_faithful(history, output)
+    }
+  }
+
   if malformed(@safety.tally.voters, message) is some(rejection) { fail rejection }
-  if @holds(message) { return none }
+  if @holds(message) { return }
   if @is_stale(message) {
     @note_progress(message)  // This is how a voter that's behind gets noticed.
-    return none
+    return
   }
 
   if message.sender() == @safety.me { fail :not_sent_by_me }
@@ -215,9 +251,22 @@ fn Node.receive(edit self, message: Message<V>) -> Evidence<V>? fails Rejection 
 
   @note_progress(message)
   match message {
-    :proposal(proposal) => @add_proposal(proposal)
-    :vote(vote) => @safety.hear(vote)
+    :proposal(proposal) => if @add_proposal(proposal) is some(evidence) {
+      output.evidence.push(evidence)
+    }
+    :vote(vote) => @hear(vote, edit output)
   }
+}
+
+fn Node.hear(edit self, vote: Vote<V>, edit output: Output<V>) {
+  require @voters().has(vote.voter)
+  claim every history: History<V> {
+    if (old self).is_faithful(history, old output) and history.has(vote) {
+      @is_faithful(history, output)
+    }
+  }
+
+  if @safety.hear(vote) is some(evidence) { output.evidence.push(evidence) }
 }
 
 fn malformed<V: Key + Copy + Owned>(voters: Voters, message: Message<V>) -> Rejection? {
@@ -274,14 +323,27 @@ fn Node.add_proposal(edit self, proposal: Proposal<V>) -> Evidence<V>? {
 
 fn Node.catch_up(edit self, decision: Decision<V>, is_valid: fn(V) -> Bool, edit output: Output<V>)
     fails Rejection {
+  claim if fails { identical(self, old self) }
+  claim every history: History<V> {
+    if (old self).is_faithful(history, old output)
+        and decision.votes.all(vote => history.has(vote)) {
+      @is_faithful(history, output)
+    }
+  }
+
   if decision.height < @safety.height { return }
   if decision.height > @safety.height or not @is_started { fail :height_not_started }
   if not decision.is_supported(@safety.tally.voters) { fail :unsupported_decision }
 
   for vote in decision.votes {
-    if vote.voter != @safety.me and @safety.hear(vote) is some(evidence) {
-      output.evidence.push(evidence)
+    invariant every history: History<V> {
+      if (old self).is_faithful(history, old output)
+          and decision.votes.all(each => history.has(each)) {
+        @is_faithful(history, output)
+      }
     }
+
+    if vote.voter != @safety.me { @hear(vote, edit output) }
   }
 
   @conclude(decision, is_valid, edit output)
@@ -300,6 +362,10 @@ fn Node.time_out(edit self, timer: Timer, edit output: Output<V>) {
 
 // Does all that has become possible. No step makes an earlier one possible, apart from a decision.
 fn Node.advance(edit self, is_valid: fn(V) -> Bool, edit output: Output<V>) {
+  claim every history: History<V> {
+    if (old self).is_faithful(history, old output) { @is_faithful(history, output) }
+  }
+
   @decide(is_valid, edit output)
   if not @is_started { return }
 
@@ -341,6 +407,14 @@ fn Node.owes_proposal(self) -> Bool {
 }
 
 fn Node.propose(edit self, value: V, quorum_round: Round?, edit output: Output<V>) {
+  claim every history: History<V> {
+    if (old self).is_faithful(history, old output) { @is_faithful(history, output) }
+  } by {
+    if (old self).is_faithful(history, old output) {
+      @safety.still_fits(history.then((old output).send), history.then(output.send))
+    }
+  }
+
   proposal = Proposal {
     voter: @safety.me,
     height: @safety.height,
@@ -381,16 +455,28 @@ fn Node.answer_quorum(edit self, is_valid: fn(V) -> Bool, edit output: Output<V>
 }
 
 fn Node.cast_preliminary(edit self, value: V?, quorum_round: Round?, edit output: Output<V>) {
+  claim every history: History<V> {
+    if (old self).is_faithful(history, old output) { @is_faithful(history, output) }
+  }
+
   vote = @safety.cast_preliminary(value, quorum_round)
   @send(:vote(vote), edit output)
 }
 
 fn Node.cast_final(edit self, value: V?, edit output: Output<V>) {
+  claim every history: History<V> {
+    if (old self).is_faithful(history, old output) { @is_faithful(history, output) }
+  }
+
   // The quorum behind a lock is saved too. After a restart it may be the only copy that's left, and
   // voters with older locks need to see it.
   if value is not none {
     quorum = Choice { height: @safety.height, round: @safety.round, step: :preliminary, value }
     for backer in @safety.tally.votes_for(quorum) {
+      invariant every history: History<V> {
+        if @is_faithful(history, old output) { @is_faithful(history, output) }
+      }
+
       if backer.voter != @safety.me { output.save.push(:vote(backer)) }
     }
   }
@@ -407,6 +493,10 @@ fn Node.send(edit self, message: Message<V>, edit output: Output<V>) {
 
 // The quorum may be from any round of this height.
 fn Node.decide(edit self, is_valid: fn(V) -> Bool, edit output: Output<V>) {
+  claim every history: History<V> {
+    if (old self).is_faithful(history, old output) { @is_faithful(history, output) }
+  }
+
   decision = @safety.tally.decision(@safety.height) else return
   @conclude(decision, is_valid, edit output)
 }
@@ -417,6 +507,13 @@ fn Node.conclude(
   is_valid: fn(V) -> Bool,
   edit output: Output<V>,
 ) {
+  claim every history: History<V> {
+    if (old self).is_faithful(history, old output)
+        and history.then((old output).send).supports((old self).voters(), old decision) {
+      @is_faithful(history, output)
+    }
+  }
+
   if not is_valid(decision.value) {
     output.invalid_decision = decision
     return
@@ -449,4 +546,46 @@ fn Node.set_timer(edit self, stage: Stage, edit output: Output<V>) {
   delay = base + @options.timeout_growth * @safety.round
   @timed.add(stage)
   output.timers.push(Timer { height: @safety.height, round: @safety.round, stage, delay })
+}
+
+// The claims above are written in these terms. proved.stet puts them together for a whole network.
+
+// This voter has been honest so far, and remembers enough of the history to stay so.
+internal spec fn Node.fits(self, history: History<V>) -> Bool { @safety.fits(history) }
+
+// It still fits once the output has been sent, and the output makes nothing up.
+internal spec fn Node.is_faithful(self, history: History<V>, output: Output<V>) -> Bool {
+  later = history.then(output.send)
+  @fits(later)
+    and (every message in output.send { message.sender() == @me() and output.save.has(message) })
+    and (every message in output.save {
+      if message is :vote(vote) { later.has(vote) }
+    })
+    and (every evidence in output.evidence { later.shows(evidence) })
+    and if output.decision is some(decision) { later.supports(@voters(), decision) }
+}
+
+// Nothing in the event is forged.
+internal spec fn Event.is_authentic(self, history: History<V>) -> Bool {
+  match self {
+    :message(message) => history.messages.has(message)
+    :decision(decision) => every vote in decision.votes { history.has(vote) }
+    :start | :timeout(_) | :value(_, _) => true
+  }
+}
+
+// The saved votes are real, and include all of this voter's own from that height on.
+internal spec fn is_complete<V: Key + Copy + Owned>(
+  saved: [Message<V>],
+  history: History<V>,
+  me: Voter,
+  height: Height,
+) -> Bool {
+  every vote: Vote<V> {
+    if saved.has(:vote(vote)) {
+      history.has(vote)
+    } else {
+      not (history.has(vote) and vote.voter == me and vote.height >= height)
+    }
+  }
 }

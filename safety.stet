@@ -29,7 +29,9 @@ pub fn Safety.new(take voters: Voters, me: Voter, height: Height) -> Safety<V> {
 pub fn Safety.hear(edit self, vote: Vote<V>) -> Evidence<V>? {
   require @tally.voters.has(vote.voter)
   claim every history: History<V> {
-    if (old self).fits(history) and history.has(vote) { @fits(history) }
+    if (old self).fits(history) and history.has(vote) {
+      @fits(history) and if result is some(evidence) { history.shows(evidence) }
+    }
   }
 
   @tally.add(vote)
@@ -39,6 +41,14 @@ pub fn Safety.hear(edit self, vote: Vote<V>) -> Evidence<V>? {
 // before.
 pub fn Safety.restore(edit self, vote: Vote<V>) {
   require @tally.voters.has(vote.voter) and vote.height == @height
+  claim if vote.voter == @me { @is_bound_by(vote) }
+  claim every other: Vote<V> {
+    if (old self).is_bound_by(other) { @is_bound_by(other) }
+  }
+
+  claim every history: History<V> {
+    if (old self).knows_only(history) and history.has(vote) { @knows_only(history) }
+  }
 
   _ = @tally.add(vote)
   if vote.voter != @me { return }
@@ -133,6 +143,14 @@ pub spec fn Safety.fits(self, history: History<V>) -> Bool {
   history.is_honest(@tally.voters, @me) and @knows_only(history) and every vote: Vote<V> {
     if history.has(vote) and vote.voter == @me { @is_bound_by(vote) }
   }
+}
+
+// Nothing that the others do, and no proposal, can change that.
+pub proof fn Safety.still_fits(self, history: History<V>, later: History<V>) {
+  require @fits(history), history.grows_without(@me, later)
+  claim @fits(later)
+
+  history.stays_honest(later, @tally.voters, @me)
 }
 
 // Neither the tally nor the lock has anything that didn't happen.
