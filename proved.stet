@@ -1,0 +1,129 @@
+// Real nodes on a network that an enemy controls. This file is only here for its proofs, and the
+// package's users can't import it.
+//
+// The enemy calls the methods below, as often and in whatever order it likes. So it loses, repeats
+// and reorders messages, fires any timer, picks the values and each answer of the validity test,
+// crashes nodes, and signs anything for the faulty voters. It can't forge an honest voter's
+// signature, or lose what has been saved.
+
+import ./conduct { History, decisions_agree }
+import ./messages { Decision, Message, Vote }
+import ./node { Event, Node, is_complete }
+import ./voters { Height, Voter, Voters }
+
+data Host { node: Node<Int>? = none, disk: List<Message<Int>> = [] }
+
+pub type Network {
+  voters: Voters,
+  faulty: List<Voter>,
+  hosts: List<Host>,
+  signed: List<Message<Int>>,
+  // Every decision that an honest voter has made.
+  decisions: List<Decision<Int>>,
+}
+  claim every voter, host in @hosts {
+    @faulty.has(voter) or host.is_sound(@history(), @voters, voter)
+  }
+  claim @hosts.size == @voters.weights.size
+  claim every decision in @decisions { @history().supports(@voters, decision) }
+
+spec fn Network.history(self) -> History<Int> { History { messages: @signed } }
+
+spec fn Host.is_sound(self, history: History<Int>, voters: Voters, me: Voter) -> Bool {
+  history.is_honest(voters, me)
+    and is_complete(@disk, history, me, 0)
+    and if @node is some(running) {
+      running.me() == me and identical(running.voters(), voters) and running.fits(history)
+    }
+}
+
+// With under a third of the weight faulty, honest voters never decide differently.
+pub proof fn Network.never_splits(self, a: Decision<Int>, b: Decision<Int>) {
+  require 3 * @voters.weight_where(voter => @faulty.has(voter)) < @voters.weights.sum()
+  require @decisions.has(a), @decisions.has(b), a.height == b.height
+  claim a.value == b.value
+
+  prove every voter in 0..@hosts.size {
+    @faulty.has(voter) or @hosts[voter].is_sound(@history(), @voters, voter)
+  }
+
+  decisions_agree(@history(), @voters, @faulty, a, b)
+}
+
+pub fn Network.new(take voters: Voters, faulty: [Voter]) -> Network {
+  hosts = List.filled(voters.weights.size, Host {})
+  Network { voters, faulty, hosts, signed: [], decisions: [] }
+}
+
+// Boots a node, or crashes and reboots it. It may start at any height, and is given only what it
+// saved from there on. A crash before an output is saved is a restart without that event.
+pub fn Network.restart(edit self, me: Voter, height: Height) {
+  if me >= @hosts.size or @faulty.has(me) { return }
+
+  saved = @hosts[me].disk.filter(message => message.height() >= height)
+  prove @hosts[me].is_sound(@history(), @voters, me)
+  prove is_complete(saved, @history(), me, height)
+  rebooted = Node.new(@voters, me, height, saved) catch _ { return }
+  @hosts[me].node = rebooted
+}
+
+pub fn Network.sign_for_faulty(edit self, message: Message<Int>) {
+  if not @faulty.has(message.sender()) { return }
+
+  spec before = @history()
+  spec later = before.then([message])
+  prove every voter, host in @hosts {
+    @faulty.has(voter) or host.is_sound(later, @voters, voter)
+  } by {
+    if not @faulty.has(voter) { host.stays_sound(before, later, @voters, voter) }
+  }
+
+  @signed.push(message)
+}
+
+pub fn Network.deliver(edit self, me: Voter, event: Event<Int>, valid_values: [Int]) {
+  if me >= @hosts.size or @faulty.has(me) or is_forged(event, @signed) { return }
+
+  spec before = @history()
+  prove @hosts[me].is_sound(before, @voters, me) and event.is_authentic(before)
+  var running = copy @hosts[me].node else return
+  output = running.handle(event, value => valid_values.has(value)) catch _ { return }
+
+  spec later = before.then(output.send)
+  prove running.is_faithful(before, output)
+  prove every voter, host in @hosts {
+    voter == me or @faulty.has(voter) or host.is_sound(later, @voters, voter)
+  } by {
+    if voter != me and not @faulty.has(voter) { host.stays_sound(before, later, @voters, voter) }
+  }
+
+  host = Host { node: running, disk: @hosts[me].disk + output.save }
+  prove is_complete(host.disk, later, me, 0)
+  prove host.is_sound(later, @voters, me)
+  @hosts[me] = host
+  @signed.extend(output.send)
+  if output.decision is some(decision) { @decisions.push(decision) }
+}
+
+fn is_forged(event: Event<Int>, signed: [Message<Int>]) -> Bool {
+  claim result == not event.is_authentic(History { messages: signed })
+
+  match event {
+    :message(message) => not signed.has(message)
+    :decision(decision) => decision.votes.any(vote => not signed.has(:vote(vote)))
+    :start | :timeout(_) | :value(_, _) => false
+  }
+}
+
+proof fn Host.stays_sound(
+  self,
+  history: History<Int>,
+  later: History<Int>,
+  voters: Voters,
+  me: Voter,
+) {
+  require @is_sound(history, voters, me), history.grows_without(me, later)
+  claim @is_sound(later, voters, me)
+
+  history.stays_honest(later, voters, me)
+}

@@ -1,0 +1,21 @@
+// The proof would be empty if this network could never decide anything.
+test "the proof's network decides, with a faulty voter's help" {
+  var network = Network(Voters([1, 1, 1, 1]), [3])
+  for me in 0..3 {
+    network.restart(me, 0)
+    network.deliver(me, :start, [7])
+  }
+
+  network.deliver(0, :value(node.Turn { height: 0, round: 0 }, 7), [7])
+  for step in messages.Step.all {
+    network.sign_for_faulty(:vote(Vote { voter: 3, height: 0, round: 0, step, value: 7 }))
+  }
+
+  for _ in 0..3 {
+    for message in copy network.signed {
+      for me in 0..2 { network.deliver(me, :message(message), [7]) }
+    }
+  }
+
+  expect network.decisions.map(decision => decision.value) == [7, 7]
+}
