@@ -208,6 +208,7 @@ fn Node.turn(self) -> Turn { Turn { height: @safety.height, round: @safety.round
 pub fn Node.handle(edit self, event: Event<V>, is_valid: fn(V) -> Bool) -> Output<V>
     fails Rejection {
   claim if fails { identical(self, old self) }
+  claim if succeeds { result.passes(is_valid) }
   claim @me() == (old self).me() and identical(@voters(), (old self).voters())
   claim every history: History<V> {
     if succeeds and (old self).fits(history) and event.is_authentic(history) {
@@ -350,6 +351,11 @@ fn Node.catch_up(edit self, decision: Decision<V>, is_valid: fn(V) -> Bool, edit
 }
 
 fn Node.time_out(edit self, timer: Timer, edit output: Output<V>) {
+  claim output.only_adds_votes_for(none, old output)
+  claim every history: History<V> {
+    if (old self).is_faithful(history, old output) { @is_faithful(history, output) }
+  }
+
   if not @is_started or timer.height != @safety.height or timer.round != @safety.round { return }
 
   match timer.stage {
@@ -362,6 +368,7 @@ fn Node.time_out(edit self, timer: Timer, edit output: Output<V>) {
 
 // Does all that has become possible. No step makes an earlier one possible, apart from a decision.
 fn Node.advance(edit self, is_valid: fn(V) -> Bool, edit output: Output<V>) {
+  claim if (old output).passes(is_valid) { output.passes(is_valid) }
   claim every history: History<V> {
     if (old self).is_faithful(history, old output) { @is_faithful(history, output) }
   }
@@ -388,6 +395,11 @@ fn Node.enter_round(edit self, round: Round) {
 }
 
 fn Node.open_round(edit self, is_valid: fn(V) -> Bool, edit output: Output<V>) {
+  claim if (old output).passes(is_valid) { output.passes(is_valid) }
+  claim every history: History<V> {
+    if (old self).is_faithful(history, old output) { @is_faithful(history, output) }
+  }
+
   @set_timer(:proposal, edit output)
   if not @owes_proposal() { return }
 
@@ -429,6 +441,10 @@ fn Node.propose(edit self, value: V, quorum_round: Round?, edit output: Output<V
 
 fn Node.answer_proposal(edit self, is_valid: fn(V) -> Bool, edit output: Output<V>) {
   require @safety.voted is none
+  claim if (old output).passes(is_valid) { output.passes(is_valid) }
+  claim every history: History<V> {
+    if (old self).is_faithful(history, old output) { @is_faithful(history, output) }
+  }
 
   offer = @offers.get(@turn()) else return
   value = offer.proposal.value
@@ -445,6 +461,10 @@ fn Node.answer_proposal(edit self, is_valid: fn(V) -> Bool, edit output: Output<
 
 fn Node.answer_quorum(edit self, is_valid: fn(V) -> Bool, edit output: Output<V>) {
   require @safety.voted == :preliminary
+  claim if (old output).passes(is_valid) { output.passes(is_valid) }
+  claim every history: History<V> {
+    if (old self).is_faithful(history, old output) { @is_faithful(history, output) }
+  }
 
   newest = @safety.tally.newest_quorum(@safety.height, :preliminary)
   if newest is some(backed) and backed.round == @safety.round {
@@ -455,6 +475,8 @@ fn Node.answer_quorum(edit self, is_valid: fn(V) -> Bool, edit output: Output<V>
 }
 
 fn Node.cast_preliminary(edit self, value: V?, quorum_round: Round?, edit output: Output<V>) {
+  require @safety.voted is none
+  claim output.only_adds_votes_for(value, old output)
   claim every history: History<V> {
     if (old self).is_faithful(history, old output) { @is_faithful(history, output) }
   }
@@ -464,6 +486,8 @@ fn Node.cast_preliminary(edit self, value: V?, quorum_round: Round?, edit output
 }
 
 fn Node.cast_final(edit self, value: V?, edit output: Output<V>) {
+  require @safety.voted == :preliminary
+  claim output.only_adds_votes_for(value, old output)
   claim every history: History<V> {
     if (old self).is_faithful(history, old output) { @is_faithful(history, output) }
   }
@@ -493,6 +517,7 @@ fn Node.send(edit self, message: Message<V>, edit output: Output<V>) {
 
 // The quorum may be from any round of this height.
 fn Node.decide(edit self, is_valid: fn(V) -> Bool, edit output: Output<V>) {
+  claim if (old output).passes(is_valid) { output.passes(is_valid) }
   claim every history: History<V> {
     if (old self).is_faithful(history, old output) { @is_faithful(history, output) }
   }
@@ -563,6 +588,22 @@ internal spec fn Node.is_faithful(self, history: History<V>, output: Output<V>) 
     })
     and (every evidence in output.evidence { later.shows(evidence) })
     and if output.decision is some(decision) { later.supports(@voters(), decision) }
+}
+
+// Every value that it proposes, votes for or decides passes the test.
+internal spec fn Output.passes(self, is_valid: fn(V) -> Bool) -> Bool {
+  (if @decision is some(decision) { is_valid(decision.value) }) and every message in @send {
+    match message {
+      :proposal(proposal) => is_valid(proposal.value)
+      :vote(vote) => if vote.value is some(value) { is_valid(value) }
+    }
+  }
+}
+
+spec fn Output.only_adds_votes_for(self, value: V?, before: Output<V>) -> Bool {
+  every message in @send {
+    before.send.has(message) or (message is :vote(vote) and vote.value == value)
+  }
 }
 
 // Nothing in the event is forged.
