@@ -1,0 +1,18 @@
+import system { FakeLog, FakeStdout }
+
+test "the demo exposes the liar, and gets past its turn" {
+  var stdout = FakeStdout.new()
+  code = with Console = edit stdout, Log = FakeLog.new() { main() }
+  expect code == 0
+  expect stdout.out.utf8_lossy().lines() == [
+    `50ms: Insurer voted twice`,
+    `100ms: "shipment 1, entered by Bank" in round 0, backed by Bank, Port`,
+    `300ms: "shipment 2, entered by Customs" in round 0, backed by Bank, Port`,
+    `450ms: "shipment 3, entered by Port" in round 0, backed by Bank, Port`,
+    `550ms: "shipment 4, entered by Bank" in round 0, backed by Bank, Port`,
+    `750ms: "shipment 5, entered by Customs" in round 0, backed by Bank, Port`,
+    `900ms: "shipment 6, entered by Port" in round 0, backed by Bank, Port`,
+    `1s: "shipment 7, entered by Bank" in round 0, backed by Bank, Port`,
+    `5.3s: "shipment 8, entered by Port" in round 1, backed by Bank, Port`,
+  ]
+}
