@@ -1,0 +1,30 @@
+fn Node.feed(edit self, event: Event<V>) -> ignorable Output<V> { @handle(event, _ => true) }
+
+test "a thousand voters decide on exactly the vote that makes a quorum" {
+  var node = Node<Int>.new(Voters(List.filled(1000, 1)), 0, 0, [])
+  node.feed(:start)
+  for voter in 1..=667 {
+    output = node.feed(:message(:vote(Vote { voter, height: 0, round: 0, step: :final, value: 5 })))
+    expect output.decision?.votes.size == if voter == 667 { some(667) } else { none }
+  }
+}
+
+test "a node keeps only the last height, however many it decides and whatever a liar sends" {
+  var node = Node<Int>.new(Voters([9, 1]), 0, 0, [])
+  for height in 0..300 {
+    var output = node.feed(:start)
+    while output.decision is none {
+      output = match output.value_wanted {
+        some(turn) => node.feed(:value(turn, 5))
+        none => node.feed(:timeout(Timer { height, round: node.round(), stage: :final, delay: 0s }))
+      }
+    }
+
+    for round in 0..50 {
+      node.feed(:message(:vote(Vote { voter: 1, height, round, step: :final, value: round })))
+    }
+
+    expect node.offers.size == 1 and node.safety.tally.votes_since(height, 0).size <= 4
+    expect height == 0 or node.safety.tally.votes_since(height - 1, 0).is_empty()
+  }
+}
