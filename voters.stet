@@ -132,7 +132,7 @@ fn Rota.new(weights: [Int]) -> Rota {
   // The golden ratio spreads the turns evenly, so that a heavy voter doesn't get its own in one
   // long run. A stride that shares no factor with the length visits every point once in each cycle.
   var stride = Int(i128(length) * 618_033_988_749_894_848 / 1_000_000_000_000_000_000)
-  while stride.gcd(length) != 1 { stride += 1 }
+  while stride < length - 1 and stride.gcd(length) != 1 { stride += 1 }  // length - 1 never does.
 
   Rota { stretch_ends, length, stride }
 }
