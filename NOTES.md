@@ -12,3 +12,17 @@
 5. A voter never backs or decides a value that fails its validity test.
 6. Evidence accuses only a voter who really sent two conflicting messages.
 7. With under a third faulty, the voters go on deciding once messages get through.
+
+## Other rules
+- Each height and each round passes the turn on. Over any run of as many turns as the total weight, each voter proposes exactly as often as its weight, and equal weights take strict turns, though not in the list's order. Changing this order would split a running network.
+- A voter may have weight 0. It follows along and decides, but never counts or proposes. No weight may be negative, and the total has to be positive and fit in an Int.
+- A node skips to the latest round that more than a third of the weight has reached or passed.
+- A voting step's timer starts once more than two thirds of the weight has reached or passed that step. A round that decides nothing always ends by its timer or by a skip.
+- A proposer offers the value with the newest quorum of preliminary votes again, if it has seen one that passes its validity test. Otherwise it asks for a value, and an answer that comes after the round has ended is ignored.
+- Only a round's first proposal is considered. A quorum of votes is enough to lock or decide without it.
+- A double vote counts toward both values, and a third value counts only if it has a backer already. Evidence is reported once for each voter and step, though it may be reported again after a restart.
+- A node holds up to `max_early_messages` (64 unless changed) from each voter for later rounds and heights, and rejects more as `:too_early`.
+- Of the heights that are over, a node keeps only the last, up to the round in which it ended. Older messages are ignored, and so give no evidence.
+- A message in the node's own name that it has no record of is rejected as `:not_sent_by_me`, unless it's old enough to be ignored. It means that saved messages were lost, or that the voter is running twice.
+- Decisions from others are taken one height at a time, each after a `:start`.
+- A node refuses to start below the height of a message that it saved.

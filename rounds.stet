@@ -1,4 +1,6 @@
 // Agrees on a sequence of values among weighted voters, some of whom may be dishonest.
+//
+// Make a Node for each voter, pass its events to `handle`, and act on each Output.
 
 pub module
 
