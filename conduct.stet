@@ -116,12 +116,6 @@ pub proof fn History.quorums_last(self, later: History<V>, voters: Voters) {
         }
       }
     }
-  } by {
-    more_weight(
-      voters,
-      voter => @has(Vote { voter, height, round, step: :preliminary, value }),
-      voter => later.has(Vote { voter, height, round, step: :preliminary, value }),
-    )
   }
 }
 

@@ -2,7 +2,7 @@
 
 import bytes { Bytes }
 import json { Json }
-import ./voters { Group, Height, Round, Voter, Voters, same_weight }
+import ./voters { Group, Height, Round, Voter, Voters }
 
 // A round has a proposal and then two votes, which Tendermint calls prevote and precommit.
 pub type Step = preliminary | final
@@ -97,15 +97,6 @@ pub fn Decision.is_supported(self, voters: Voters) -> Bool {
     backers.add(voters, vote.voter)
   }
 
-  prove every voter in 0..voters.weights.size {
-    backers.members.has(voter) == any vote in @votes { vote.voter == voter }
-  }
-
-  proof same_weight(
-    voters,
-    voter => backers.members.has(voter),
-    voter => any vote in @votes { vote.voter == voter },
-  )
   voters.is_quorum(backers.weight)
 }
 

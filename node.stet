@@ -135,7 +135,6 @@ pub fn Node.new(
 
   var node = Node<V> { safety: Safety.new(voters, me, height), options }
   for at, message in saved {
-    invariant node.height() == height
     invariant every history: History<V> {
       if is_complete(saved, history, me, height) { node.safety.knows_only(history) }
     }

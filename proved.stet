@@ -43,10 +43,6 @@ pub proof fn Network.never_splits(self, a: Decision<Int>, b: Decision<Int>) {
   require @decisions.has(a), @decisions.has(b), a.height == b.height
   claim a.value == b.value
 
-  prove every voter in 0..@hosts.size {
-    @faulty.has(voter) or @hosts[voter].is_sound(@history(), @voters, voter)
-  }
-
   decisions_agree(@history(), @voters, @faulty, a, b)
 }
 

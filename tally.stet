@@ -82,9 +82,6 @@ pub fn Tally.decision(self, height: Height) -> Decision<V>? {
   choice = Choice.behind(backed, height, :final)
   votes = @votes_for(choice)
   proof @quorum_is_held(choice)
-  prove every voter in 0..@voters.weights.size {
-    if @has(choice.cast_by(voter)) { votes.has(choice.cast_by(voter)) }
-  }
 
   proof more_weight(
     @voters,
@@ -182,9 +179,4 @@ pub proof fn Tally.quorum_is_real(self, history: History<V>, choice: Choice<V>) 
   claim history.has_quorum(@voters, choice.height, choice.round, choice.step, choice.value)
 
   @quorum_is_held(choice)
-  more_weight(
-    @voters,
-    voter => @has(choice.cast_by(voter)),
-    voter => history.has(choice.cast_by(voter)),
-  )
 }

@@ -101,11 +101,6 @@ pub fn Group.add(edit self, voters: Voters, voter: Voter) {
   )
 }
 
-pub proof fn same_weight(voters: Voters, a: fn(Voter) -> Bool, b: fn(Voter) -> Bool) {
-  require every voter in 0..voters.weights.size { a(voter) == b(voter) }
-  claim voters.weight_where(a) == voters.weight_where(b)
-}
-
 pub proof fn more_weight(voters: Voters, few: fn(Voter) -> Bool, many: fn(Voter) -> Bool) {
   require every voter in 0..voters.weights.size {
     if few(voter) { many(voter) }
