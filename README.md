@@ -60,7 +60,7 @@ proved.stet runs real nodes on a network that loses, repeats and reorders messag
 - Evidence of a double vote is two conflicting votes that were really cast.
 - A rejected event changes nothing.
 
-The proofs are checked with Int as the value's type. They assume that signatures can't be forged, that each `save` is written whole before anything is sent, and that nothing saved is lost.
+The proofs are checked with Int as the value's type, and a validity test that accepts any chosen list of values. They assume that signatures can't be forged, that each `save` is written whole before anything is sent, and that nothing saved is lost.
 
 ## What's only tested
 - That the voters go on deciding once messages get through. tests/network.tests runs whole networks through liars, partitions and crashes, some of them partway through a save.
