@@ -24,5 +24,5 @@
 - A node holds up to `max_early_messages` (64 unless changed) from each voter for later rounds and heights, and rejects more as `:too_early`.
 - Of the heights that are over, a node keeps only the last, up to the round in which it ended. Older messages are ignored, and so give no evidence.
 - A message in the node's own name that it has no record of is rejected as `:not_sent_by_me`, unless it's old enough to be ignored. It means that saved messages were lost, or that the voter is running twice.
-- Decisions from others are taken one height at a time, each after a `:start`.
+- Decisions from others are taken one height at a time, each after a `:start`. One is taken even if it has a vote in the node's own name that the node has no record of, but the node doesn't adopt that vote as its own.
 - A node refuses to start below the height of a message that it saved.

@@ -46,3 +46,21 @@ test "a voter with under a third never proposes three rounds running" (a: u32, b
     expect [0, 1, 2].any(later => voters.proposer(Int(start), round + later) != 1)
   }
 }
+
+fn first_proposers(weights: [Int], height: Height) -> List<Voter> {
+  voters = Voters(weights)
+  List.filled_by(12, round => voters.proposer(height, round))
+}
+
+// Nodes that disagree on the order reject each other's proposals, so these must never change. The
+// last depends on every digit of the ratio.
+test "the proposers come in the order that running networks rely on" {
+  expect first_proposers([1, 1, 1, 1, 1, 1], 0) == [0, 5, 4, 3, 2, 1, 0, 5, 4, 3, 2, 1]
+  expect first_proposers([40, 30, 0, 20, 10], 0) == [0, 3, 1, 0, 3, 1, 0, 4, 1, 0, 0, 3]
+  expect first_proposers(List.filled(1000, 1), 0)
+    == [0, 619, 238, 857, 476, 95, 714, 333, 952, 571, 190, 809]
+
+  unit = 1_000_000_000_000_000_000
+  expect first_proposers([3 * unit, 2 * unit + 1, 4 * unit], 1_234_567_890_123_456_789)
+    == [2, 1, 0, 2, 1, 2, 2, 0, 2, 1, 0, 2]
+}

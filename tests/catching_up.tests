@@ -34,6 +34,32 @@ test "a decision exposes a voter who told this node something else" {
     and first.voter == 3
 }
 
+test "after a decision from a later round, a double vote is reported up to that round" {
+  var node = started(1)
+  feed(edit node, :decision(decision_by([0, 2, 3], "tea")))
+  expect feed(edit node, :message(vote(2, 5, :final, none))).evidence is [:double_vote(_, _)]
+
+  for value in [some("tea"), none] {
+    expect feed(edit node, :message(vote(2, 6, :final, value.map(text => copy text)))) == Output {}
+  }
+}
+
+test "after a decision from an earlier round, a double vote is reported up to the node's round" {
+  var node = started(1)
+  hear(edit node, [2, 3], 7, :preliminary, none)
+  feed(edit node, :decision(decision_by([0, 2, 3], "tea")))
+  expect feed(edit node, :message(vote(2, 7, :preliminary, "tea"))).evidence is [:double_vote(_, _)]
+}
+
+test "a decision doesn't make a node believe in a vote of its own that it has no record of" {
+  var node = started(1)
+  value = each("tea", "bad")
+  output = feed(edit node, :decision(decision_by([0, 1, 2], value)))
+  expect (output.decision else output.invalid_decision)?.value == value
+  expect not node.recent_messages().has(vote(1, 5, :final, value))
+  expect feed(edit node, :message(vote(1, 5, :final, value))) fails :not_sent_by_me
+}
+
 test "a node notices a voter that's behind" {
   var node = Node<Text>.new(four(), 1, 9, [])
   expect node.height_of(2) is none

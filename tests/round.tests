@@ -71,6 +71,26 @@ test "a proposer offers one valid value, and only in its turn" {
   expect feed(edit other, :value(turn, "tea")) == Output {}
 }
 
+test "a late answer for one height isn't proposed at the next" {
+  var node = Node<Text>.new(Voters([1]), 0, 0, [])
+  turn = feed(edit node, :start).value_wanted else panic("no turn")
+  feed(edit node, :value(turn, "tea"))
+  expect feed(edit node, :start).value_wanted == Turn { height: 1, round: turn.round }
+  expect feed(edit node, :value(turn, "coffee")) == Output {}
+}
+
+test "before its start, a proposer neither proposes nor asks the validity test" {
+  var node = Node<Text>.new(Voters([1]), 0, 0, [])
+  if each(false, true) {
+    feed(edit node, :start)
+    feed(edit node, :value(Turn { height: 0, round: 0 }, "tea"))
+  }
+
+  turn = Turn { height: node.height(), round: 0 }
+  expect node.handle(:value(turn, "coffee"), _ => panic("it was asked")) == Output {}
+  expect feed(edit node, :start).value_wanted == turn
+}
+
 test "a locked voter backs its own value again, and no fresh one" {
   var node = locked_on_tea()
   time_out(edit node, :final)
@@ -125,6 +145,15 @@ test "a voter's own vote may come back to it, but not one that it never cast" {
   var node = locked_on_tea()
   expect hear(edit node, [1], 0, :final, "tea") == Output {}
   expect hear(edit node, [1], 0, :final, "coffee") fails :not_sent_by_me
+}
+
+test "a voter's own proposal may come back to it, but not one that it never made" {
+  var node = started(0)
+  expect feed(edit node, :message(proposal(each(0, 4), "tea"))) fails :not_sent_by_me
+
+  feed(edit node, :value(Turn { height: 0, round: 0 }, "tea"))
+  expect feed(edit node, :message(proposal(0, "tea"))) == Output {}
+  expect feed(edit node, :message(proposal(0, "coffee"))) fails :not_sent_by_me
 }
 
 test "double votes and proposals are reported once, even just after the decision" {
