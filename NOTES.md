@@ -26,3 +26,4 @@
 - A message in the node's own name that it has no record of is rejected as `:not_sent_by_me`, unless it's old enough to be ignored. It means that saved messages were lost, or that the voter is running twice.
 - Decisions from others are taken one height at a time, each after a `:start`. One is taken even if it has a vote in the node's own name that the node has no record of, but the node doesn't adopt that vote as its own.
 - A node refuses to start below the height of a message that it saved.
+- The last height that can be decided is one below the largest Int. A node at the largest rejects `:start` as `:out_of_heights`.

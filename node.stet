@@ -67,6 +67,7 @@ pub type Rejection =
   | unsupported_decision
   | height_not_started
   | invalid_value
+  | out_of_heights
 
 Rejection is Shown {
   fn text(self) -> Text {
@@ -79,6 +80,7 @@ Rejection is Shown {
       :unsupported_decision => "the decision's votes aren't a quorum of final votes for it"
       :height_not_started => "the decision is for a height that this node hasn't started"
       :invalid_value => "the value fails the validity test"
+      :out_of_heights => "the node's height is the largest Int, so no height could follow it"
     }
   }
 }
@@ -217,7 +219,10 @@ pub fn Node.handle(edit self, event: Event<V>, is_valid: fn(V) -> Bool) -> Outpu
 
   var output = Output<V> {}
   match event {
-    :start => @is_started = true
+    :start => {
+      if @safety.height == Int.max_value() { fail :out_of_heights }
+      @is_started = true
+    }
     :message(message) => @receive(message, edit output)
     :decision(decision) => @catch_up(decision, is_valid, edit output)
     :timeout(timer) => @time_out(timer, edit output)

@@ -165,3 +165,14 @@ test "double votes and proposals are reported once, even just after the decision
     expect feed(edit node, :message(lie)) == Output {}
   }
 }
+
+test "the heights end just before the largest Int, and don't overflow" {
+  end = Int.max_value()
+  var node = Node<Text>.new(Voters([1]), 0, end - 1, [])
+  turn = feed(edit node, :start).value_wanted else panic("no turn")
+  expect feed(edit node, :value(turn, "tea")).decision?.height == end - 1
+
+  if each(false, true) { node = Node<Text>.new(Voters([1]), 0, end, []) }
+  expect feed(edit node, :start) fails :out_of_heights
+  expect feed(edit node, :value(Turn { height: end, round: 0 }, "tea")) == Output {}
+}
