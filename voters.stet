@@ -1,5 +1,7 @@
 // Who votes, how much each vote weighs, and whose turn it is to propose.
 
+must not panic
+
 // A voter is known by its position in the list of weights.
 pub type Voter = Size
 
@@ -24,6 +26,7 @@ BadWeights is Shown {
 pub type Voters { pub readonly weights: List<Int>, pub readonly total: Int, rota: Rota }
   claim every weight in @weights { weight >= 0 }
   claim @total == @weights.sum() and @total > 0
+  claim @rota.is_for(@weights)
 
 // Every voter has to be given the same weights in the same order. A voter of weight 0 follows
 // along, but never counts or proposes.
@@ -64,6 +67,8 @@ pub spec fn Voters.weight_where(self, passes: fn(Voter) -> Bool) -> Int {
 // The turn passes on with each height and each round, and comes to each voter in proportion to its
 // weight.
 pub fn Voters.proposer(self, height: Height, round: Round) -> Voter {
+  claim result < @weights.size and @weights[result] > 0
+
   @rota.voter_at(i128(height) + i128(round))
 }
 
@@ -84,21 +89,46 @@ pub spec fn Group.adds_up(self, voters: Voters) -> Bool {
 // A voter that's added again still counts once.
 pub fn Group.add(edit self, voters: Voters, voter: Voter) {
   require voters.has(voter)
+  proved require @adds_up(voters)
   claim every other: Voter {
     @members.has(other) == (other == voter or (old @members).has(other))
   }
 
-  claim if (old self).adds_up(voters) { @adds_up(voters) }
+  claim @adds_up(voters)
   claim @weight >= old @weight
 
   spec before = @members
-  if @members.add(voter) { @weight += voters.weights[voter] }
-  proof sum_differs_at(
+  if not @members.add(voter) { return }
+
+  proof one_more_voter(voters, voter, each => before.has(each), each => @members.has(each))
+  proof weight_is_bounded(voters, each => @members.has(each))
+  @weight += voters.weights[voter]
+}
+
+pub proof fn one_more_voter(
+  voters: Voters,
+  voter: Voter,
+  others: fn(Voter) -> Bool,
+  all: fn(Voter) -> Bool,
+) {
+  require voter < voters.weights.size, not others(voter)
+  require every each in 0..voters.weights.size { all(each) == (each == voter or others(each)) }
+  claim voters.weight_where(all) == voters.weight_where(others) + voters.weights[voter]
+
+  sum_differs_at(
     range_list(0, voters.weights.size),
     voter,
-    each => if before.has(each) { voters.weights[each] } else { 0 },
-    each => if @members.has(each) { voters.weights[each] } else { 0 },
+    each => if others(each) { voters.weights[each] } else { 0 },
+    each => if all(each) { voters.weights[each] } else { 0 },
   )
+}
+
+pub proof fn weight_is_bounded(voters: Voters, passes: fn(Voter) -> Bool) {
+  claim 0 <= voters.weight_where(passes) <= voters.total
+
+  prove voters.weight_where(_ => true) == voters.weights.sum()
+
+  more_weight(voters, passes, _ => true)
 }
 
 pub proof fn more_weight(voters: Voters, few: fn(Voter) -> Bool, many: fn(Voter) -> Bool) {
@@ -112,14 +142,38 @@ pub proof fn more_weight(voters: Voters, few: fn(Voter) -> Bool, many: fn(Voter)
 // The voters own stretches of a circle, as long as their weights, and each turn moves a fixed
 // stride around it. That needs no history, so a voter that skips ahead finds the proposer at once.
 type Rota { stretch_ends: List<Int>, length: Int, stride: Int }
+  claim @length > 0 and @stride >= 0 and @stretch_ends.last() == @length
+
+// Each voter has a stretch, which is empty if it has no weight.
+spec fn Rota.is_for(self, weights: [Int]) -> Bool {
+  @stretch_ends.size == weights.size and every voter, weight in weights {
+    weight > 0 or @stretch_ends[voter] == if voter == 0 { 0 } else { @stretch_ends[voter - 1] }
+  }
+}
 
 fn Rota.new(weights: [Int]) -> Rota {
+  proved require every weight in weights { weight >= 0 }
+  proved require 0 < weights.sum() <= Int.max_value()
+  claim result.is_for(weights)
+
   // Without their common factor, equal weights of any size take strict turns.
   var factor = 0
-  for weight in weights { factor = factor.gcd(weight) }
+  for at, weight in weights {
+    invariant factor >= 0 and (factor == 0) == (weights[..at].sum() == 0)
+    invariant every done in weights[..at] { done == 0 or 0 < factor <= done }
+
+    factor = factor.gcd(weight)
+  }
 
   var stretch_ends = List<Int>(), length = 0
-  for weight in weights {
+  for at, weight in weights {
+    invariant 0 <= length <= weights[..at].sum() and (length == 0) == (weights[..at].sum() == 0)
+    invariant stretch_ends.size == at and (stretch_ends.last() else 0) == length
+    invariant every voter in 0..at {
+      weights[voter] > 0
+        or stretch_ends[voter] == if voter == 0 { 0 } else { stretch_ends[voter - 1] }
+    }
+
     length += weight / factor
     stretch_ends.push(length)
   }
@@ -133,6 +187,10 @@ fn Rota.new(weights: [Int]) -> Rota {
 }
 
 fn Rota.voter_at(self, turn: i128) -> Voter {
+  require turn >= 0
+  claim result < @stretch_ends.size
+  claim @stretch_ends[result] > if result == 0 { 0 } else { @stretch_ends[result - 1] }
+
   point = Int(turn % i128(@length) * i128(@stride) % i128(@length))
   @stretch_ends.partition_point(end => end <= point)
 }
