@@ -114,6 +114,7 @@ pub type Node<V: Key + Copy + Owned> {
   // The last round of the height before this one, if this node took part in that.
   previous: Turn? = none,
 }
+  claim @progress.adds_up(@safety.tally.voters)
 
 // Makes the node of voter `me`, whose next value to decide is the one at `height`.
 //

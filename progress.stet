@@ -3,8 +3,12 @@
 // A voter that has moved on counts as having been through the steps before. So nobody waits for a
 // vote that was skipped, and will never be cast.
 
+must not panic
+
+part proofs/progress
+
 import ./messages { Message }
-import ./voters { Height, Round, Voter, Voters }
+import ./voters { Height, Round, Voter, Voters, more_weight, one_more_voter, weight_is_bounded }
 
 // The three parts of a round, in order.
 pub type Stage = proposal | preliminary | final
@@ -27,34 +31,88 @@ fn Place.is_before(self, other: Place) -> Bool {
   (@height, @round, Int(@stage)) < (other.height, other.round, Int(other.stage))
 }
 
+// It's at the other place, or further on in the same height.
+spec fn Place.has_reached(self, other: Place) -> Bool {
+  @height == other.height
+    and (@round > other.round or (@round == other.round and Int(@stage) >= Int(other.stage)))
+}
+
+spec fn Place.is_from(self, height: Height, round: Round) -> Bool {
+  @height == height and @round >= round
+}
+
 // Voters bunch up in a few places, so a question about weight_at takes far less than one step for
 // each.
 pub type Progress { furthest: Map<Voter, Place>, weight_at: Map<Place, Int> }
 
-pub fn Progress.new() -> Progress { Progress { furthest: Map(), weight_at: Map() } }
+pub fn Progress.new() -> Progress {
+  claim every voters: Voters { result.adds_up(voters) }
+
+  Progress { furthest: Map(), weight_at: Map() }
+}
+
+// Each place has the weight of the voters who are there.
+pub spec fn Progress.adds_up(self, voters: Voters) -> Bool {
+  every place: Place {
+    (@weight_at.get(place) else 0) == voters.weight_where(voter => @furthest.get(voter) == place)
+  }
+}
+
+// The weight of the voters whose furthest place passes a test.
+spec fn Progress.weight_where(self, voters: Voters, passes: fn(Place) -> Bool) -> Int {
+  voters.weight_where(voter => @furthest.get(voter) is some(place) and passes(place))
+}
+
+// The weight of the voters who are in that round of the height, or a later one.
+spec fn Progress.weight_from(self, voters: Voters, height: Height, round: Round) -> Int {
+  @weight_where(voters, place => place.is_from(height, round))
+}
 
 pub fn Progress.note(edit self, voters: Voters, voter: Voter, place: Place) {
   require voters.has(voter)
+  proved require @adds_up(voters)
+  claim @adds_up(voters)
 
+  spec before = self
   weight = voters.weights[voter]
   if @furthest.get(voter) is some(previous) {
     if not previous.is_before(place) { return }
+    proof weight_is_bounded(voters, each => before.furthest.get(each) == previous)
     @shift_weight(previous, -weight)
   }
 
   @furthest[voter] = place
+  spec moved = self
+  prove every other: Place { moved.has_moved_weight(before, voters, voter, other) } by {
+    moved.weight_moves(before, voters, voter, other)
+  }
+
+  proof weight_is_bounded(voters, each => moved.furthest.get(each) == place)
   @shift_weight(place, weight)
 }
 
 fn Progress.shift_weight(edit self, place: Place, change: Int) {
+  proved require Int.min_value() <= (@weight_at.get(place) else 0) + change <= Int.max_value()
+  claim every other: Place {
+    (@weight_at.get(other) else 0)
+      == ((old @weight_at).get(other) else 0) + if other == place { change } else { 0 }
+  }
+
   weight = (@weight_at.get(place) else 0) + change
   if weight == 0 { @weight_at.swap_remove(place) } else { @weight_at[place] = weight }
 }
 
 // Whether a quorum is at this place, or further on in the same height.
 pub fn Progress.has_quorum_reached(self, voters: Voters, place: Place) -> Bool {
+  proved require @adds_up(voters)
+  spec reached = @weight_where(voters, other => other.has_reached(place))
+  claim result == (3 * reached > 2 * voters.weights.sum())
+
+  proof @places_add_up(voters, other => other.has_reached(place))
   var total = 0
   for other, weight in @weight_at {
+    invariant total + weight_in(_rest.entry_list(), each => each.has_reached(place)) == reached
+
     if other.height == place.height and not other.is_before(place) { total += weight }
   }
 
@@ -64,18 +122,61 @@ pub fn Progress.has_quorum_reached(self, voters: Voters, place: Place) -> Bool {
 // The latest round after this one that over a third of the weight has reached. An honest voter is
 // among them, so the faulty ones can't drag anyone ahead by themselves.
 pub fn Progress.round_to_join(self, voters: Voters, height: Height, round: Round) -> Round? {
-  var ahead = @weight_at.filter_map((place, weight) => {
-    if place.height == height and place.round > round { some((place.round, weight)) } else { none }
-  })
+  proved require @adds_up(voters)
+  claim if result is some(joined) {
+    joined > round and 3 * @weight_from(voters, height, joined) > voters.weights.sum()
+  }
 
-  ahead.sort()
+  claim every later: Round {
+    if later > (result else round) {
+      3 * @weight_from(voters, height, later) <= voters.weights.sum()
+    }
+  }
+
+  proof @rounds_add_up(voters, height)
+  ahead = @rounds_after(height, round)
   var total = 0
-  for (later_round, weight) in reverse ahead {
+  for at, (later_round, weight) in reverse ahead {
+    invariant total == ahead[at..].sum(pair => pair.1) and 3 * total <= voters.weights.sum()
+    invariant every later: Round {
+      if every pair in ahead[..at] { pair.0 < later } { weight_ahead(ahead, later) <= total }
+    }
+
+    proof sorted_rounds_split(ahead, at)
     total += weight
     if voters.is_over_a_third(total) { return later_round }
   }
 
   none
+}
+
+// The round and the weight of each place in a later round of this height, earliest first.
+fn Progress.rounds_after(self, height: Height, round: Round) -> List<(Round, Int)> {
+  proved require every _, weight in @weight_at { weight >= 0 }
+  claim is_rising(result) and every pair in result { pair.0 > round and pair.1 >= 0 }
+  claim every later: Round {
+    if later > round {
+      weight_ahead(result, later)
+        == weight_in(@weight_at.entry_list(), place => place.is_from(height, later))
+    }
+  }
+
+  var ahead = List<(Round, Int)>()
+  for place, weight in @weight_at {
+    invariant every pair in ahead { pair.0 > round and pair.1 >= 0 }
+    invariant every later: Round {
+      if later > round {
+        weight_ahead(ahead, later)
+            + weight_in(_rest.entry_list(), each => each.is_from(height, later))
+          == weight_in(@weight_at.entry_list(), each => each.is_from(height, later))
+      }
+    }
+
+    if place.height == height and place.round > round { ahead.push((place.round, weight)) }
+  }
+
+  ahead.sort()
+  ahead
 }
 
 pub fn Progress.height_of(self, voter: Voter) -> Height? { @furthest.get(voter)?.height }
