@@ -115,6 +115,7 @@ pub type Node<V: Key + Copy + Owned> {
   previous: Turn? = none,
 }
   claim @progress.adds_up(@safety.tally.voters)
+  claim not @is_started or @safety.height < Int.max_value()
 
 // Makes the node of voter `me`, whose next value to decide is the one at `height`.
 //
@@ -155,6 +156,8 @@ pub fn Node.new(
 }
 
 fn Node.restore(edit self, message: Message<V>) fails BadStart {
+  proved require message.height() == @safety.height
+
   if malformed(@safety.tally.voters, message) is not none { fail :saved_under_other_weights }
 
   @note_progress(message)
@@ -314,6 +317,8 @@ fn Node.holds(self, message: Message<V>) -> Bool {
 }
 
 fn Node.note_progress(edit self, message: Message<V>) {
+  proved require @voters().has(message.sender())
+
   @progress.note(@safety.tally.voters, message.sender(), Place.of(message))
 }
 
@@ -373,6 +378,7 @@ fn Node.time_out(edit self, timer: Timer, edit output: Output<V>) {
 
 // Does all that has become possible. No step makes an earlier one possible, apart from a decision.
 fn Node.advance(edit self, is_valid: fn(V) -> Bool, edit output: Output<V>) {
+  proved require @is_started
   claim if (old output).passes(is_valid) { output.passes(is_valid) }
   claim every history: History<V> {
     if (old self).is_faithful(history, old output) { @is_faithful(history, output) }
@@ -481,6 +487,7 @@ fn Node.answer_quorum(edit self, is_valid: fn(V) -> Bool, edit output: Output<V>
 
 fn Node.cast_preliminary(edit self, value: V?, quorum_round: Round?, edit output: Output<V>) {
   require @safety.voted is none
+  proved require if value is some(backed) { @safety.may_back(backed, quorum_round) }
   claim output.only_adds_votes_for(value, old output)
   claim every history: History<V> {
     if (old self).is_faithful(history, old output) { @is_faithful(history, output) }
@@ -492,6 +499,7 @@ fn Node.cast_preliminary(edit self, value: V?, quorum_round: Round?, edit output
 
 fn Node.cast_final(edit self, value: V?, edit output: Output<V>) {
   require @safety.voted == :preliminary
+  proved require value is none or @safety.has_seen_quorum(@safety.round, value)
   claim output.only_adds_votes_for(value, old output)
   claim every history: History<V> {
     if (old self).is_faithful(history, old output) { @is_faithful(history, output) }
@@ -515,6 +523,8 @@ fn Node.cast_final(edit self, value: V?, edit output: Output<V>) {
 }
 
 fn Node.send(edit self, message: Message<V>, edit output: Output<V>) {
+  proved require message.sender() == @safety.me
+
   @note_progress(message)
   output.save.push(message)
   output.send.push(message)
@@ -522,6 +532,7 @@ fn Node.send(edit self, message: Message<V>, edit output: Output<V>) {
 
 // The quorum may be from any round of this height.
 fn Node.decide(edit self, is_valid: fn(V) -> Bool, edit output: Output<V>) {
+  proved require @is_started
   claim if (old output).passes(is_valid) { output.passes(is_valid) }
   claim every history: History<V> {
     if (old self).is_faithful(history, old output) { @is_faithful(history, output) }
@@ -537,6 +548,7 @@ fn Node.conclude(
   is_valid: fn(V) -> Bool,
   edit output: Output<V>,
 ) {
+  proved require @is_started
   claim every history: History<V> {
     if (old self).is_faithful(history, old output)
         and history.then((old output).send).supports((old self).voters(), old decision) {

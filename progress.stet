@@ -3,8 +3,6 @@
 // A voter that has moved on counts as having been through the steps before. So nobody waits for a
 // vote that was skipped, and will never be cast.
 
-must not panic
-
 part proofs/progress
 
 import ./messages { Message }
@@ -68,7 +66,7 @@ spec fn Progress.weight_from(self, voters: Voters, height: Height, round: Round)
   @weight_where(voters, place => place.is_from(height, round))
 }
 
-pub fn Progress.note(edit self, voters: Voters, voter: Voter, place: Place) {
+internal fn Progress.note(edit self, voters: Voters, voter: Voter, place: Place) {
   require voters.has(voter)
   proved require @adds_up(voters)
   claim @adds_up(voters)
@@ -103,7 +101,7 @@ fn Progress.shift_weight(edit self, place: Place, change: Int) {
 }
 
 // Whether a quorum is at this place, or further on in the same height.
-pub fn Progress.has_quorum_reached(self, voters: Voters, place: Place) -> Bool {
+internal fn Progress.has_quorum_reached(self, voters: Voters, place: Place) -> Bool {
   proved require @adds_up(voters)
   spec reached = @weight_where(voters, other => other.has_reached(place))
   claim result == (3 * reached > 2 * voters.weights.sum())
@@ -121,7 +119,7 @@ pub fn Progress.has_quorum_reached(self, voters: Voters, place: Place) -> Bool {
 
 // The latest round after this one that over a third of the weight has reached. An honest voter is
 // among them, so the faulty ones can't drag anyone ahead by themselves.
-pub fn Progress.round_to_join(self, voters: Voters, height: Height, round: Round) -> Round? {
+internal fn Progress.round_to_join(self, voters: Voters, height: Height, round: Round) -> Round? {
   proved require @adds_up(voters)
   claim if result is some(joined) {
     joined > round and 3 * @weight_from(voters, height, joined) > voters.weights.sum()

@@ -6,6 +6,9 @@
 // crashes nodes, and signs anything for the faulty voters. It can't forge an honest voter's
 // signature, or lose what has been saved.
 
+// This covers the whole package. In rounds.stet, it would have each importer prove it all again.
+must not panic
+
 import ./conduct { History, decisions_agree }
 import ./messages { Decision, Message, Vote }
 import ./node { Event, Node, is_complete }

@@ -18,6 +18,7 @@ pub type Safety<V: Key + Copy + Owned> {
   // The last value that it gave a final vote at this height.
   pub readonly lock: Backed<V>?,
 }
+  claim @me < @tally.voters.weights.size
 
 pub fn Safety.new(take voters: Voters, me: Voter, height: Height) -> Safety<V> {
   require voters.has(me)
@@ -126,7 +127,8 @@ pub fn Safety.enter_round(edit self, round: Round) {
 }
 
 // The height that has just ended stays in the tally, since a double vote often arrives late.
-pub fn Safety.enter_next_height(edit self) {
+internal fn Safety.enter_next_height(edit self) {
+  proved require @height < Int.max_value()
   claim every history: History<V> {
     if (old self).fits(history) { @fits(history) }
   }

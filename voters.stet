@@ -1,7 +1,5 @@
 // Who votes, how much each vote weighs, and whose turn it is to propose.
 
-must not panic
-
 // A voter is known by its position in the list of weights.
 pub type Voter = Size
 
@@ -87,7 +85,7 @@ pub spec fn Group.adds_up(self, voters: Voters) -> Bool {
 }
 
 // A voter that's added again still counts once.
-pub fn Group.add(edit self, voters: Voters, voter: Voter) {
+internal fn Group.add(edit self, voters: Voters, voter: Voter) {
   require voters.has(voter)
   proved require @adds_up(voters)
   claim every other: Voter {
