@@ -129,6 +129,7 @@ pub fn Node.new(
   options: Options = Options {},
 ) -> Node<V> fails BadStart {
   claim if succeeds { result.me() == me and identical(result.voters(), old voters) }
+  claim if succeeds { result.height() == height and not result.is_started }
   claim every history: History<V> {
     if succeeds and history.is_honest(old voters, me) and is_complete(saved, history, me, height) {
       result.fits(history)
@@ -215,6 +216,15 @@ pub fn Node.handle(edit self, event: Event<V>, is_valid: fn(V) -> Bool) -> Outpu
   claim if fails { identical(self, old self) }
   claim if succeeds { result.passes(is_valid) }
   claim @me() == (old self).me() and identical(@voters(), (old self).voters())
+
+  // It moves on by one height when it reports that height's decision, and at no other time.
+  claim if succeeds { @has_stepped_from((old self).height(), result) }
+
+  // Until its :start, it only listens.
+  claim if succeeds and not (old self).is_started and event is not :start {
+    not @is_started and result.is_idle()
+  }
+
   claim every history: History<V> {
     if succeeds and (old self).fits(history) and event.is_authentic(history) {
       @is_faithful(history, result)
@@ -236,6 +246,7 @@ pub fn Node.handle(edit self, event: Event<V>, is_valid: fn(V) -> Bool) -> Outpu
     }
   }
 
+  prove output.passes(is_valid)  // Without this step, the search for the proof is a long one.
   if @is_started { @advance(is_valid, edit output) }
   output
 }
@@ -606,6 +617,17 @@ internal spec fn Node.is_faithful(self, history: History<V>, output: Output<V>) 
     and (every evidence in output.evidence { later.shows(evidence) })
     and if output.decision is some(decision) { later.supports(@voters(), decision) }
 }
+
+// The node is at that height still, or has stopped at the next with that one's decision.
+internal spec fn Node.has_stepped_from(self, height: Height, output: Output<V>) -> Bool {
+  match output.decision {
+    some(decision) => decision.height == height and @height() == height + 1 and not @is_started
+    none => @height() == height
+  }
+}
+
+// It has nothing in it but evidence.
+spec fn Output.is_idle(self) -> Bool { identical(self, Output { evidence: @evidence }) }
 
 // Every value that it proposes, votes for or decides passes the test.
 internal spec fn Output.passes(self, is_valid: fn(V) -> Bool) -> Bool {

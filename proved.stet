@@ -14,7 +14,13 @@ import ./messages { Decision, Message, Vote }
 import ./node { Event, Node, is_complete }
 import ./voters { Height, Voter, Voters }
 
-data Host { node: Node<Int>? = none, disk: List<Message<Int>> = [] }
+data Host {
+  node: Node<Int>? = none,
+  disk: List<Message<Int>> = [],
+  // Its decisions, as they came, since it was last started anywhere but where it had left off.
+  record: List<Decision<Int>> = [],
+  first_height: Height = 0,
+}
 
 pub type Network {
   voters: Voters,
@@ -27,6 +33,7 @@ pub type Network {
   claim every voter, host in @hosts {
     @faulty.has(voter) or host.is_sound(@history(), @voters, voter)
   }
+  claim every host in @hosts { host.is_in_sequence() }
   claim @hosts.size == @voters.weights.size
   claim every decision in @decisions { @history().supports(@voters, decision) }
 
@@ -38,6 +45,12 @@ spec fn Host.is_sound(self, history: History<Int>, voters: Voters, me: Voter) ->
     and if @node is some(running) {
       running.me() == me and identical(running.voters(), voters) and running.fits(history)
     }
+}
+
+// It has one decision for each height, in order and with no gap, and its node is at the next.
+spec fn Host.is_in_sequence(self) -> Bool {
+  (every at, decision in @record { decision.height == @first_height + at })
+    and if @node is some(running) { running.height() == @first_height + @record.size }
 }
 
 // With under a third of the weight faulty, honest voters never decide differently.
@@ -63,7 +76,13 @@ pub fn Network.restart(edit self, me: Voter, height: Height) {
   prove @hosts[me].is_sound(@history(), @voters, me)
   prove is_complete(saved, @history(), me, height)
   rebooted = Node.new(@voters, me, height, saved) catch _ { return }
-  @hosts[me].node = rebooted
+  edit host = @hosts[me]
+  if height - host.record.size != host.first_height {
+    host.record = []
+    host.first_height = height
+  }
+
+  host.node = rebooted
 }
 
 pub fn Network.sign_for_faulty(edit self, message: Message<Int>) {
@@ -96,7 +115,9 @@ pub fn Network.deliver(edit self, me: Voter, event: Event<Int>, valid_values: [I
     if voter != me and not @faulty.has(voter) { host.stays_sound(before, later, @voters, voter) }
   }
 
-  host = Host { node: running, disk: @hosts[me].disk + output.save }
+  var host = Host { ..@hosts[me], node: running, disk: @hosts[me].disk + output.save }
+  if output.decision is some(decision) { host.record.push(decision) }
+  prove host.is_in_sequence()
   prove is_complete(host.disk, later, me, 0)
   prove host.is_sound(later, @voters, me)
   @hosts[me] = host

@@ -18,4 +18,7 @@ test "the proof's network decides, with a faulty voter's help" {
   }
 
   expect network.decisions.map(decision => decision.value) == [7, 7]
+
+  network.restart(0, 1)
+  expect network.hosts[0].record.map(decision => decision.height) == [0]
 }
