@@ -3,13 +3,17 @@
 
 part proofs/conduct
 
-import ./messages { Decision, Evidence, Message, Step, Vote }
+import ./messages { Decision, Evidence, Message, Proposal, Step, Vote }
 import ./voters { Height, Round, Voter, Voters, more_weight }
 
 // Every message that anyone has signed, whether honest or not, and whoever has received it.
 pub spec data History<V: Key + Copy + Owned> { messages: List<Message<V>> }
 
 pub spec fn History.has(self, vote: Vote<V>) -> Bool { @messages.has(:vote(vote)) }
+
+pub spec fn History.has_proposal(self, proposal: Proposal<V>) -> Bool {
+  @messages.has(:proposal(proposal))
+}
 
 pub spec fn History.then(self, more: [Message<V>]) -> History<V> {
   History { messages: @messages + more }
@@ -32,9 +36,28 @@ pub spec fn History.supports(self, voters: Voters, decision: Decision<V>) -> Boo
   decision.has_support(voters) and every vote in decision.votes { @has(vote) }
 }
 
-// A double vote really happened. This says nothing about a double proposal.
+// The two messages conflict, and both were really signed.
 pub spec fn History.shows(self, evidence: Evidence<V>) -> Bool {
-  if evidence is :double_vote(a, b) { evidence.is_conflict() and @has(a) and @has(b) }
+  evidence.is_conflict() and match evidence {
+    :double_vote(a, b) => @has(a) and @has(b)
+    :double_proposal(a, b) => @has_proposal(a) and @has_proposal(b)
+  }
+}
+
+// The voter has never made two proposals in one round.
+pub spec fn History.proposes_once(self, voter: Voter) -> Bool {
+  every a: Proposal<V> {
+    every b: Proposal<V> {
+      if @has_proposal(a)
+          and @has_proposal(b)
+          and a.voter == voter
+          and b.voter == voter
+          and a.height == b.height
+          and a.round == b.round {
+        a == b
+      }
+    }
+  }
 }
 
 pub spec fn History.is_honest(self, voters: Voters, voter: Voter) -> Bool {
@@ -100,6 +123,14 @@ pub spec fn History.grows_without(self, voter: Voter, later: History<V>) -> Bool
   every vote: Vote<V> {
     (if @has(vote) { later.has(vote) })
       and if later.has(vote) and vote.voter == voter { @has(vote) }
+  }
+}
+
+// The same for proposals.
+pub spec fn History.grows_without_proposing(self, voter: Voter, later: History<V>) -> Bool {
+  every proposal: Proposal<V> {
+    (if @has_proposal(proposal) { later.has_proposal(proposal) })
+      and if later.has_proposal(proposal) and proposal.voter == voter { @has_proposal(proposal) }
   }
 }
 

@@ -28,6 +28,10 @@ pub data Timer { height: Height, round: Round, stage: Stage, delay: Duration }
 // A round in which this voter is the proposer.
 pub data Turn { height: Height, round: Round }
 
+fn Turn.of<V: Key + Copy + Owned>(proposal: Proposal<V>) -> Turn {
+  Turn { height: proposal.height, round: proposal.round }
+}
+
 fn Turn.is_before(self, other: Turn) -> Bool { (@height, @round) < (other.height, other.round) }
 
 pub type Event<V: Key + Copy + Owned> =
@@ -116,6 +120,10 @@ pub type Node<V: Key + Copy + Owned> {
 }
   claim @progress.adds_up(@safety.tally.voters)
   claim not @is_started or @safety.height < Int.max_value()
+  claim every turn, offer in @offers {
+    Turn.of(offer.proposal) == turn
+      and offer.proposal.voter == @safety.tally.voters.proposer(turn.height, turn.round)
+  }
 
 // Makes the node of voter `me`, whose next value to decide is the one at `height`.
 //
@@ -131,7 +139,10 @@ pub fn Node.new(
   claim if succeeds { result.me() == me and identical(result.voters(), old voters) }
   claim if succeeds { result.height() == height and not result.is_started }
   claim every history: History<V> {
-    if succeeds and history.is_honest(old voters, me) and is_complete(saved, history, me, height) {
+    if succeeds
+        and history.is_honest(old voters, me)
+        and history.proposes_once(me)
+        and is_complete(saved, history, me, height) {
       result.fits(history)
     }
   }
@@ -141,7 +152,15 @@ pub fn Node.new(
   var node = Node<V> { safety: Safety.new(voters, me, height), options }
   for at, message in saved {
     invariant every history: History<V> {
-      if is_complete(saved, history, me, height) { node.safety.knows_only(history) }
+      if is_complete(saved, history, me, height) {
+        node.safety.knows_only(history) and node.offers_are_within(history)
+      }
+    }
+
+    invariant every proposal: Proposal<V> {
+      if saved[..at].has(:proposal(proposal)) and proposal.height >= height {
+        node.offers.has(Turn.of(proposal))
+      }
     }
 
     invariant every vote: Vote<V> {
@@ -320,9 +339,8 @@ fn Node.make_room_if_early(edit self, message: Message<V>) fails Rejection {
 
 fn Node.holds(self, message: Message<V>) -> Bool {
   match message {
-    :proposal(proposal) => @offers.get(Turn { height: proposal.height, round: proposal.round })
-        is some(offer)
-      and offer.proposal == proposal
+    :proposal(proposal) =>
+      @offers.get(Turn.of(proposal)) is some(offer) and offer.proposal == proposal
     :vote(vote) => @safety.tally.has(vote)
   }
 }
@@ -334,10 +352,21 @@ fn Node.note_progress(edit self, message: Message<V>) {
 }
 
 fn Node.add_proposal(edit self, proposal: Proposal<V>) -> Evidence<V>? {
-  edit offer = @offers.get_or_insert(
-    Turn { height: proposal.height, round: proposal.round },
-    Offer { proposal },
-  )
+  proved require proposal.voter == @voters().proposer(proposal.height, proposal.round)
+  claim every turn: Turn {
+    @offers.get(turn)?.proposal
+      == ((old @offers).get(turn)?.proposal
+        else if turn == Turn.of(proposal) { some(proposal) } else { none })
+  }
+
+  claim if result is some(evidence) {
+    evidence.is_conflict()
+      and evidence is :double_proposal(first, second)
+      and (old @offers).get(Turn.of(proposal))?.proposal == first
+      and second == proposal
+  }
+
+  edit offer = @offers.get_or_insert(Turn.of(proposal), Offer { proposal })
   if offer.is_exposed or offer.proposal == proposal { return none }
   offer.is_exposed = true
   :double_proposal(offer.proposal, proposal)
@@ -441,6 +470,7 @@ fn Node.owes_proposal(self) -> Bool {
 }
 
 fn Node.propose(edit self, value: V, quorum_round: Round?, edit output: Output<V>) {
+  proved require @owes_proposal()
   claim every history: History<V> {
     if (old self).is_faithful(history, old output) { @is_faithful(history, output) }
   } by {
@@ -604,16 +634,40 @@ fn Node.set_timer(edit self, stage: Stage, edit output: Output<V>) {
 // The claims above are written in these terms. proved.stet puts them together for a whole network.
 
 // This voter has been honest so far, and remembers enough of the history to stay so.
-internal spec fn Node.fits(self, history: History<V>) -> Bool { @safety.fits(history) }
+internal spec fn Node.fits(self, history: History<V>) -> Bool {
+  @safety.fits(history) and @offers_fit(history)
+}
+
+// It has proposed at most once in each round, and remembers the rounds in which it has.
+spec fn Node.offers_fit(self, history: History<V>) -> Bool {
+  history.proposes_once(@me()) and @offers_are_within(history) and every proposal: Proposal<V> {
+    if history.has_proposal(proposal) and proposal.voter == @me() and proposal.height >= @height() {
+      @offers.has(Turn.of(proposal))
+    }
+  }
+}
+
+// It holds no proposal that wasn't really made.
+spec fn Node.offers_are_within(self, history: History<V>) -> Bool {
+  every _, offer in @offers { history.has_proposal(offer.proposal) }
+}
+
+// Nothing that the others do can change that.
+internal proof fn Node.still_fits(self, history: History<V>, later: History<V>) {
+  require @fits(history),
+    history.grows_without(@me(), later),
+    history.grows_without_proposing(@me(), later)
+  claim @fits(later)
+
+  @safety.still_fits(history, later)
+}
 
 // It still fits once the output has been sent, and the output makes nothing up.
 internal spec fn Node.is_faithful(self, history: History<V>, output: Output<V>) -> Bool {
   later = history.then(output.send)
   @fits(later)
     and (every message in output.send { message.sender() == @me() and output.save.has(message) })
-    and (every message in output.save {
-      if message is :vote(vote) { later.has(vote) }
-    })
+    and (every message in output.save { later.messages.has(message) })
     and (every evidence in output.evidence { later.shows(evidence) })
     and if output.decision is some(decision) { later.supports(@voters(), decision) }
 }
@@ -654,18 +708,18 @@ internal spec fn Event.is_authentic(self, history: History<V>) -> Bool {
   }
 }
 
-// The saved votes are real, and include all of this voter's own from that height on.
+// The saved messages are real, and include all of this voter's own from that height on.
 internal spec fn is_complete<V: Key + Copy + Owned>(
   saved: [Message<V>],
   history: History<V>,
   me: Voter,
   height: Height,
 ) -> Bool {
-  every vote: Vote<V> {
-    if saved.has(:vote(vote)) {
-      history.has(vote)
+  every message: Message<V> {
+    if saved.has(message) {
+      history.messages.has(message)
     } else {
-      not (history.has(vote) and vote.voter == me and vote.height >= height)
+      not (history.messages.has(message) and message.sender() == me and message.height() >= height)
     }
   }
 }

@@ -10,7 +10,7 @@
 must not panic
 
 import ./conduct { History, decisions_agree }
-import ./messages { Decision, Message, Vote }
+import ./messages { Decision, Evidence, Message, Vote }
 import ./node { Event, Node, is_complete }
 import ./voters { Height, Voter, Voters }
 
@@ -29,6 +29,8 @@ pub type Network {
   signed: List<Message<Int>>,
   // Every decision that an honest voter has made.
   decisions: List<Decision<Int>>,
+  // All the evidence that an honest voter has reported.
+  evidence: List<Evidence<Int>>,
 }
   claim every voter, host in @hosts {
     @faulty.has(voter) or host.is_sound(@history(), @voters, voter)
@@ -36,11 +38,13 @@ pub type Network {
   claim every host in @hosts { host.is_in_sequence() }
   claim @hosts.size == @voters.weights.size
   claim every decision in @decisions { @history().supports(@voters, decision) }
+  claim every each in @evidence { @history().shows(each) }
 
 spec fn Network.history(self) -> History<Int> { History { messages: @signed } }
 
 spec fn Host.is_sound(self, history: History<Int>, voters: Voters, me: Voter) -> Bool {
   history.is_honest(voters, me)
+    and history.proposes_once(me)
     and is_complete(@disk, history, me, 0)
     and if @node is some(running) {
       running.me() == me and identical(running.voters(), voters) and running.fits(history)
@@ -62,9 +66,20 @@ pub proof fn Network.never_splits(self, a: Decision<Int>, b: Decision<Int>) {
   decisions_agree(@history(), @voters, @faulty, a, b)
 }
 
+// No honest voter is ever accused, however much of the weight is faulty.
+pub proof fn Network.never_blames_the_honest(self, evidence: Evidence<Int>, honest: Voter) {
+  require @evidence.has(evidence), honest < @voters.weights.size, not @faulty.has(honest)
+  claim match evidence {
+    :double_vote(a, b) => a.voter != honest and b.voter != honest
+    :double_proposal(a, b) => a.voter != honest and b.voter != honest
+  }
+
+  prove @hosts[honest].is_sound(@history(), @voters, honest)
+}
+
 pub fn Network.new(take voters: Voters, faulty: [Voter]) -> Network {
   hosts = List.filled(voters.weights.size, Host {})
-  Network { voters, faulty, hosts, signed: [], decisions: [] }
+  Network { voters, faulty, hosts, signed: [], decisions: [], evidence: [] }
 }
 
 // Boots a node, or crashes and reboots it. It may start at any height, and is given only what it
@@ -122,6 +137,7 @@ pub fn Network.deliver(edit self, me: Voter, event: Event<Int>, valid_values: [I
   prove host.is_sound(later, @voters, me)
   @hosts[me] = host
   @signed.extend(output.send)
+  @evidence.extend(output.evidence)
   if output.decision is some(decision) { @decisions.push(decision) }
 }
 
@@ -143,7 +159,9 @@ proof fn Host.stays_sound(
   me: Voter,
 ) {
   require @is_sound(history, voters, me), history.grows_without(me, later)
+  require history.grows_without_proposing(me, later)
   claim @is_sound(later, voters, me)
 
   history.stays_honest(later, voters, me)
+  if @node is some(running) { running.still_fits(history, later) }
 }

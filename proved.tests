@@ -22,3 +22,15 @@ test "the proof's network decides, with a faulty voter's help" {
   network.restart(0, 1)
   expect network.hosts[0].record.map(decision => decision.height) == [0]
 }
+
+test "the proof's network gathers evidence against a faulty proposer" {
+  var network = Network(Voters([1, 1, 1, 1]), [0])
+  network.restart(1, 0)
+  for value in [7, 8] {
+    lie = Message<Int>.proposal(messages.Proposal { voter: 0, height: 0, round: 0, value })
+    network.sign_for_faulty(lie)
+    network.deliver(1, :message(lie), [7, 8])
+  }
+
+  expect network.evidence is [:double_proposal(_, _)]
+}
