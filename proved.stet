@@ -9,14 +9,16 @@
 // This covers the whole package. In rounds.stet, it would have each importer prove it all again.
 must not panic
 
-import ./conduct { History, decisions_agree }
+import ./conduct { History, decisions_agree, departs_from }
 import ./messages { Decision, Evidence, Message, Vote }
 import ./node { Event, Node, is_complete }
-import ./voters { Height, Voter, Voters }
+import ./voters { Height, Round, Voter, Voters }
 
 data Host {
   node: Node<Int>? = none,
   disk: List<Message<Int>> = [],
+  // The messages that it has accepted or sent, in all of its lives.
+  seen: List<Message<Int>> = [],
   // Its decisions, as they came, since it was last started anywhere but where it had left off.
   record: List<Decision<Int>> = [],
   first_height: Height = 0,
@@ -35,6 +37,9 @@ pub type Network {
   claim every voter, host in @hosts {
     @faulty.has(voter) or host.is_sound(@history(), @voters, voter)
   }
+  claim every voter, host in @hosts {
+    @faulty.has(voter) or host.goes_by_what_it_saw(@history(), @voters, voter)
+  }
   claim every host in @hosts { host.is_in_sequence() }
   claim @hosts.size == @voters.weights.size
   claim every decision in @decisions { @history().supports(@voters, decision) }
@@ -51,6 +56,15 @@ spec fn Host.is_sound(self, history: History<Int>, voters: Voters, me: Voter) ->
     }
 }
 
+spec fn Host.view(self) -> History<Int> { History { messages: @seen } }
+
+// It would be just as sound if nothing had been signed but what it has seen. So each quorum that
+// it has acted on is one that it had seen by then.
+spec fn Host.goes_by_what_it_saw(self, history: History<Int>, voters: Voters, me: Voter) -> Bool {
+  @is_sound(@view(), voters, me)
+    and every message in history.messages { message.sender() != me or @seen.has(message) }
+}
+
 // It has one decision for each height, in order and with no gap, and its node is at the next.
 spec fn Host.is_in_sequence(self) -> Bool {
   (every at, decision in @record { decision.height == @first_height + at })
@@ -64,6 +78,20 @@ pub proof fn Network.never_splits(self, a: Decision<Int>, b: Decision<Int>) {
   claim a.value == b.value
 
   decisions_agree(@history(), @voters, @faulty, a, b)
+}
+
+// A locked voter backs another value only after seeing a newer quorum for it. This holds as soon as
+// the vote has been sent, so the quorum can't have reached the voter later.
+pub proof fn Network.unlocks_only_on_sight(self, me: Voter, lock: Vote<Int>, vote: Vote<Int>) {
+  require me < @voters.weights.size, not @faulty.has(me)
+  require @history().has(lock), @history().has(vote), lock.voter == me, departs_from(vote, lock)
+  claim any round: Round {
+    lock.round < round < vote.round
+      and @hosts[me].view().has_quorum(@voters, vote.height, round, :preliminary, vote.value)
+  }
+
+  prove @hosts[me].goes_by_what_it_saw(@history(), @voters, me)
+  prove @hosts[me].view().has(lock) and @hosts[me].view().has(vote)
 }
 
 // No honest voter is ever accused, however much of the weight is faulty.
@@ -90,6 +118,8 @@ pub fn Network.restart(edit self, me: Voter, height: Height) {
   saved = @hosts[me].disk.filter(message => message.height() >= height)
   prove @hosts[me].is_sound(@history(), @voters, me)
   prove is_complete(saved, @history(), me, height)
+  prove @hosts[me].goes_by_what_it_saw(@history(), @voters, me)
+  prove is_complete(saved, @hosts[me].view(), me, height)
   rebooted = Node.new(@voters, me, height, saved) catch _ { return }
   edit host = @hosts[me]
   if height - host.record.size != host.first_height {
@@ -119,11 +149,19 @@ pub fn Network.deliver(edit self, me: Voter, event: Event<Int>, valid_values: [I
 
   spec before = @history()
   prove @hosts[me].is_sound(before, @voters, me) and event.is_authentic(before)
+  received = messages_in(event)
+  spec view = @hosts[me].view().then(received)
+  prove @hosts[me].goes_by_what_it_saw(before, @voters, me)
+  proof @hosts[me].stays_sound(@hosts[me].view(), view, @voters, me)
+  prove event.is_authentic(view)
+
   var running = copy @hosts[me].node else return
   output = running.handle(event, value => valid_values.has(value)) catch _ { return }
 
   spec later = before.then(output.send)
+  spec later_view = view.then(output.send)
   prove running.is_faithful(before, output)
+  prove running.is_faithful(view, output)
   prove every voter, host in @hosts {
     voter == me or @faulty.has(voter) or host.is_sound(later, @voters, voter)
   } by {
@@ -131,6 +169,10 @@ pub fn Network.deliver(edit self, me: Voter, event: Event<Int>, valid_values: [I
   }
 
   var host = Host { ..@hosts[me], node: running, disk: @hosts[me].disk + output.save }
+  host.seen = host.seen + received + output.send
+  prove identical(host.view(), later_view)
+  prove is_complete(host.disk, host.view(), me, 0)
+  prove host.goes_by_what_it_saw(later, @voters, me)
   if output.decision is some(decision) { host.record.push(decision) }
   prove host.is_in_sequence()
   prove is_complete(host.disk, later, me, 0)
@@ -139,6 +181,14 @@ pub fn Network.deliver(edit self, me: Voter, event: Event<Int>, valid_values: [I
   @signed.extend(output.send)
   @evidence.extend(output.evidence)
   if output.decision is some(decision) { @decisions.push(decision) }
+}
+
+fn messages_in(event: Event<Int>) -> List<Message<Int>> {
+  match event {
+    :message(message) => [message]
+    :decision(decision) => decision.votes.map(vote => Message.vote(vote))
+    :start | :timeout(_) | :value(_, _) => []
+  }
 }
 
 fn is_forged(event: Event<Int>, signed: [Message<Int>]) -> Bool {
