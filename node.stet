@@ -136,6 +136,7 @@ pub fn Node.new(
   saved: [Message<V>],
   options: Options = Options {},
 ) -> Node<V> fails BadStart {
+  claim if saved.is_empty() and me < (old voters).weights.size { succeeds }
   claim if succeeds { result.me() == me and identical(result.voters(), old voters) }
   claim if succeeds { result.height() == height and not result.is_started }
   claim every history: History<V> {
@@ -205,6 +206,13 @@ pub fn Node.height_of(self, voter: Voter) -> Height? { @progress.height_of(voter
 // faulty voter sent only to some. It has other voters' messages too, which go out with their own
 // signatures.
 pub fn Node.recent_messages(self) -> List<Message<V>> {
+  // Sending them again can't make up a message, in this voter's name or in another's.
+  claim every history: History<V> {
+    if @fits(history) {
+      every message in result { history.messages.has(message) }
+    }
+  }
+
   height = @safety.height
   first_round = max(@safety.round - 1, 0)
   var votes = @safety.tally.votes_since(height, first_round)
@@ -242,6 +250,14 @@ pub fn Node.handle(edit self, event: Event<V>, is_valid: fn(V) -> Bool) -> Outpu
   // Until its :start, it only listens.
   claim if succeeds and not (old self).is_started and event is not :start {
     not @is_started and result.is_idle()
+  }
+
+  // Refusing or ignoring everything would keep those rules too.
+  claim if (old self).has_to_accept(event, is_valid) { succeeds }
+  claim if event is :decision(decision)
+      and (old self).can_decide(decision)
+      and is_valid(decision.value) {
+    succeeds and result.decision == decision
   }
 
   claim every history: History<V> {
@@ -375,6 +391,7 @@ fn Node.add_proposal(edit self, proposal: Proposal<V>) -> Evidence<V>? {
 fn Node.catch_up(edit self, decision: Decision<V>, is_valid: fn(V) -> Bool, edit output: Output<V>)
     fails Rejection {
   claim if fails { identical(self, old self) }
+  claim if (old output).decision is none { @has_stepped_from((old self).height(), output) }
   claim every history: History<V> {
     if (old self).is_faithful(history, old output)
         and decision.votes.all(vote => history.has(vote)) {
@@ -419,6 +436,7 @@ fn Node.time_out(edit self, timer: Timer, edit output: Output<V>) {
 // Does all that has become possible. No step makes an earlier one possible, apart from a decision.
 fn Node.advance(edit self, is_valid: fn(V) -> Bool, edit output: Output<V>) {
   proved require @is_started
+  claim if (old output).decision is none { @has_stepped_from((old self).height(), output) }
   claim if (old output).passes(is_valid) { output.passes(is_valid) }
   claim every history: History<V> {
     if (old self).is_faithful(history, old output) { @is_faithful(history, output) }
@@ -678,6 +696,31 @@ internal spec fn Node.has_stepped_from(self, height: Height, output: Output<V>) 
     some(decision) => decision.height == height and @height() == height + 1 and not @is_started
     none => @height() == height
   }
+}
+
+// There's nothing wrong with the event, and it isn't early.
+spec fn Node.has_to_accept(self, event: Event<V>, is_valid: fn(V) -> Bool) -> Bool {
+  match event {
+    :start => @height() < Int.max_value()
+    :message(message) => @is_in_order(message)
+    :decision(decision) => decision.height < @height() or @can_decide(decision)
+    :timeout(_) => true
+    :value(_, value) => is_valid(value)
+  }
+}
+
+spec fn Node.is_in_order(self, message: Message<V>) -> Bool {
+  message.sender() < @voters().weights.size
+    and message.sender() != @me()
+    and (message.height(), message.round()) <= (@height(), @round())
+    and if message is :proposal(proposal) {
+      proposal.voter == @voters().proposer(proposal.height, proposal.round)
+        and if proposal.quorum_round is some(round) { round < proposal.round }
+    }
+}
+
+spec fn Node.can_decide(self, decision: Decision<V>) -> Bool {
+  @is_started and decision.height == @height() and decision.has_support(@voters())
 }
 
 // It has nothing in it but evidence.

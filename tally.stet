@@ -102,6 +102,8 @@ pub fn Tally.votes_for(self, choice: Choice<V>) -> List<Vote<V>> {
 }
 
 pub fn Tally.votes_since(self, height: Height, round: Round) -> List<Vote<V>> {
+  claim every vote in result { @has(vote) }
+
   @backers.keys()
     .filter(choice => choice.height == height and choice.round >= round)
     .flat_map(choice => @votes_for(choice))
