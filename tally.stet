@@ -155,7 +155,14 @@ pub fn Tally.forget_before(edit self, height: Height) {
     @has(vote) == ((old self).has(vote) and vote.height >= height)
   }
 
+  spec before = @backers
   @backers.retain((choice, _) => choice.height >= height)
+
+  // Without this step, the proof is slow for Int, and isn't found for a value that's a record.
+  prove every choice: Choice<V> {
+    identical(@backers.get(choice), if choice.height >= height { before.get(choice) } else { none })
+  }
+
   @ballots.retain((ballot, _) => ballot.height >= height)
   @newest.retain((key, _) => key.0 >= height)
 }

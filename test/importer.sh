@@ -1,5 +1,6 @@
 #!/bin/sh
-# Releases a program that uses the package with a value type of its own.
+# Releases a program that uses the package with a value type of its own, and then proves that
+# the program never panics.
 #
 # A `proved require` on a `pub` function, or a `must` line in a module that users import, would have
 # their releases prove the package again for that type. So such functions are `internal`.
@@ -30,5 +31,11 @@ fn main() {
 }
 END
 
-stet release
+stet release > report 2>&1 || { cat report; exit 1; }
+if grep '^Proved' report; then echo "the release had to prove the package's claims"; exit 1; fi
 test "$(out/main)" = "0: tea"
+
+# README.md says that a user can ask for this proof.
+awk '{ print } /^fn main/ { print "  claim never panics\n" }' src/main.stet > claimed
+mv claimed src/main.stet
+stet prove --thorough
