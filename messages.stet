@@ -72,6 +72,14 @@ pub fn Message.round(self) -> Round {
 
 // Whether the two messages really conflict. The caller checks their signatures.
 pub fn Evidence.is_conflict(self) -> Bool {
+  claim result == match self {
+    :double_vote(a, b) => (a.voter, a.height, a.round, a.step)
+        == (b.voter, b.height, b.round, b.step)
+      and a.value != b.value
+    :double_proposal(a, b) => (a.voter, a.height, a.round) == (b.voter, b.height, b.round)
+      and (a.value != b.value or a.quorum_round != b.quorum_round)
+  }
+
   match self {
     :double_vote(a, b) => a != b and Vote { ..a, value: b.value } == b
     :double_proposal(a, b) =>

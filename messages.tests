@@ -47,6 +47,7 @@ test "two votes conflict only if they differ in their value alone" {
   )
 
   expect not Evidence.double_vote(vote, innocent).is_conflict()
+  expect not Evidence.double_vote(innocent, vote).is_conflict()
 }
 
 test "two proposals conflict only if they're for the same turn" {
@@ -60,6 +61,7 @@ test "two proposals conflict only if they're for the same turn" {
     Proposal { ..other, round: 3 },
   )
   expect not Evidence.double_proposal(first, innocent).is_conflict()
+  expect not Evidence.double_proposal(innocent, first).is_conflict()
 }
 
 test "messages and decisions read back as they were written" (

@@ -28,10 +28,11 @@ test "a decision needs a quorum and a valid value" {
 
 test "a decision exposes a voter who told this node something else" {
   var node = started(1)
-  hear(edit node, [3], 5, :final, none)
+  liar = each(0, 3)
+  hear(edit node, [liar], 5, :final, none)
   expect feed(edit node, :decision(decision_by([0, 2, 3], "tea"))).evidence
       is [:double_vote(first, _)]
-    and first.voter == 3
+    and first.voter == liar
 }
 
 test "after a decision from a later round, a double vote is reported up to that round" {
@@ -75,4 +76,18 @@ test "the messages to send again are those of the last two rounds, and the newes
   for _ in 0..2 { time_out(edit node, :final) }
   time_out(edit node, :proposal)
   expect node.recent_messages() == [vote(1, 2, :preliminary, none)] + quorum
+}
+
+test "the messages to send again include the round before, and no other height" {
+  var node = locked_on_tea()
+  hear(edit node, [0, 2], 0, :final, "tea")
+  feed(edit node, :start)
+  for message in [proposal(0, "jam", height: 2), vote(2, 0, :final, none, height: 2)] {
+    feed(edit node, :message(message))
+  }
+
+  scone = proposal(0, "scone", height: 1)
+  feed(edit node, :message(scone))
+  time_out(edit node, :final)
+  expect node.recent_messages() == [scone, vote(1, 0, :preliminary, "scone", height: 1)]
 }

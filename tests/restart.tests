@@ -20,6 +20,24 @@ test "a voter saves its own votes, and the quorum behind a lock before the lock"
   ]
 }
 
+test "a final vote for nothing is saved without the quorum behind it" {
+  var node = started(1)
+  time_out(edit node, :proposal)
+  expect hear(edit node, [0, 2], 0, :preliminary, none).save == [vote(1, 0, :final, none)]
+}
+
+test "a voter that crashed before its lock was saved isn't bound by the others' votes" {
+  var node = Node<Text>.new(four(), 1, 0, [vote(each(0, 2), 0, :preliminary, "tea")])
+  feed(edit node, :start)
+  expect time_out(edit node, :proposal).send == [vote(1, 0, :preliminary, none)]
+}
+
+test "a restarted voter has its newest lock and its latest round, whichever was read last" {
+  saved = [vote(1, 0, :final, "tea"), vote(1, 2, :final, "coffee"), vote(1, 4, :preliminary, none)]
+  node = Node<Text>.new(four(), 1, 0, each(copy saved[..], saved.reversed()))
+  expect node.round() == 4 and node.lock() == Backed<Text> { round: 2, value: "coffee" }
+}
+
 test "a restarted voter keeps its lock and doesn't vote again, however its messages are ordered" {
   saved = saved_by_locked_voter()
   var node = Node<Text>.new(four(), 1, 0, each(copy saved, saved.reversed(), saved + saved))

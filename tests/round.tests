@@ -1,4 +1,4 @@
-import rounds { Node, Output, Proposal, Timer, Turn, Voters }
+import rounds { Node, Output, Proposal, Stage, Timer, Turn, Voters }
 import ./helpers { feed, four, hear, locked_on_tea, proposal, started, time_out, vote }
 
 test "a good round goes from a proposal through two votes to a decision" {
@@ -49,6 +49,36 @@ test "split votes time out, and a timer that's out of date does nothing" {
   time_out(edit node, :final)
   expect feed(edit node, :timeout(Timer { ..timer, stage: :final })) == Output {}
     and node.round() == 1
+}
+
+// A timer that's set too soon does nothing when it fires, and wouldn't be set again.
+test "a step's timer waits for this voter's own vote, and is set once" {
+  var node = started(1)
+  for (voter, value) in [(0, "tea"), (2, "coffee"), (3, "coffee")] {
+    expect hear(edit node, [voter], 0, :preliminary, value).timers.is_empty()
+  }
+
+  expect time_out(edit node, :proposal).timers.map(timer => timer.stage) == [:preliminary]
+  expect hear(edit node, [0], 0, :final, none).timers.is_empty()
+}
+
+test "the next height's timers wait for its start, however far the others have got" {
+  var node = started(1)
+  for voter in [0, 2, 3] {
+    feed(edit node, :message(vote(voter, 0, :final, none, height: 1)))
+  }
+
+  for voter in [0, 2] { feed(edit node, :message(vote(voter, 0, :final, "tea"))) }
+  output = feed(edit node, :message(vote(3, 0, :final, "tea")))
+  expect output.decision is not none and output.timers.is_empty()
+  expect feed(edit node, :start).timers.map(timer => timer.stage) == [:proposal, :final]
+}
+
+test "a timer for a later round or height does nothing" {
+  var node = started(1)
+  (height, round) = each((0, 1), (1, 0))
+  timer = Timer { height, round, stage: each(Stage.all), delay: 0s }
+  expect feed(edit node, :timeout(timer)) == Output {} and node.round() == 0
 }
 
 test "an invalid value gets no vote and isn't decided, whoever backs it" {
@@ -107,6 +137,25 @@ test "a locked voter waits to see the newer quorum that a proposal cites" {
     == [vote(1, 2, :preliminary, "coffee")]
 }
 
+test "a locked voter doesn't wait for a quorum that's no newer than its lock" {
+  var node = started(1)
+  time_out(edit node, :final)
+  feed(edit node, :message(proposal(1, "tea")))
+  hear(edit node, [0, 2], 1, :preliminary, "tea")
+  time_out(edit node, :final)
+  expect feed(edit node, :message(proposal(2, "coffee", each(0, 1)))).send
+    == [vote(1, 2, :preliminary, none)]
+}
+
+test "a proposer cites no quorum that's invalid, or from its own round" {
+  var node = Node<Text>.new(four(), 1, 0, [])
+  (round, value) = each((2, "bad"), (3, "tea"))
+  hear(edit node, [0, 2, 3], round, :preliminary, value)
+  hear(edit node, [0, 2], 3, :final, none)
+  output = feed(edit node, :start)
+  expect output.value_wanted == Turn { height: 0, round: 3 } and output.send.is_empty()
+}
+
 test "a proposer offers the value with the newest quorum again" {
   var node = locked_on_tea()
   for _ in 0..2 { time_out(edit node, :final) }
@@ -137,7 +186,7 @@ test "malformed messages are rejected" {
   expect Node<Text>.new(four(), 4, 0, []) fails :unknown_voter(4)
   expect hear(edit node, [4], 0, :final, "tea") fails :unknown_voter(4)
   expect feed(edit node, :message(proposal(0, "tea", 0))) fails :quorum_round_not_earlier
-  stolen = Proposal<Text> { voter: 2, height: 0, round: 0, value: "tea" }
+  stolen = Proposal<Text> { voter: 2, height: 0, round: each(0, 1), value: "tea" }
   expect feed(edit node, :message(:proposal(stolen))) fails :not_the_proposer
 }
 
