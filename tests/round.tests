@@ -69,7 +69,10 @@ test "the next height's timers wait for its start, however far the others have g
   }
 
   for voter in [0, 2] { feed(edit node, :message(vote(voter, 0, :final, "tea"))) }
-  output = feed(edit node, :message(vote(3, 0, :final, "tea")))
+  feed(edit node, :message(proposal(0, "tea")))
+
+  // The last final vote is another voter's, or this one's own.
+  output = hear(edit node, [0, 3], 0, each(:final, :preliminary), "tea")
   expect output.decision is not none and output.timers.is_empty()
   expect feed(edit node, :start).timers.map(timer => timer.stage) == [:proposal, :final]
 }
