@@ -97,7 +97,6 @@ pub fn Decision.is_supported(self, voters: Voters) -> Bool {
 
   var backers = Group()
   for at, vote in @votes {
-    invariant backers.adds_up(voters)
     invariant every voter: Voter {
       backers.members.has(voter) == any done in @votes[..at] { done.voter == voter }
     }

@@ -670,16 +670,6 @@ spec fn Node.offers_are_within(self, history: History<V>) -> Bool {
   every _, offer in @offers { history.has_proposal(offer.proposal) }
 }
 
-// Nothing that the others do can change that.
-internal proof fn Node.still_fits(self, history: History<V>, later: History<V>) {
-  require @fits(history),
-    history.grows_without(@me(), later),
-    history.grows_without_proposing(@me(), later)
-  claim @fits(later)
-
-  @safety.still_fits(history, later)
-}
-
 // It still fits once the output has been sent, and the output makes nothing up.
 internal spec fn Node.is_faithful(self, history: History<V>, output: Output<V>) -> Bool {
   later = history.then(output.send)

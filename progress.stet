@@ -136,9 +136,6 @@ internal fn Progress.round_to_join(self, voters: Voters, height: Height, round: 
   var total = 0
   for at, (later_round, weight) in reverse ahead {
     invariant total == ahead[at..].sum(pair => pair.1) and 3 * total <= voters.weights.sum()
-    invariant every later: Round {
-      if every pair in ahead[..at] { pair.0 < later } { weight_ahead(ahead, later) <= total }
-    }
 
     proof sorted_rounds_split(ahead, at)
     total += weight
@@ -161,15 +158,6 @@ fn Progress.rounds_after(self, height: Height, round: Round) -> List<(Round, Int
 
   var ahead = List<(Round, Int)>()
   for place, weight in @weight_at {
-    invariant every pair in ahead { pair.0 > round and pair.1 >= 0 }
-    invariant every later: Round {
-      if later > round {
-        weight_ahead(ahead, later)
-            + weight_in(_rest.entry_list(), each => each.is_from(height, later))
-          == weight_in(@weight_at.entry_list(), each => each.is_from(height, later))
-      }
-    }
-
     if place.height == height and place.round > round { ahead.push((place.round, weight)) }
   }
 

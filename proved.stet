@@ -89,9 +89,6 @@ pub proof fn Network.unlocks_only_on_sight(self, me: Voter, lock: Vote<Int>, vot
     lock.round < round < vote.round
       and @hosts[me].view().has_quorum(@voters, vote.height, round, :preliminary, vote.value)
   }
-
-  prove @hosts[me].goes_by_what_it_saw(@history(), @voters, me)
-  prove @hosts[me].view().has(lock) and @hosts[me].view().has(vote)
 }
 
 // No honest voter is ever accused, however much of the weight is faulty.
@@ -101,8 +98,6 @@ pub proof fn Network.never_blames_the_honest(self, evidence: Evidence<Int>, hone
     :double_vote(a, b) => a.voter != honest and b.voter != honest
     :double_proposal(a, b) => a.voter != honest and b.voter != honest
   }
-
-  prove @hosts[honest].is_sound(@history(), @voters, honest)
 }
 
 pub fn Network.new(take voters: Voters, faulty: [Voter]) -> Network {
@@ -213,5 +208,4 @@ proof fn Host.stays_sound(
   claim @is_sound(later, voters, me)
 
   history.stays_honest(later, voters, me)
-  if @node is some(running) { running.still_fits(history, later) }
 }

@@ -123,10 +123,6 @@ pub proof fn one_more_voter(
 
 pub proof fn weight_is_bounded(voters: Voters, passes: fn(Voter) -> Bool) {
   claim 0 <= voters.weight_where(passes) <= voters.total
-
-  prove voters.weight_where(_ => true) == voters.weights.sum()
-
-  more_weight(voters, passes, _ => true)
 }
 
 pub proof fn more_weight(voters: Voters, few: fn(Voter) -> Bool, many: fn(Voter) -> Bool) {
@@ -167,10 +163,6 @@ fn Rota.new(weights: [Int]) -> Rota {
   for at, weight in weights {
     invariant 0 <= length <= weights[..at].sum() and (length == 0) == (weights[..at].sum() == 0)
     invariant stretch_ends.size == at and (stretch_ends.last() else 0) == length
-    invariant every voter in 0..at {
-      weights[voter] > 0
-        or stretch_ends[voter] == if voter == 0 { 0 } else { stretch_ends[voter - 1] }
-    }
 
     length += weight / factor
     stretch_ends.push(length)

@@ -13,7 +13,6 @@ proof fn quorums_share_an_honest_voter(
   claim any voter in 0..voters.weights.size { a(voter) and b(voter) and not faulty.has(voter) }
 
   if every voter in 0..voters.weights.size { not (a(voter) and b(voter)) or faulty.has(voter) } {
-    prove voters.weight_where(voter => true) == voters.weights.sum()
     prove voters.weight_where(a) + voters.weight_where(b)
       <= voters.weight_where(voter => true) + voters.weight_where(voter => faulty.has(voter))
   }

@@ -121,6 +121,4 @@ proof fn Progress.rounds_add_up(self, voters: Voters, height: Height) {
   } by {
     @places_add_up(voters, place => place.is_from(height, round))
   }
-
-  @places_add_up(voters, _ => true)
 }
