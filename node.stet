@@ -281,13 +281,13 @@ pub fn Node.handle(edit self, event: Event<V>, is_valid: fn(V) -> Bool) -> Outpu
     }
   }
 
-  prove output.passes(is_valid)  // Without this step, the search for the proof is a long one.
   if @is_started { @advance(is_valid, edit output) }
   output
 }
 
 fn Node.receive(edit self, message: Message<V>, edit output: Output<V>) fails Rejection {
   claim if fails { identical(self, old self) }
+  claim identical(output, Output { ..old output, evidence: output.evidence })
   claim every history: History<V> {
     if (old self).is_faithful(history, old output) and history.messages.has(message) {
       @is_faithful(history, output)
@@ -391,6 +391,7 @@ fn Node.add_proposal(edit self, proposal: Proposal<V>) -> Evidence<V>? {
 fn Node.catch_up(edit self, decision: Decision<V>, is_valid: fn(V) -> Bool, edit output: Output<V>)
     fails Rejection {
   claim if fails { identical(self, old self) }
+  claim if (old output).passes(is_valid) { output.passes(is_valid) }
   claim if (old output).decision is none { @has_stepped_from((old self).height(), output) }
   claim every history: History<V> {
     if (old self).is_faithful(history, old output)
