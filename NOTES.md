@@ -8,10 +8,12 @@
 1. With under a third of the weight faulty, honest voters never decide differently.
 2. A decision needs final votes from more than two thirds of the weight in one round, and comes with those votes.
 3. A locked voter backs another value only after seeing a newer quorum for it.
-4. An honest voter never votes twice in one step of a round, even after a crash.
+4. An honest voter never votes twice in one step of a round, or proposes twice in a round, even after a crash.
 5. A voter never backs or decides a value that fails its validity test.
 6. Evidence accuses only a voter who really sent two conflicting messages.
 7. With under a third faulty, the voters go on deciding once messages get through.
+8. A node's decisions come one for each height, in order and with no gap.
+9. No event makes a node panic.
 
 ## Other rules
 - Each height and each round passes the turn on. Over any run of as many turns as the total weight, each voter proposes exactly as often as its weight, and equal weights take strict turns, though not in the list's order. Changing this order would split a running network.
@@ -19,6 +21,7 @@
 - A node skips to the latest round that more than a third of the weight has reached or passed.
 - A voting step's timer starts once more than two thirds of the weight has reached or passed that step. A round that decides nothing always ends by its timer or by a skip.
 - A proposer offers the value with the newest quorum of preliminary votes again, if it has seen one that passes its validity test. Otherwise it asks for a value, and an answer that comes after the round has ended is ignored.
+- Until its `:start`, a node takes in messages and reports evidence, but does nothing else. It ignores a `:value` or a timer.
 - Only a round's first proposal is considered. A quorum of votes is enough to lock or decide without it.
 - A double vote counts toward both values, and a third value counts only if it has a backer already. Evidence is reported once for each voter and step, though it may be reported again after a restart.
 - A node holds up to `max_early_messages` (64 unless changed) from each voter for later rounds and heights, and rejects more as `:too_early`.

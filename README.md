@@ -53,17 +53,33 @@ Pass each event to `node.handle(event, is_valid)`. It fails with a `Rejection` f
 proved.stet runs real nodes on a network that loses, repeats and reorders messages, fires any timer, crashes and restarts nodes, and lets the faulty voters say anything. For any weights and any such run:
 
 - With under a third of the weight faulty, honest voters never decide differently.
+- A voter's decisions come one for each height, in order and with no gap. That holds across a restart if you restart it at the height where it left off.
 - Each decision comes with final votes that were really cast for its value, in one round, by more than two thirds of the weight.
-- An honest voter never casts two different votes in one step of a round, even across restarts.
-- It gives a final vote only to a value that had a quorum of preliminary votes in that round. After that, it backs another value at that height only if that one had a quorum in a newer round.
-- A node proposes, votes for and decides only values that pass the validity test that it's given.
-- Evidence of a double vote is two conflicting votes that were really cast.
-- A rejected event changes nothing.
+- An honest voter never casts two different votes in one step of a round, or makes two different proposals in one round, even across restarts.
+- It gives a final vote only to a value for which it has seen a quorum of preliminary votes in that round. After that, it backs another value at that height only once it has seen a quorum for that one in a newer round. It has *seen* the messages in the events that it accepted, and its own, including those from before a restart.
+- Evidence is two conflicting votes or proposals that were really signed, and so never accuses an honest voter, however many are faulty.
+- `recent_messages()` has only messages that were really signed.
 
-The proofs are checked with Int as the value's type, and a validity test that accepts any chosen list of values. They assume that signatures can't be forged, that each `save` is written whole before anything is sent, and that nothing saved is lost.
+For any one call, even with forged messages:
+
+- Nothing in the package panics, whatever the events, weights or saved messages. That leaves out running out of memory, and a panic in your validity test.
+- A node proposes, votes for and decides only values that pass the validity test that it's given.
+- It sends and decides nothing, and sets no timer, until its `:start`.
+- A rejected event changes nothing.
+- A node doesn't reject a timeout, a valid value, or another voter's well-formed message that isn't for a later round or height. Once started, it adopts any decision for its height that has a quorum and a valid value.
+- `is_supported` and `is_conflict` are true for just the decisions and evidence that they should be.
+- A round's proposer is a voter with some weight.
+
+### Where the proofs stop
+- The proofs about a network assume that signatures can't be forged, that each `save` is written whole before anything is sent, and that nothing saved is lost. Your host has to see to those.
+- They're all checked with Int as the value's type, and a validity test that accepts any chosen list of values. `stet add` says that some guards could panic, because it doesn't read the claims that rule those out. To prove that for your own type, put `claim never panics` on your function that calls the node, as test/importer.sh does.
+- Skipping ahead and starting a step's timer rest on sums of weight, which are proved right for the places that the node has noted for each voter. Noting those places, and acting on the sums, are only tested.
+- `stet prove` lists some loop invariants and one step as "Not proved, since this program doesn't build their code". That line is mistaken: the same run does prove them, and fails if any one of them is made false.
 
 ## What's only tested
 - That the voters go on deciding once messages get through. tests/network.tests runs whole networks through liars, partitions and crashes, some of them partway through a save.
-- The proposers' rotation, the timers, skipping ahead, catching up and the limits on memory.
-- That a double vote is noticed, and everything about double proposals.
-- That no message makes a node panic. Some of its own indexes and sums are checked at run time.
+- The proposers' exact order and their shares of the turns, the timers, what a proposer offers, which messages are sent again, and the limits on memory.
+- That a double vote or proposal is noticed.
+- That a node rejects a message in its own name that it has no record of, and ignores a late `:value`.
+- That the validity test is only asked between a `:start` and the next decision.
+- That a restart accepts what the node saved, and that messages and decisions read back from JSON and bytes.
