@@ -26,6 +26,14 @@ test "a decision needs a quorum and a valid value" {
   expect node.height() == 0
 }
 
+test "a decision that a liar has padded with copies of a vote is reported without them" {
+  var node = started(1)
+  value = each("tea", "bad")
+  padded = decision_by([3, 0, 3, 2, 3, 3], value)
+  output = feed(edit node, :decision(padded))
+  expect (output.decision else output.invalid_decision) == decision_by([3, 0, 2], value)
+}
+
 test "a decision exposes a voter who told this node something else" {
   var node = started(1)
   liar = each(0, 3)
