@@ -125,3 +125,5 @@ pub spec fn Decision.has_support(self, voters: Voters) -> Bool {
     and 3 * voters.weight_where(voter => any vote in @votes { vote.voter == voter })
       > 2 * voters.weights.sum()
 }
+
+pub spec fn Decision.lists_voters_once(self) -> Bool { @votes.all_distinct(vote => vote.voter) }

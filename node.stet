@@ -247,6 +247,9 @@ pub fn Node.handle(edit self, event: Event<V>, is_valid: fn(V) -> Bool) -> Outpu
   // It moves on by one height when it reports that height's decision, and at no other time.
   claim if succeeds { @has_stepped_from((old self).height(), result) }
 
+  // Nobody can swell the record, or be counted twice in it.
+  claim if succeeds { result.lists_voters_once() }
+
   // Until its :start, it only listens.
   claim if succeeds and not (old self).is_started and event is not :start {
     not @is_started and result.is_idle()
@@ -725,6 +728,11 @@ internal spec fn Output.passes(self, is_valid: fn(V) -> Bool) -> Bool {
       :vote(vote) => if vote.value is some(value) { is_valid(value) }
     }
   }
+}
+
+spec fn Output.lists_voters_once(self) -> Bool {
+  (if @decision is some(decision) { decision.lists_voters_once() })
+    and if @invalid_decision is some(invalid) { invalid.lists_voters_once() }
 }
 
 spec fn Output.only_adds_votes_for(self, value: V?, before: Output<V>) -> Bool {

@@ -75,6 +75,7 @@ pub fn Tally.decision(self, height: Height) -> Decision<V>? {
   claim if result is some(decision) {
     decision.height == height
       and decision.has_support(@voters)
+      and decision.lists_voters_once()
       and every vote in decision.votes { @has(vote) }
   }
 
