@@ -2,7 +2,7 @@
 
 import bytes { Bytes }
 import json { Json }
-import ./voters { Group, Height, Round, Voter, Voters }
+import ./voters { Group, Height, Round, Voter, Voters, more_weight }
 
 // A round has a proposal and then two votes, which Tendermint calls prevote and precommit.
 pub type Step = preliminary | final
@@ -114,6 +114,22 @@ fn Decision.is_backed_by(self, vote: Vote<V>) -> Bool {
     and vote.value == some(@value)
 }
 
+// Copies of a vote prove nothing more, and anyone who passes a decision on can add them.
+internal fn Decision.without_repeats(self) -> Decision<V> {
+  claim result.says_the_same_as(self)
+  claim every voters: Voters {
+    if @has_support(voters) { result.has_support(voters) and result.lists_voters_once() }
+  } by {
+    more_weight(
+      voters,
+      voter => any vote in @votes { vote.voter == voter },
+      voter => any vote in result.votes { vote.voter == voter },
+    )
+  }
+
+  Decision { height: @height, round: @round, value: @value, votes: Set.of(@votes).keys() }
+}
+
 pub spec fn Decision.has_support(self, voters: Voters) -> Bool {
   (every vote in @votes {
     vote.voter < voters.weights.size
@@ -127,3 +143,10 @@ pub spec fn Decision.has_support(self, voters: Voters) -> Bool {
 }
 
 pub spec fn Decision.lists_voters_once(self) -> Bool { @votes.all_distinct(vote => vote.voter) }
+
+pub spec fn Decision.says_the_same_as(self, other: Decision<V>) -> Bool {
+  @height == other.height
+    and @round == other.round
+    and @value == other.value
+    and every vote: Vote<V> { @votes.has(vote) == other.votes.has(vote) }
+}

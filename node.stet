@@ -260,7 +260,7 @@ pub fn Node.handle(edit self, event: Event<V>, is_valid: fn(V) -> Bool) -> Outpu
   claim if event is :decision(decision)
       and (old self).can_decide(decision)
       and is_valid(decision.value) {
-    succeeds and result.decision == decision
+    succeeds and result.decision is some(adopted) and adopted.says_the_same_as(decision)
   }
 
   claim every history: History<V> {
@@ -418,7 +418,7 @@ fn Node.catch_up(edit self, decision: Decision<V>, is_valid: fn(V) -> Bool, edit
     if vote.voter != @safety.me { @hear(vote, edit output) }
   }
 
-  @conclude(decision, is_valid, edit output)
+  @conclude(decision.without_repeats(), is_valid, edit output)
 }
 
 fn Node.time_out(edit self, timer: Timer, edit output: Output<V>) {
