@@ -43,6 +43,19 @@ test "a decision exposes a voter who told this node something else" {
     and first.voter == liar
 }
 
+test "a rival decision for the height that has just ended exposes those who voted for both" {
+  var node = locked_on_tea()
+  feed(edit node, :decision(decision_by([0, 2, 3], "tea")))
+  expect feed(edit node, :decision(decision_by([0, 2, 3], "coffee"))).evidence.size == 3
+}
+
+test "a node that can't adopt a decision still joins the round that its voters are in" {
+  var node = started(1)
+  feed(edit node, :decision(decision_by([0, 2, 3], "bad")))
+  hear(edit node, [0, 2, 3], 5, :final, "bad")
+  expect node.round() == 5 and node.height_of(2) == 0
+}
+
 test "after a decision from a later round, a double vote is reported up to that round" {
   var node = started(1)
   feed(edit node, :decision(decision_by([0, 2, 3], "tea")))
