@@ -1,9 +1,14 @@
-import rounds { Decision, Height, Node, Output, Vote, Voter }
+import rounds { Decision, Evidence, Height, Node, Output, Round, Vote, Voter }
 import ./helpers { feed, four, hear, locked_on_tea, proposal, started, time_out, vote }
 
-fn decision_by(voters: [Voter], value: Text, height: Height = 0) -> Decision<Text> {
-  votes = voters.map(voter => Vote<Text> { voter, height, round: 5, step: :final, value })
-  Decision { height, round: 5, value, votes }
+fn decision_by(
+  voters: [Voter],
+  value: Text,
+  height: Height = 0,
+  round: Round = 5,
+) -> Decision<Text> {
+  votes = voters.map(voter => Vote<Text> { voter, height, round, step: :final, value })
+  Decision { height, round, value, votes }
 }
 
 test "a node catches up from decisions, one height at a time and whatever its lock" {
@@ -54,6 +59,32 @@ test "a node that can't adopt a decision still joins the round that its voters a
   feed(edit node, :decision(decision_by([0, 2, 3], "bad")))
   hear(edit node, [0, 2, 3], 5, :final, "bad")
   expect node.round() == 5 and node.height_of(2) == 0
+}
+
+// Before the decision for height 0 arrives, the node has heard some final votes in rounds 4 to 6,
+// and may have decided a height or two.
+test "a node learns as much from a decision as from its votes, one by one" (told: [u8; 3]) {
+  others: List<Voter> = [0, 2, 3]
+  var whole = started(1)
+  for at, voter in others {
+    value: Text? = if told[at] % 3 == 0 { "coffee" } else { none }
+    if told[at] % 4 != 0 { hear(edit whole, [voter], 3 + told[at] % 4, :final, value) }
+  }
+
+  for height in 0..each(0, 1, 2) {
+    feed(edit whole, :start)
+    feed(edit whole, :decision(decision_by(others, "tea", height)))
+  }
+
+  decision = decision_by(others, each("tea", "coffee", "bad"), round: each(4, 5, 7))
+  var piecemeal = copy whole, evidence = List<Evidence<Text>>()
+  for cast in decision.votes {
+    evidence += feed(edit piecemeal, :message(:vote(cast))).evidence
+  }
+
+  expect feed(edit whole, :decision(decision)).evidence == evidence
+  expect (whole.height(), whole.round()) == (piecemeal.height(), piecemeal.round())
+  for voter in others { expect whole.height_of(voter) == piecemeal.height_of(voter) }
 }
 
 test "after a decision from a later round, a double vote is reported up to that round" {
