@@ -299,32 +299,30 @@ fn Node.receive(edit self, message: Message<V>, edit output: Output<V>) fails Re
 
   if malformed(@safety.tally.voters, message) is some(rejection) { fail rejection }
   if @holds(message) { return }
-  if @is_stale(message) {
-    @note_progress(message)  // This is how a voter that's behind gets noticed.
-    return
-  }
-
-  if message.sender() == @safety.me { fail :not_sent_by_me }
+  if message.sender() == @safety.me and not @is_stale(message) { fail :not_sent_by_me }
   @make_room_if_early(message)
-
-  @note_progress(message)
-  match message {
-    :proposal(proposal) => if @add_proposal(proposal) is some(evidence) {
-      output.evidence.push(evidence)
-    }
-    :vote(vote) => @hear(vote, edit output)
-  }
+  @hear(message, edit output)
 }
 
-fn Node.hear(edit self, vote: Vote<V>, edit output: Output<V>) {
-  require @voters().has(vote.voter)
+// Takes in a message, whether it came by itself or in a decision.
+fn Node.hear(edit self, message: Message<V>, edit output: Output<V>) {
+  proved require malformed(@voters(), message) is none
+  claim identical(output, Output { ..old output, evidence: output.evidence })
   claim every history: History<V> {
-    if (old self).is_faithful(history, old output) and history.has(vote) {
+    if (old self).is_faithful(history, old output) and history.messages.has(message) {
       @is_faithful(history, output)
     }
   }
 
-  if @safety.hear(vote) is some(evidence) { output.evidence.push(evidence) }
+  @note_progress(message)  // A stale message is how a voter that's behind gets noticed.
+  if @is_stale(message) { return }
+
+  found = match message {
+    :proposal(proposal) => @add_proposal(proposal)
+    :vote(vote) => @safety.hear(vote)
+  }
+
+  if found is some(evidence) { output.evidence.push(evidence) }
 }
 
 fn malformed<V: Key + Copy + Owned>(voters: Voters, message: Message<V>) -> Rejection? {
@@ -403,9 +401,14 @@ fn Node.catch_up(edit self, decision: Decision<V>, is_valid: fn(V) -> Bool, edit
     }
   }
 
-  if decision.height < @safety.height { return }
-  if decision.height > @safety.height or not @is_started { fail :height_not_started }
-  if not decision.is_supported(@safety.tally.voters) { fail :unsupported_decision }
+  // A decision for a height that's over is never rejected, and may still expose a double vote.
+  is_late = decision.height < @safety.height
+  is_awaited = decision.height == @safety.height and @is_started
+  if not is_late and not is_awaited { fail :height_not_started }
+  if not decision.is_supported(@safety.tally.voters) {
+    if is_late { return }
+    fail :unsupported_decision
+  }
 
   for vote in decision.votes {
     invariant every history: History<V> {
@@ -415,10 +418,10 @@ fn Node.catch_up(edit self, decision: Decision<V>, is_valid: fn(V) -> Bool, edit
       }
     }
 
-    if vote.voter != @safety.me { @hear(vote, edit output) }
+    if vote.voter != @safety.me { @hear(:vote(vote), edit output) }
   }
 
-  @conclude(decision.without_repeats(), is_valid, edit output)
+  if is_awaited { @conclude(decision.without_repeats(), is_valid, edit output) }
 }
 
 fn Node.time_out(edit self, timer: Timer, edit output: Output<V>) {

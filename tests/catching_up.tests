@@ -31,6 +31,12 @@ test "a decision needs a quorum and a valid value" {
   expect node.height() == 0
 }
 
+test "a decision without a quorum is ignored once its height is over" {
+  var node = started(1)
+  feed(edit node, :decision(decision_by([0, 2, 3], "tea")))
+  expect feed(edit node, :decision(decision_by([0, 2, each(2, 4)], "coffee"))) == Output {}
+}
+
 test "a decision that a liar has padded with copies of a vote is reported without them" {
   var node = started(1)
   value = each("tea", "bad")
