@@ -684,6 +684,7 @@ internal spec fn Node.is_faithful(self, history: History<V>, output: Output<V>) 
     and (every message in output.send { message.sender() == @me() and output.save.has(message) })
     and (every message in output.save { later.messages.has(message) })
     and (every evidence in output.evidence { later.shows(evidence) })
+    and (if output.invalid_decision is some(invalid) { later.supports(@voters(), invalid) })
     and if output.decision is some(decision) { later.supports(@voters(), decision) }
 }
 
@@ -723,8 +724,11 @@ spec fn Node.can_decide(self, decision: Decision<V>) -> Bool {
 // It has nothing in it but evidence.
 spec fn Output.is_idle(self) -> Bool { identical(self, Output { evidence: @evidence }) }
 
-// Every value that it proposes, votes for or decides passes the test.
+// Every value that it proposes, votes for or decides passes the test, and one that it raises the
+// alarm about doesn't.
 internal spec fn Output.passes(self, is_valid: fn(V) -> Bool) -> Bool {
+  if @invalid_decision is some(invalid) and is_valid(invalid.value) { return false }
+
   (if @decision is some(decision) { is_valid(decision.value) }) and every message in @send {
     match message {
       :proposal(proposal) => is_valid(proposal.value)
