@@ -23,6 +23,23 @@ type World { members: List<Member> = [], now: Duration = 0s, diary: List<Appoint
 
 fn is_valid(entry: Text) -> Bool { entry.starts_with("shipment") }
 
+fn World.add_member(edit self) {
+  me = @members.size
+  @members.push(Member { node: Node.new(Voters(weights), me, height: 0, saved: []) })
+  @schedule(0s, me, :handle(:start))
+  @schedule(repeat_interval, me, :repeat_messages)
+}
+
+fn World.step(edit self) {
+  soonest = @diary.find_min_by(each => each.time) else panic("the repeats never end")
+  Appointment { time, voter, task } = @diary.remove(soonest)
+  @now = time
+  match task {
+    :handle(event) => @handle(voter, event)
+    :repeat_messages => @repeat_messages(voter)
+  }
+}
+
 fn World.handle(edit self, me: Voter, event: Event<Text>) {
   // Anyone can send a bad message, so a rejection mustn't stop the program.
   output = @members[me].node.handle(event, is_valid) catch rejection {
@@ -88,26 +105,13 @@ fn World.report(self, output: Output<Text>) {
 }
 
 fn main() {
-  voters = Voters(weights)
   var world = World {}
-  for me in 0..liar {
-    world.members.push(Member { node: Node.new(voters, me, height: 0, saved: []) })
-    world.schedule(0s, me, :handle(:start))
-    world.schedule(repeat_interval, me, :repeat_messages)
-  }
+  for _ in 0..liar { world.add_member() }
 
   for value in ["shipment of gold", "shipment of lead"] {
     lie = Vote<Text> { voter: liar, height: 0, round: 0, step: :preliminary, value }
     world.broadcast(liar, :message(:vote(lie)))
   }
 
-  while world.members.any(member => member.record.size < entries_wanted) {
-    soonest = world.diary.find_min_by(each => each.time) else panic("the repeats never end")
-    Appointment { time, voter, task } = world.diary.remove(soonest)
-    world.now = time
-    match task {
-      :handle(event) => world.handle(voter, event)
-      :repeat_messages => world.repeat_messages(voter)
-    }
-  }
+  while world.members.any(member => member.record.size < entries_wanted) { world.step() }
 }
