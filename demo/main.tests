@@ -16,3 +16,21 @@ test "the demo exposes the liar, and gets past its turn" {
     `5.3s: "shipment 8, entered by Port" in round 1, backed by Bank, Port`,
   ]
 }
+
+// Bank and Port are a quorum, and go on deciding. This is how far behind them Customs is, ten
+// seconds after it joins.
+fn lag_after_missing(entries: Int) -> Int {
+  var world = World {}
+  with Console = FakeStdout.new(), Log = FakeLog.new() {
+    for _ in 0..2 { world.add_member() }
+    while world.members[0].record.size < entries { world.step() }
+
+    world.add_member()
+    deadline = world.now + 10s
+    while world.now < deadline { world.step() }
+  }
+
+  world.members[0].record.size - world.members[2].record.size
+}
+
+test "a member that has missed 300 entries catches up" { expect lag_after_missing(300) <= 1 }
