@@ -28,7 +28,7 @@ Pass each event to `node.handle(event, is_valid)`. It fails with a `Rejection` f
 
 | Event | When |
 |-|-|
-| `:start` | At first, and after you've saved and applied each decision |
+| `:start` | At first, and after you've saved and applied each decision. Until then, the next `:decision` is rejected |
 | `:message(message)` | A proposal or a vote has arrived, and you've checked that `message.sender()` signed it |
 | `:decision(decision)` | Another voter has sent a decision, and you've checked the signature of each vote in it |
 | `:timeout(timer)` | A timer's delay has passed |
@@ -45,7 +45,7 @@ Pass each event to `node.handle(event, is_valid)`. It fails with a `Rejection` f
 | `invalid_decision` | Raise an alarm: a quorum chose a value that fails your validity test |
 
 - **To restart,** give `Node.new` the first height whose decision you haven't saved, and all that you saved from it.
-- **Every few seconds,** send the others `node.recent_messages()`. If `node.height_of(voter)` is below `node.height()`, send that voter your decisions from its height on. Without this, one lost message can stall a height for good.
+- **Every few seconds,** send the others `node.recent_messages()`. If `node.height_of(voter)` is below `node.height()`, send that voter your decisions from its height on. Without this, one lost message can stall a height for good. A voter may stay behind forever, so limit how many you send at a time, but to more than the network can decide between two sendings.
 - **Keep the signature of each message** that the node accepts, and save it with that message. Decisions, evidence and recent messages all pass on other voters' votes. Have signatures cover your network's name too, so that they can't be replayed in another.
 - **Someone who doesn't vote** can check a decision with `decision.is_supported(voters)`, and evidence with `evidence.is_conflict()`.
 

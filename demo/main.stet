@@ -11,6 +11,10 @@ const entries_wanted = 8
 const network_delay = 50ms
 const repeat_interval = 2s
 
+// The most decisions to send a member in one repeat. It has to be more than the network can decide
+// in that time. With no limit, a member that stays behind would be sent the whole record each time.
+const catch_up_batch = 1000
+
 // One honest organization. A real one keeps `saved` and `record` on its disk, and passes `saved`
 // and the record's size to Node.new when it restarts.
 data Member { node: Node<Text>, saved: List<Message<Text>> = [], record: List<Decision<Text>> = [] }
@@ -60,13 +64,13 @@ fn World.handle(edit self, me: Voter, event: Event<Text>) {
     Log.line("a quorum chose {decision.value}, which is invalid")
   }
 
+  if me == 0 { @report(output) }
+
   if output.decision is some(decision) {
     @members[me].record.push(decision)
     @members[me].saved.clear()  // That's safe once the decision is on the disk.
-    @schedule(0s, me, :handle(:start))
+    @handle(me, :start)         // Until then, the node would reject the next decision of a batch.
   }
-
-  if me == 0 { @report(output) }
 }
 
 // Makes up for lost messages, and helps whoever has fallen behind.
@@ -75,8 +79,10 @@ fn World.repeat_messages(edit self, me: Voter) {
 
   for peer in 0..@members.size {
     height = @members[me].node.height_of(peer) else continue
-    decision = @members[me].record.get(height) else continue
-    @schedule(network_delay, peer, :handle(:decision(decision)))
+    if height >= @members[me].record.size { continue }
+    for decision in copy @members[me].record[height..].first_items(catch_up_batch) {
+      @schedule(network_delay, peer, :handle(:decision(decision)))
+    }
   }
 
   @schedule(repeat_interval, me, :repeat_messages)
