@@ -4,7 +4,7 @@
 
 import random
 import rounds {
-  Decision, Event, Message, Node, Options, Output, Proposal, Step, Vote, Voter, Voters,
+  Decision, Event, Evidence, Message, Node, Options, Output, Proposal, Step, Vote, Voter, Voters,
 }
 
 const tick = 100ms
@@ -18,7 +18,44 @@ const options = Options {
 }
 
 // What an honest voter has on its disk outlasts its node.
-data Host { node: Node<Int>, saved: List<Message<Int>> = [], decisions: List<Decision<Int>> = [] }
+data Host {
+  node: Node<Int>,
+  saved: List<Message<Int>> = [],
+  decisions: List<Decision<Int>> = [],
+  signatures: Set<Message<Int>> = Set(),
+}
+
+// A host can sign its own messages again, but needs the signature of any other that it passes on.
+fn Host.can_pass_on(self, message: Message<Int>) -> Bool {
+  message.sender() == @node.me() or @signatures.has(message)
+}
+
+// Keeps the signatures that README.md says to, and checks that they're enough for the output.
+fn Host.keep_signatures(edit self, event: Event<Int>, output: Output<Int>) {
+  arrived: List<Message<Int>> = match event {
+    :message(message) => [message]
+    :decision(decision) => messages_of(decision)
+    else => []
+  }
+
+  var needed = copy output.save
+  if output.decision is some(decision) { needed += messages_of(decision) }
+  for evidence in output.evidence { needed.extend(both_of(evidence)) }
+  for message in needed { expect arrived.has(message) or @can_pass_on(message) }
+
+  @signatures.extend(arrived)
+}
+
+fn messages_of(decision: Decision<Int>) -> List<Message<Int>> {
+  decision.votes.map(vote => Message.vote(vote))
+}
+
+fn both_of(evidence: Evidence<Int>) -> [Message<Int>; 2] {
+  match evidence {
+    :double_vote(a, b) => [:vote(a), :vote(b)]
+    :double_proposal(a, b) => [:proposal(a), :proposal(b)]
+  }
+}
 
 data Delivery { due: Int, to: Voter, event: Event<Int> }
 
@@ -81,6 +118,8 @@ fn Network.deliver(edit self, me: Voter, event: Event<Int>) {
     return
   }
 
+  @hosts[me].keep_signatures(event, output)
+
   // A crash may come partway through the save, or between that and the rest.
   if @is_stormy and not output.save.is_empty() and @rng.chance(0.08) {
     @save(me, output.save[..@rng.below(output.save.size + 1)])
@@ -100,6 +139,7 @@ fn Network.save(edit self, me: Voter, messages: [Message<Int>]) {
 fn Network.restart(edit self, me: Voter) {
   edit host = @hosts[me]
   host.node = Node.new(@voters, me, host.decisions.size, host.saved, options)
+  host.signatures = Set.of(host.saved)
   @queue.retain(delivery => delivery.to != me)
   @schedule(me, :start, 1)
 }
@@ -119,11 +159,7 @@ fn Network.carry_out(edit self, me: Voter, output: Output<Int>) {
   if output.value_wanted is some(turn) { @schedule(me, :value(turn, 1 + @rng.below(1000)), 0) }
 
   for evidence in output.evidence {
-    (first, second) = match evidence {
-      :double_vote(a, b) => (Message.vote(a), Message.vote(b))
-      :double_proposal(a, b) => (Message.proposal(a), Message.proposal(b))
-    }
-
+    [first, second] = both_of(evidence)
     expect @faulty.has(first.sender())
       and @cast.has(first)
       and @cast.has(second)
@@ -147,7 +183,10 @@ fn Network.broadcast(edit self, me: Voter, message: Message<Int>) {
 }
 
 fn Network.send_again(edit self, me: Voter) {
-  for message in @hosts[me].node.recent_messages() { @broadcast(me, message) }
+  for message in @hosts[me].node.recent_messages() {
+    expect @hosts[me].can_pass_on(message)
+    @broadcast(me, message)
+  }
 
   for peer in @hosts.keys() {
     height = @hosts[me].node.height_of(peer) else continue
@@ -300,4 +339,15 @@ test "liars with half the weight can split the honest voters" {
   }
 
   expect splits > 0
+}
+
+test "a liar can't fill a host's memory with signatures" {
+  var network = Network([1, 1, 1, 1], [3], 0)
+  for value in 0..1000 {
+    lie = Message<Int>.vote(Vote { voter: 3, height: 0, round: 0, step: :final, value })
+    network.cast.add(lie)
+    network.deliver(0, :message(lie))
+  }
+
+  expect network.hosts[0].signatures.size == 2
 }
