@@ -46,7 +46,7 @@ Pass each event to `node.handle(event, is_valid)`. It fails with a `Rejection` f
 
 - **To restart,** give `Node.new` the first height whose decision you haven't saved, and all that you saved from it.
 - **Every few seconds,** send the others `node.recent_messages()`. If `node.height_of(voter)` is below `node.height()`, send that voter your decisions from its height on. Without this, one lost message can stall a height for good. A voter may stay behind forever, so limit how many you send at a time, but to more than the network can decide between two sendings.
-- **Keep the signature of each message** that the node accepts, and save it with that message. Decisions, evidence and recent messages all pass on other voters' votes. Have signatures cover your network's name too, so that they can't be replayed in another.
+- **Keep signatures,** since saves, decisions, evidence and recent messages all pass on other voters' votes. An event's own Output may need the signature of its message, or of each vote in its decision. Keep one for longer only if `node.holds(message)`, or a liar could fill your memory. Once you've acted on an Output with a decision, drop those that the node no longer holds. Save each message and decision with its signatures. Have signatures cover your network's name too, so that they can't be replayed in another.
 - **Someone who doesn't vote** can check a decision with `decision.is_supported(voters)`, and evidence with `evidence.is_conflict()`.
 
 ## What's proved

@@ -202,10 +202,23 @@ pub fn Node.lock(self) -> Backed<V>? { @safety.lock }
 // the decisions from there on.
 pub fn Node.height_of(self, voter: Voter) -> Height? { @progress.height_of(voter) }
 
+// Whether the node has kept the message, and so may pass it on later. Only those messages'
+// signatures need keeping. A node accepts any number of others, and lets go of some at each
+// decision.
+pub fn Node.holds(self, message: Message<V>) -> Bool {
+  match message {
+    :proposal(proposal) =>
+      @offers.get(Turn.of(proposal)) is some(offer) and offer.proposal == proposal
+    :vote(vote) => @safety.tally.has(vote)
+  }
+}
+
 // What to send to the others every so often, to make up for messages that were lost, or that a
 // faulty voter sent only to some. It has other voters' messages too, which go out with their own
 // signatures.
 pub fn Node.recent_messages(self) -> List<Message<V>> {
+  claim every message in result { @holds(message) }
+
   // Sending them again can't make up a message, in this voter's name or in another's.
   claim every history: History<V> {
     if @fits(history) {
@@ -352,14 +365,6 @@ fn Node.make_room_if_early(edit self, message: Message<V>) fails Rejection {
   if waiting.size >= @options.max_early_messages { fail :too_early }
   waiting.push(due)
   @early[message.sender()] = waiting
-}
-
-fn Node.holds(self, message: Message<V>) -> Bool {
-  match message {
-    :proposal(proposal) =>
-      @offers.get(Turn.of(proposal)) is some(offer) and offer.proposal == proposal
-    :vote(vote) => @safety.tally.has(vote)
-  }
 }
 
 fn Node.note_progress(edit self, message: Message<V>) {

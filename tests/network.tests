@@ -43,7 +43,8 @@ fn Host.keep_signatures(edit self, event: Event<Int>, output: Output<Int>) {
   for evidence in output.evidence { needed.extend(both_of(evidence)) }
   for message in needed { expect arrived.has(message) or @can_pass_on(message) }
 
-  @signatures.extend(arrived)
+  @signatures.extend(arrived.filter(message => @node.holds(message)))
+  if output.decision is not none { @signatures.retain(message => @node.holds(message)) }
 }
 
 fn messages_of(decision: Decision<Int>) -> List<Message<Int>> {
