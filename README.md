@@ -36,7 +36,7 @@ Pass each event to `node.handle(event, is_valid)`. It fails with a `Rejection` f
 
 | In the Output | What to do |
 |-|-|
-| `save` | **Save these durably before anything else** |
+| `save` | **Save these durably before anything else,** either in order or all or none. If that fails, drop the node and restart it |
 | `send` | Sign these, and send them to all the other voters |
 | `timers` | Hand each back after its `delay`. `Options` sets the delays |
 | `value_wanted` | Answer with a `:value` |

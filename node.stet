@@ -47,7 +47,8 @@ pub type Event<V: Key + Copy + Owned> =
 
 pub data Output<V: Key + Copy + Owned> {
   // Save these durably before you do anything else with this Output. A voter that sent a vote and
-  // then forgot it could vote twice, or break its lock.
+  // then forgot it could vote twice, or break its lock. Write them in order, or all or none, since
+  // a lock that survives a crash without the quorum before it can stall the height for good.
   save: List<Message<V>> = [],
   // Sign these, and send them to all the other voters.
   send: List<Message<V>> = [],

@@ -20,6 +20,22 @@ test "a voter saves its own votes, and the quorum behind a lock before the lock"
   ]
 }
 
+// Without that quorum it would back only its own value, which nobody would ever propose.
+test "wherever a crash cuts a save short, a voter that restarts locked can show the quorum" {
+  var before = started(1)
+  hear(edit before, [0, 2], 0, :preliminary, "tea")
+  save = feed(edit before, :message(proposal(0, "tea"))).save
+
+  written = each(0..=save.size)
+  node = Node<Text>.new(four(), 1, 0, save[..written])
+  expect (node.lock() is not none) == (written == save.size)
+  if node.lock() is none { return }
+
+  for voter in 0..3 {
+    expect node.recent_messages().has(vote(voter, 0, :preliminary, "tea"))
+  }
+}
+
 test "a final vote for nothing is saved without the quorum behind it" {
   var node = started(1)
   time_out(edit node, :proposal)
