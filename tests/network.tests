@@ -67,6 +67,9 @@ type Network {
   rng: random.Rng,
   now: Int = 0,
   is_stormy: Bool = true,
+  liars_speak: Bool = true,
+  // The most ticks that a message takes in the calm.
+  calm_delay: Int = 2,
   // The honest voter that the others can't reach or hear for now.
   cut_off: Voter? = none,
   queue: List<Delivery> = [],
@@ -91,7 +94,7 @@ fn Network.schedule(edit self, to: Voter, take event: Event<Int>, ticks: Int) {
 
 fn Network.transmit(edit self, from: Voter, to: Voter, take event: Event<Int>) {
   if not @is_stormy {
-    @schedule(to, event, 1 + @rng.below(2))
+    @schedule(to, event, 1 + @rng.below(@calm_delay))
   } else if @cut_off != from and @cut_off != to and @rng.chance(0.85) {
     @schedule(to, event, 1 + @rng.below(if @rng.chance(0.1) { 30 } else { 2 }))
   }
@@ -148,13 +151,13 @@ fn Network.restart(edit self, me: Voter) {
 fn Network.carry_out(edit self, me: Voter, output: Output<Int>) {
   for message in output.send {
     @broadcast(me, message)
-    if @is_stormy { @lie_to(me, message) }
+    if @liars_speak { @lie_to(me, message) }
   }
 
   for timer in output.timers {
     ticks = timer.delay.ms() / tick.ms()
     @schedule(me, :timeout(timer), if @is_stormy { 1 + @rng.below(6) } else { ticks })
-    if @is_stormy and timer.stage == :proposal { @propose_falsely(me, timer.height, timer.round) }
+    if @liars_speak and timer.stage == :proposal { @propose_falsely(me, timer.height, timer.round) }
   }
 
   if output.value_wanted is some(turn) { @schedule(me, :value(turn, 1 + @rng.below(1000)), 0) }
@@ -208,6 +211,10 @@ fn Network.lie_to(edit self, victim: Voter, message: Message<Int>) {
 
     if @rng.chance(0.05) {
       @whisper(victim, :vote(Vote { ..echo, round: vote.round + @rng.below(50) }))
+    }
+
+    if @rng.chance(0.02) {
+      @whisper(victim, :vote(Vote { ..echo, height: vote.height + 1 + @rng.below(3) }))
     }
   }
 }
@@ -305,14 +312,20 @@ fn weather_the_storm(weights: [Int], faulty: [Voter], seed: Int) {
   var network = Network(weights, faulty, seed)
   for _ in 0..150 { network.step() }
 
-  network.is_stormy = false
-  goal = (network.hosts.values().map(host => host.decisions.size).max() else panic("no hosts")) + 2
-  while network.hosts.any((_, host) => host.decisions.size < goal) {
-    expect network.now < 1000
-    network.step()
+  network.liars_speak = false
+  network.recover_by(1000)
+}
+
+// Ends the storm, and expects every honest voter to decide two new heights before that tick.
+fn Network.recover_by(edit self, deadline: Int) {
+  @is_stormy = false
+  goal = (@hosts.values().map(host => host.decisions.size).max() else panic("no hosts")) + 2
+  while @hosts.any((_, host) => host.decisions.size < goal) {
+    expect @now < deadline
+    @step()
   }
 
-  network.check_rules()
+  @check_rules()
 }
 
 test "four equal voters with one liar keep every rule, and go on deciding" (seed: Int) {
@@ -328,6 +341,22 @@ test "so do unequal voters, with liars just under a third" (seed: Int) {
 test "so does an honest voter that's a quorum by itself" (seed: Int) {
   set_time_limit(120s)
   weather_the_storm([7, 2, 1], [1], seed)
+}
+
+test "so do voters of any weights, on a slow network whose liars never stop" (seed: Int) {
+  set_time_limit(120s)
+  var rng = random.new(seed)
+  weights = List.filled_by(2 + rng.below(6), _ => rng.below(7)) + [1]
+  var faulty = List<Voter>()
+  for voter, weight in weights {
+    if 3 * (weight + faulty.sum(liar => weights[liar])) < weights.sum() { faulty.push(voter) }
+  }
+
+  var network = Network(weights, faulty, seed)
+  for _ in 0..rng.below(150) { network.step() }
+
+  network.calm_delay = 1 + rng.below(8)
+  network.recover_by(4000)
 }
 
 // This shows that the storm is harsh enough to matter.
