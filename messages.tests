@@ -1,4 +1,5 @@
 import bytes
+import codec
 import json
 
 fn final_vote(voter: Voter) -> Vote<Text> {
@@ -72,4 +73,43 @@ test "messages and decisions read back as they were written" (
   expect json.try_decode<Message<Text>>(json.encode(message)) == message
   expect bytes.try_decode<Decision<Text>>(bytes.encode(decision)) == decision
   expect json.try_decode<Decision<Text>>(json.encode(decision)) == decision
+}
+
+test "so does evidence" (evidence: Evidence<Text>) {
+  expect bytes.try_decode<Evidence<Text>>(bytes.encode(evidence)) == evidence
+  expect json.try_decode<Evidence<Text>>(json.encode(evidence)) == evidence
+}
+
+// If a vote's `value` were renamed, a saved lock would read back as a vote for nothing.
+test "messages that hosts have already saved still mean the same" {
+  proposal = Proposal<Text> { voter: 1, height: 7, round: 2, value: "tea", quorum_round: 0 }
+  (message, text, hex) = each(
+    (
+      Message.vote(final_vote(1)),
+      `{"vote":{"voter":1,"height":7,"round":2,"step":"final","value":"tea"}}`,
+      "c194a5857248ff6e949130ad4bdd01074374656102c02dd7",
+    ),
+    (
+      Message.vote(Vote { ..final_vote(1), step: :preliminary, value: none }),
+      `{"vote":{"voter":1,"height":7,"round":2,"step":"preliminary"}}`,
+      "c194a5857248ff6e949130ad4bdd0107e002c03727",
+    ),
+    (
+      Message.proposal(proposal),
+      `{"proposal":{"voter":1,"height":7,"round":2,"value":"tea","quorum_round":0}}`,
+      "c194368572489b5dff6e949130ad0100074374656102",
+    ),
+  )
+
+  expect json.try_decode<Message<Text>>(text) == message
+  expect bytes.try_decode<Message<Text>>(codec.from_hex(hex) else panic("not hex")) == message
+}
+
+test "so do decisions" {
+  votes = `[{"voter":1,"height":7,"round":2,"step":"final","value":"tea"}]`
+  text = `{"height":7,"round":2,"value":"tea","votes":` + votes + "}"
+  hex = "84c549ff6e949130ada1057248ff6e949130ad4bdd01074374656102c02dd7074374656102"
+  saved = codec.from_hex(hex) else panic("not hex")
+  expect json.try_decode<Decision<Text>>(text) == decision_by([1])
+  expect bytes.try_decode<Decision<Text>>(saved) == decision_by([1])
 }
