@@ -1,4 +1,4 @@
-import rounds { Node, Output, Proposal, Stage, Timer, Turn, Voters }
+import rounds { Node, Options, Output, Proposal, Stage, Timer, Turn, Voters }
 import ./helpers { feed, four, hear, locked_on_tea, proposal, started, time_out, vote }
 
 test "a good round goes from a proposal through two votes to a decision" {
@@ -36,6 +36,16 @@ test "a round without a proposal times out, and the next one waits longer" {
     == [Timer { height: 0, round: 0, stage: :final, delay: 1s }]
   expect time_out(edit node, :final).timers
     == [Timer { height: 0, round: 1, stage: :proposal, delay: 3.5s }]
+}
+
+test "each of a round's three timers grows with the round" {
+  options = Options { proposal_timeout: 7s, vote_timeout: 2s, timeout_growth: 100ms }
+  var node = Node<Text>.new(four(), 1, 0, [], options)
+  hear(edit node, [0, 2, 3], 4, :final, none)
+
+  timers = feed(edit node, :start).timers + time_out(edit node, :proposal).timers
+  expect timers.map(timer => timer.stage) == [:proposal, :final, :preliminary]
+  expect timers.map(timer => timer.delay) == [7.4s, 2.4s, 2.4s]
 }
 
 test "split votes time out, and a timer that's out of date does nothing" {
