@@ -24,7 +24,7 @@ fn main() {
 A voter is its position in the list of weights, and a *height* is a position in the sequence of values. A value can be of any type that can be a Map's key. Every vote holds a copy, so agree on a digest of anything large. Messages, decisions and evidence can be written as JSON or bytes.
 
 ## Running a node
-Pass each event to `node.handle(event, is_valid)`. It fails with a `Rejection` for an event that it can't use. Faulty voters can cause those, so catch them and carry on.
+Pass each event to `node.handle(event, is_valid)`. It fails with a `Rejection` for an event that it can't use. Faulty voters can cause those, so catch them and carry on. At each height, `is_valid` has to give every honest voter the same answers, and not change them with time, or the height can stall.
 
 | Event | When |
 |-|-|
@@ -54,7 +54,7 @@ proved.stet runs real nodes on a network that loses, repeats and reorders messag
 
 - With under a third of the weight faulty, honest voters never decide differently.
 - A voter's decisions come one for each height, in order and with no gap. That holds across a restart if you restart it at the height where it left off.
-- Each decision comes with final votes that were really cast for its value, in one round, by more than two thirds of the weight.
+- Each decision comes with final votes that were really cast for its value, in one round, by more than two thirds of the weight. So does each `invalid_decision`.
 - An honest voter never casts two different votes in one step of a round, or makes two different proposals in one round, even across restarts.
 - It gives a final vote only to a value for which it has seen a quorum of preliminary votes in that round. After that, it backs another value at that height only once it has seen a quorum for that one in a newer round. It has *seen* the messages in the events that it accepted, and its own, including those from before a restart.
 - Evidence is two conflicting votes or proposals that were really signed, and so never accuses an honest voter, however many are faulty.
@@ -63,7 +63,9 @@ proved.stet runs real nodes on a network that loses, repeats and reorders messag
 For any one call, even with forged messages:
 
 - Nothing in the package panics, whatever the events, weights or saved messages. That leaves out running out of memory, and a panic in your validity test.
-- A node proposes, votes for and decides only values that pass the validity test that it's given.
+- A node proposes, votes for and decides only values that pass the validity test that it's given, and an `invalid_decision`'s value fails it.
+- Neither kind of decision lists a voter twice.
+- `holds` is true for each of the `recent_messages()`.
 - It sends and decides nothing, and sets no timer, until its `:start`.
 - A rejected event changes nothing.
 - A node doesn't reject a timeout, a valid value, or another voter's well-formed message that isn't for a later round or height. Once started, it adopts any decision for its height that has a quorum and a valid value.
@@ -77,9 +79,10 @@ For any one call, even with forged messages:
 - `stet prove` lists some loop invariants and one step as "Not proved, since this program doesn't build their code". That line is mistaken: the same run does prove them, and fails if any one of them is made false.
 
 ## What's only tested
-- That the voters go on deciding once messages get through. tests/network.tests runs whole networks through liars, partitions and crashes, some of them partway through a save.
+- That the voters go on deciding once messages get through. tests/network.tests runs whole networks through liars, partitions and crashes, some of them partway through a save that's written in order. No claim says that a node ever proposes or votes, or decides on votes that come one by one.
 - The proposers' exact order and their shares of the turns, the timers, what a proposer offers, which messages are sent again, and the limits on memory.
-- That a double vote or proposal is noticed.
+- That a double vote or proposal is noticed, and that a vote counts the same in a decision as by itself.
+- That an Output needs no signatures but its event's, and those of messages that the node holds.
 - That a node rejects a message in its own name that it has no record of, and ignores a late `:value`.
 - That the validity test is only asked between a `:start` and the next decision.
-- That a restart accepts what the node saved, and that messages and decisions read back from JSON and bytes.
+- That a restart accepts what the node saved, and that messages, decisions and evidence read back from JSON and bytes.
