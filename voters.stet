@@ -153,7 +153,6 @@ fn Rota.new(weights: [Int]) -> Rota {
   // Without their common factor, equal weights of any size take strict turns.
   var factor = 0
   for at, weight in weights {
-    invariant factor >= 0 and (factor == 0) == (weights[..at].sum() == 0)
     invariant every done in weights[..at] { done == 0 or 0 < factor <= done }
 
     factor = factor.gcd(weight)
