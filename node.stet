@@ -400,6 +400,7 @@ fn Node.catch_up(edit self, decision: Decision<V>, is_valid: fn(V) -> Bool, edit
   claim if fails { identical(self, old self) }
   claim if (old output).passes(is_valid) { output.passes(is_valid) }
   claim if (old output).decision is none { @has_stepped_from((old self).height(), output) }
+  claim if (old output).lists_voters_once() { output.lists_voters_once() }
   claim every history: History<V> {
     if (old self).is_faithful(history, old output)
         and decision.votes.all(vote => history.has(vote)) {
@@ -450,6 +451,7 @@ fn Node.time_out(edit self, timer: Timer, edit output: Output<V>) {
 fn Node.advance(edit self, is_valid: fn(V) -> Bool, edit output: Output<V>) {
   proved require @is_started
   claim if (old output).decision is none { @has_stepped_from((old self).height(), output) }
+  claim if (old output).lists_voters_once() { output.lists_voters_once() }
   claim if (old output).passes(is_valid) { output.passes(is_valid) }
   claim every history: History<V> {
     if (old self).is_faithful(history, old output) { @is_faithful(history, output) }
