@@ -69,7 +69,9 @@ fn World.handle(edit self, me: Voter, event: Event<Text>) {
   if output.decision is some(decision) {
     @members[me].record.push(decision)
     @members[me].saved.clear()  // That's safe once the decision is on the disk.
-    @handle(me, :start)         // Until then, the node would reject the next decision of a batch.
+
+    // This goes first, since the node would reject the rest of a batch until it has started.
+    @diary.insert(0, Appointment { time: @now, voter: me, task: :handle(:start) })
   }
 }
 
