@@ -264,6 +264,9 @@ pub fn Node.handle(edit self, event: Event<V>, is_valid: fn(V) -> Bool) -> Outpu
   // Nobody can swell the record, or be counted twice in it.
   claim if succeeds { result.lists_voters_once() }
 
+  // No timer runs backward.
+  claim if succeeds { result.has_no_negative_delay() }
+
   // Until its :start, it only listens.
   claim if succeeds and not (old self).is_started and event is not :start {
     not @is_started and result.is_idle()
@@ -453,6 +456,7 @@ fn Node.advance(edit self, is_valid: fn(V) -> Bool, edit output: Output<V>) {
   claim if (old output).decision is none { @has_stepped_from((old self).height(), output) }
   claim if (old output).lists_voters_once() { output.lists_voters_once() }
   claim if (old output).passes(is_valid) { output.passes(is_valid) }
+  claim if (old output).has_no_negative_delay() { output.has_no_negative_delay() }
   claim every history: History<V> {
     if (old self).is_faithful(history, old output) { @is_faithful(history, output) }
   }
@@ -658,6 +662,8 @@ fn Node.time_after_quorum(edit self, stage: Stage, edit output: Output<V>) {
 }
 
 fn Node.set_timer(edit self, stage: Stage, edit output: Output<V>) {
+  claim if (old output).has_no_negative_delay() { output.has_no_negative_delay() }
+
   base = if stage == :proposal { @options.proposal_timeout } else { @options.vote_timeout }
   delay = base + @options.timeout_growth * @safety.round
   @timed.add(stage)
@@ -748,6 +754,10 @@ internal spec fn Output.passes(self, is_valid: fn(V) -> Bool) -> Bool {
 spec fn Output.lists_voters_once(self) -> Bool {
   (if @decision is some(decision) { decision.lists_voters_once() })
     and if @invalid_decision is some(invalid) { invalid.lists_voters_once() }
+}
+
+spec fn Output.has_no_negative_delay(self) -> Bool {
+  every timer in @timers { timer.delay >= 0s }
 }
 
 spec fn Output.only_adds_votes_for(self, value: V?, before: Output<V>) -> Bool {
