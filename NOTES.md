@@ -16,6 +16,7 @@
 7. With under a third faulty, the voters go on deciding once messages get through.
 8. A node's decisions come one for each height, in order and with no gap.
 9. No event makes a node panic.
+10. No timer has a negative delay.
 
 ## Other rules
 - Each height and each round passes the turn on. Over any run of as many turns as the total weight, each voter proposes exactly as often as its weight, and equal weights take strict turns, though not in the list's order. Changing this order would split a running network.

@@ -44,6 +44,7 @@ Pass each event to `node.handle(event, is_valid)`. It fails with a `Rejection` f
 | `evidence` | Report or punish a voter that voted or proposed twice |
 | `invalid_decision` | Raise an alarm: a quorum chose a value that fails your validity test |
 
+- **The delays** are `proposal_timeout` or `vote_timeout`, plus `timeout_growth` for each round. `Node.new` fails with `:negative_duration(option)` if any of the three is negative. Zero is allowed, but with no growth, a network that's slower than the timeouts may never decide.
 - **To restart,** give `Node.new` the first height whose decision you haven't saved, and all that you saved from it.
 - **Every few seconds,** send the others `node.recent_messages()`. If `node.height_of(voter)` is below `node.height()`, send that voter your decisions from its height on. Without this, one lost message can stall a height for good. A voter may stay behind forever, so limit how many you send at a time, but to more than the network can decide between two sendings.
 - **Keep signatures,** since saves, decisions, evidence and recent messages all pass on other voters' votes. An event's own Output may need the signature of its message, or of each vote in its decision. Keep one for longer only if `node.holds(message)`, or a liar could fill your memory. Once you've acted on an Output with a decision, drop those that the node no longer holds. Save each message and decision with its signatures. Have signatures cover your network's name too, so that they can't be replayed in another.
@@ -67,6 +68,7 @@ For any one call, even with forged messages:
 - Neither kind of decision lists a voter twice.
 - `holds` is true for each of the `recent_messages()`.
 - It sends and decides nothing, and sets no timer, until its `:start`.
+- No timer has a negative delay.
 - A rejected event changes nothing.
 - A node doesn't reject a timeout, a valid value, or another voter's well-formed message that isn't for a later round or height. Once started, it adopts any decision for its height that has a quorum and a valid value.
 - `is_supported` and `is_conflict` are true for just the decisions and evidence that they should be.
@@ -80,7 +82,7 @@ For any one call, even with forged messages:
 
 ## What's only tested
 - That the voters go on deciding once messages get through. tests/network.tests runs whole networks through liars, partitions and crashes, some of them partway through a save that's written in order. No claim says that a node ever proposes or votes, or decides on votes that come one by one.
-- The proposers' exact order and their shares of the turns, the timers, what a proposer offers, which messages are sent again, and the limits on memory.
+- The proposers' exact order and their shares of the turns, when timers are set and how long they are, what a proposer offers, which messages are sent again, and the limits on memory.
 - That a double vote or proposal is noticed, and that a vote counts the same in a decision as by itself.
 - That an Output needs no signatures but its event's, and those of messages that the node holds.
 - That a node rejects a message in its own name that it has no record of, and ignores a late `:value`.

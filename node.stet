@@ -9,6 +9,7 @@ import ./voters { Height, Round, Voter, Voters }
 
 pub type MessageCount = Int where it >= 1
 
+// Node.new refuses a negative duration.
 pub data Options {
   // How long round 0 waits for its proposal.
   proposal_timeout: Duration = 3s,
@@ -21,6 +22,8 @@ pub data Options {
   // faulty voter could fill the memory.
   max_early_messages: MessageCount = 64,
 }
+
+pub type DurationOption = proposal_timeout | vote_timeout | timeout_growth
 
 // Hand it back as a :timeout once the delay has passed. It never needs to be canceled.
 pub data Timer { height: Height, round: Round, stage: Stage, delay: Duration }
@@ -90,7 +93,11 @@ Rejection is Shown {
   }
 }
 
-pub type BadStart = unknown_voter(Voter) | saved_at_later_height(Height) | saved_under_other_weights
+pub type BadStart =
+  | unknown_voter(Voter)
+  | saved_at_later_height(Height)
+  | saved_under_other_weights
+  | negative_duration(DurationOption)
 
 BadStart is Shown {
   fn text(self) -> Text {
@@ -99,6 +106,7 @@ BadStart is Shown {
       :saved_at_later_height(height) =>
         "a saved message is from height {height}, which is after the one to start at"
       :saved_under_other_weights => "a saved message doesn't fit these voters"
+      :negative_duration(option) => "the option {option.name} is negative"
     }
   }
 }
@@ -119,6 +127,7 @@ pub type Node<V: Key + Copy + Owned> {
   // The last round of the height before this one, if this node took part in that.
   previous: Turn? = none,
 }
+  claim @options.has_no_negative_duration()
   claim @progress.adds_up(@safety.tally.voters)
   claim not @is_started or @safety.height < Int.max_value()
   claim every turn, offer in @offers {
@@ -137,7 +146,10 @@ pub fn Node.new(
   saved: [Message<V>],
   options: Options = Options {},
 ) -> Node<V> fails BadStart {
-  claim if saved.is_empty() and me < (old voters).weights.size { succeeds }
+  claim if saved.is_empty() and me < (old voters).weights.size {
+    succeeds == options.has_no_negative_duration()
+  }
+
   claim if succeeds { result.me() == me and identical(result.voters(), old voters) }
   claim if succeeds { result.height() == height and not result.is_started }
   claim every history: History<V> {
@@ -150,6 +162,9 @@ pub fn Node.new(
   }
 
   if not voters.has(me) { fail :unknown_voter(me) }
+  if options.proposal_timeout < 0s { fail :negative_duration(:proposal_timeout) }
+  if options.vote_timeout < 0s { fail :negative_duration(:vote_timeout) }
+  if options.timeout_growth < 0s { fail :negative_duration(:timeout_growth) }
 
   var node = Node<V> { safety: Safety.new(voters, me, height), options }
   for at, message in saved {
@@ -733,6 +748,10 @@ spec fn Node.is_in_order(self, message: Message<V>) -> Bool {
 
 spec fn Node.can_decide(self, decision: Decision<V>) -> Bool {
   @is_started and decision.height == @height() and decision.has_support(@voters())
+}
+
+spec fn Options.has_no_negative_duration(self) -> Bool {
+  @proposal_timeout >= 0s and @vote_timeout >= 0s and @timeout_growth >= 0s
 }
 
 // It has nothing in it but evidence.

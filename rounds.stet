@@ -25,6 +25,7 @@ pub type Evidence<V: Key + Copy + Owned> = messages.Evidence<V>
 
 pub type Node<V: Key + Copy + Owned> = node.Node<V>
 pub type Options = node.Options
+pub type DurationOption = node.DurationOption
 pub type MessageCount = node.MessageCount
 pub type Event<V: Key + Copy + Owned> = node.Event<V>
 pub type Output<V: Key + Copy + Owned> = node.Output<V>

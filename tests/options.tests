@@ -1,11 +1,26 @@
-import rounds { Node, Options }
-import ./helpers { feed, four, time_out }
+import rounds { DurationOption, Node, Options }
+import ./helpers { feed, four, hear, time_out }
 
-test "a negative growth doesn't make a node's timers run backward" {
-  var node = Node<Text>.new(four(), 1, 0, [], Options { timeout_growth: -500ms }) catch _ { return }
-  feed(edit node, :start)
-  for _ in 0..9 { time_out(edit node, :final) }
+test "a negative duration is refused, and the failure names its option" {
+  (options, option, name) = each(
+    (Options { timeout_growth: -500ms }, DurationOption.timeout_growth, "timeout_growth"),
+    (Options { proposal_timeout: -1ms }, DurationOption.proposal_timeout, "proposal_timeout"),
+    (Options { vote_timeout: -1ms }, DurationOption.vote_timeout, "vote_timeout"),
+  )
 
-  [timer] = time_out(edit node, :final).timers else panic("no timer")
-  expect timer.round == 10 and timer.delay >= 0s
+  _ = Node<Text>.new(four(), 1, 0, [], options) catch failure {
+    expect failure == :negative_duration(option) and "{failure}" == "the option {name} is negative"
+    return
+  }
+
+  panic("the options were accepted")
+}
+
+test "all three durations may be zero" {
+  options = Options { proposal_timeout: 0s, vote_timeout: 0s, timeout_growth: 0s }
+  var node = Node<Text>.new(four(), 1, 0, [], options)
+  hear(edit node, [0, 2, 3], 10, :final, none)
+
+  timers = feed(edit node, :start).timers + time_out(edit node, :proposal).timers
+  expect timers.map(timer => timer.delay) == [0s, 0s, 0s]
 }
