@@ -1,10 +1,7 @@
 # Notes
 
 ## Open questions about the spec
-- **May the weights change between heights?** The spec doesn't say, so a node keeps one set. To change them, make a new node at the height where the change takes effect. Keep each voter's position, and give weight 0 to one who leaves, or it can't be helped to finish the earlier heights.
-- **What if a quorum gives its final votes to a value that fails this voter's validity test?** The voter doesn't decide it, and says so in each Output for as long as that lasts.
-- **Should a node refuse a decision that has a vote in its own name that it has no record of?** That means lost saves or a second copy running, so it may go on to vote twice. It takes the decision with no alarm, and doesn't adopt the vote as its own. Refusing would warn the host, but a voter that had lost its disk could then never catch up.
-- **Should a node raise an alarm at a decision that differs from one that it made?** That takes a third of the weight being faulty. It only reports the double votes, and a rival from another round may have none. A host can compare each late decision with its own record.
+None.
 
 ## Rules that must always hold
 1. With under a third of the weight faulty, honest voters never decide differently.
@@ -17,10 +14,14 @@
 8. A node's decisions come one for each height, in order and with no gap.
 9. No event makes a node panic.
 10. No timer has a negative delay.
+11. With under a third of the weight faulty, no node ever reports a rival decision.
+12. A voter that runs once, keeps its saves and restarts as README.md says is never told of a vote that it doesn't remember, whatever the others send.
 
 ## Other rules
 - Each height and each round passes the turn on. Over any run of as many turns as the total weight, each voter proposes exactly as often as its weight, and equal weights take strict turns, though not in the list's order. Changing this order would split a running network.
 - A voter may have weight 0. It follows along and decides, but never counts or proposes. No weight may be negative, and the total has to be positive and fit in an Int.
+- A node keeps one set of weights. To change them, make a new node at the height where the change takes effect. Keep each voter's position, and give weight 0 to one who leaves, or it can't be helped to finish the earlier heights.
+- If a quorum gives its final votes to a value that fails a node's validity test, the node doesn't decide it, and says so in each Output for as long as that lasts.
 - A node skips to the latest round that more than a third of the weight has reached or passed. For that and for the timers, a voter that has been heard at a later height doesn't count.
 - A voting step's timer starts once more than two thirds of the weight has reached or passed that step. A round that decides nothing always ends by its timer or by a skip.
 - A proposer offers the value with the newest quorum of preliminary votes again, if it has seen one that passes its validity test. Otherwise it asks for a value, and an answer that comes after the round has ended is ignored.
@@ -31,5 +32,8 @@
 - Of the heights that are over, a node keeps only the last, up to the round in which it ended. Older messages are ignored, and so give no evidence.
 - A message in the node's own name that it has no record of is rejected as `:not_sent_by_me`, unless it's old enough to be ignored. It means that saved messages were lost, or that the voter is running twice.
 - Decisions from others are taken one height at a time, each after a `:start`. The other voters' votes in one count as if they had come by themselves, even if its height is over. One for a height that's over is ignored if it has no quorum.
+- A decision may have a vote in the node's own name that would be rejected as `:not_sent_by_me` by itself. The node takes the decision, and doesn't adopt the vote. If the decision isn't rejected and its votes are a quorum, it hands the host that vote, even if the value is invalid or the height is over.
+- A decision is a rival if its votes are a quorum, it's for the height that the node decided last, and its value differs from the one decided. The node hands it to the host with each voter listed once, whatever its round or validity, and whether or not the next height has started. Votes that come one by one give only evidence.
+- Each of those two alarms is only in the Output of the `:decision` that causes it, and comes again if that's repeated. One decision can cause both. Neither changes what the node accepts, sends, saves or decides.
 - A node refuses to start below the height of a message that it saved.
 - The last height that can be decided is one below the largest Int. A node at the largest rejects `:start` as `:out_of_heights`.
