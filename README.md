@@ -43,12 +43,23 @@ Pass each event to `node.handle(event, is_valid)`. It fails with a `Rejection` f
 | `decision` | Save it, apply it, and `:start`. You can then drop that height's saved messages |
 | `evidence` | Report or punish a voter that voted or proposed twice |
 | `invalid_decision` | Raise an alarm: a quorum chose a value that fails your validity test |
+| `unremembered_vote` | Raise an alarm, and stop signing: this voter has lost its saves, or is running twice. See [Alarms](#alarms) |
 
 - **The delays** are `proposal_timeout` or `vote_timeout`, plus `timeout_growth` for each round. `Node.new` fails with `:negative_duration(option)` if any of the three is negative. Zero is allowed, but with no growth, a network that's slower than the timeouts may never decide.
 - **To restart,** give `Node.new` the first height whose decision you haven't saved, and all that you saved from it.
 - **Every few seconds,** send the others `node.recent_messages()`. If `node.height_of(voter)` is below `node.height()`, send that voter your decisions from its height on. Without this, one lost message can stall a height for good. A voter may stay behind forever, so limit how many you send at a time, but to more than the network can decide between two sendings.
 - **Keep signatures,** since saves, decisions, evidence and recent messages all pass on other voters' votes. An event's own Output may need the signature of its message, or of each vote in its decision. Keep one for longer only if `node.holds(message)`, or a liar could fill your memory. Once you've acted on an Output with a decision, drop those that the node no longer holds. Save each message and decision with its signatures. Have signatures cover your network's name too, so that they can't be replayed in another.
 - **Someone who doesn't vote** can check a decision with `decision.is_supported(voters)`, and evidence with `evidence.is_conflict()`.
+
+### Alarms
+An alarm is only in the Output of the `:decision` that causes it, and comes again if that event is repeated. The node carries on just as it would without it, so it's up to you to act.
+
+**`unremembered_vote`** is a vote in this voter's name that the node has no record of, and would reject as `:not_sent_by_me` if it came by itself. It was in a decision whose votes are a quorum. The node takes the decision and doesn't adopt the vote, but it may go on to vote twice, and be punished.
+
+- Sign nothing more, starting with this Output's `send`, and tell an operator. You can go on saving, applying decisions and passing in events, so that the node catches up.
+- If a second copy is running, stop it. If neither that nor lost saves explains the vote, someone else has the key.
+- Sign again only once the node is past every height at which the lost or other copy may have voted. That can be well after this vote's.
+- Silence doesn't show that the saves are whole, since a decision needn't include this voter's vote.
 
 ## What's proved
 proved.stet runs real nodes on a network that loses, repeats and reorders messages, fires any timer, crashes and restarts nodes, and lets the faulty voters say anything. For any weights and any such run:

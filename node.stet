@@ -64,6 +64,9 @@ pub data Output<V: Key + Copy + Owned> {
   // the test is wrong here, or a third of the weight is faulty.
   invalid_decision: Decision<V>? = none,
   evidence: List<Evidence<V>> = [],
+  // The event's decision has this vote in this voter's name, and the node has no record of it. The
+  // voter has lost saved messages or is running twice, so it may vote twice if it goes on signing.
+  unremembered_vote: Vote<V>? = none,
 }
 
 pub type Rejection =
@@ -331,7 +334,7 @@ fn Node.receive(edit self, message: Message<V>, edit output: Output<V>) fails Re
 
   if malformed(@safety.tally.voters, message) is some(rejection) { fail rejection }
   if @holds(message) { return }
-  if message.sender() == @safety.me and not @is_stale(message) { fail :not_sent_by_me }
+  if @is_unremembered(message) { fail :not_sent_by_me }
   @make_room_if_early(message)
   @hear(message, edit output)
 }
@@ -373,6 +376,11 @@ fn Node.is_stale(self, message: Message<V>) -> Bool {
   if message.height() >= @safety.height { return false }
   previous = @previous else return true
   message.height() < previous.height or message.round() > previous.round
+}
+
+// It's in this voter's name, and the node would still hold it if it had sent it.
+fn Node.is_unremembered(self, message: Message<V>) -> Bool {
+  message.sender() == @safety.me and not @holds(message) and not @is_stale(message)
 }
 
 fn Node.make_room_if_early(edit self, message: Message<V>) fails Rejection {
@@ -434,6 +442,8 @@ fn Node.catch_up(edit self, decision: Decision<V>, is_valid: fn(V) -> Bool, edit
     if is_late { return }
     fail :unsupported_decision
   }
+
+  output.unremembered_vote = decision.votes.first_where(vote => @is_unremembered(:vote(vote)))
 
   for vote in decision.votes {
     invariant every history: History<V> {

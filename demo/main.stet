@@ -64,6 +64,11 @@ fn World.handle(edit self, me: Voter, event: Event<Text>) {
     Log.line("a quorum chose {decision.value}, which is invalid")
   }
 
+  // README.md says what a real member does about this.
+  if output.unremembered_vote is some(vote) {
+    Log.line("{names[me]} doesn't remember its vote at height {vote.height}")
+  }
+
   if me == 0 { @report(output) }
 
   if output.decision is some(decision) {

@@ -122,6 +122,7 @@ fn Network.deliver(edit self, me: Voter, event: Event<Int>) {
     return
   }
 
+  expect output.unremembered_vote is none
   @hosts[me].keep_signatures(event, output)
 
   // A crash may come partway through the save, or between that and the rest.
