@@ -44,6 +44,7 @@ Pass each event to `node.handle(event, is_valid)`. It fails with a `Rejection` f
 | `evidence` | Report or punish a voter that voted or proposed twice |
 | `invalid_decision` | Raise an alarm: a quorum chose a value that fails your validity test |
 | `unremembered_vote` | Raise an alarm, and stop signing: this voter has lost its saves, or is running twice. See [Alarms](#alarms) |
+| `rival_decision` | Raise an alarm, and stop relying on the record: it has split. See [Alarms](#alarms) |
 
 - **The delays** are `proposal_timeout` or `vote_timeout`, plus `timeout_growth` for each round. `Node.new` fails with `:negative_duration(option)` if any of the three is negative. Zero is allowed, but with no growth, a network that's slower than the timeouts may never decide.
 - **To restart,** give `Node.new` the first height whose decision you haven't saved, and all that you saved from it.
@@ -52,7 +53,7 @@ Pass each event to `node.handle(event, is_valid)`. It fails with a `Rejection` f
 - **Someone who doesn't vote** can check a decision with `decision.is_supported(voters)`, and evidence with `evidence.is_conflict()`.
 
 ### Alarms
-An alarm is only in the Output of the `:decision` that causes it, and comes again if that event is repeated. The node carries on just as it would without it, so it's up to you to act.
+Each of these two alarms is only in the Output of the `:decision` that causes it, and comes again if that event is repeated. The node carries on just as it would without it, so it's up to you to act.
 
 **`unremembered_vote`** is a vote in this voter's name that the node has no record of, and would reject as `:not_sent_by_me` if it came by itself. It was in a decision whose votes are a quorum. The node takes the decision and doesn't adopt the vote, but it may go on to vote twice, and be punished.
 
@@ -60,6 +61,23 @@ An alarm is only in the Output of the `:decision` that causes it, and comes agai
 - If a second copy is running, stop it. If neither that nor lost saves explains the vote, someone else has the key.
 - Sign again only once the node is past every height at which the lost or other copy may have voted. That can be well after this vote's.
 - Silence doesn't show that the saves are whole, since a decision needn't include this voter's vote.
+
+**`rival_decision`** has a quorum for another value at the height that this node decided last, in any round, and valid or not. It takes a third of the weight being faulty, so other voters may have a different record from that height on. There may be no `evidence` with it.
+
+- Save the rival and your own decision for that height, with their signatures. Together they prove the split to anyone, so send both to the other organizations.
+- Stop applying decisions and signing, and tell an operator. The package can't say which side is right, or mend the record.
+
+A node doesn't know its decisions from older heights, or from before a restart, so it reports no rival to those. To catch them, check each decision that arrives against your own record, once you've checked its signatures:
+
+```stet
+import local/rounds { Decision, Voters }
+
+// record has your decisions from height 0 on, and voters has the weights at the decision's height.
+fn is_rival(decision: Decision<Text>, record: [Decision<Text>], voters: Voters) -> Bool {
+  own = record.get(decision.height) else return false
+  decision.value != own.value and decision.is_supported(voters)
+}
+```
 
 ## What's proved
 proved.stet runs real nodes on a network that loses, repeats and reorders messages, fires any timer, crashes and restarts nodes, and lets the faulty voters say anything. For any weights and any such run:

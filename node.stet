@@ -67,6 +67,9 @@ pub data Output<V: Key + Copy + Owned> {
   // The event's decision has this vote in this voter's name, and the node has no record of it. The
   // voter has lost saved messages or is running twice, so it may vote twice if it goes on signing.
   unremembered_vote: Vote<V>? = none,
+  // The event's decision has a quorum for another value at the height that this node decided last.
+  // The record has split, which takes a third of the weight being faulty.
+  rival_decision: Decision<V>? = none,
 }
 
 pub type Rejection =
@@ -117,6 +120,9 @@ BadStart is Shown {
 // The first proposal of a round, which is the only one that this voter considers.
 data Offer<V: Key + Copy + Owned> { proposal: Proposal<V>, is_exposed: Bool = false }
 
+// How a height ended: the last round that the node knew it to reach, and the value decided.
+data Ending<V: Key + Copy + Owned> { height: Height, round: Round, value: V }
+
 pub type Node<V: Key + Copy + Owned> {
   safety: Safety<V>,
   options: Options,
@@ -127,8 +133,8 @@ pub type Node<V: Key + Copy + Owned> {
   is_started: Bool = false,
   // The stages of this round whose timers have been set.
   timed: Set<Stage> = Set(),
-  // The last round of the height before this one, if this node took part in that.
-  previous: Turn? = none,
+  // The height before this one, if this node decided that.
+  previous: Ending<V>? = none,
 }
   claim @options.has_no_negative_duration()
   claim @progress.adds_up(@safety.tally.voters)
@@ -444,6 +450,11 @@ fn Node.catch_up(edit self, decision: Decision<V>, is_valid: fn(V) -> Bool, edit
   }
 
   output.unremembered_vote = decision.votes.first_where(vote => @is_unremembered(:vote(vote)))
+  if @previous is some(ended)
+      and decision.height == ended.height
+      and decision.value != ended.value {
+    output.rival_decision = decision.without_repeats()
+  }
 
   for vote in decision.votes {
     invariant every history: History<V> {
@@ -665,7 +676,7 @@ fn Node.conclude(
   }
 
   height = @safety.height
-  @previous = Turn { height, round: max(@safety.round, decision.round) }
+  @previous = Ending { height, round: max(@safety.round, decision.round), value: decision.value }
   @safety.enter_next_height()
   @offers.retain((turn, _) => turn.height >= height)
   @timed.clear()

@@ -64,9 +64,13 @@ fn World.handle(edit self, me: Voter, event: Event<Text>) {
     Log.line("a quorum chose {decision.value}, which is invalid")
   }
 
-  // README.md says what a real member does about this.
+  // README.md says what a real member does about these two.
   if output.unremembered_vote is some(vote) {
     Log.line("{names[me]} doesn't remember its vote at height {vote.height}")
+  }
+
+  if output.rival_decision is some(rival) {
+    Log.line("the record has split at height {rival.height}")
   }
 
   if me == 0 { @report(output) }

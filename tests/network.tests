@@ -23,6 +23,7 @@ data Host {
   saved: List<Message<Int>> = [],
   decisions: List<Decision<Int>> = [],
   signatures: Set<Message<Int>> = Set(),
+  restarted_at: Int = 0,
 }
 
 // A host can sign its own messages again, but needs the signature of any other that it passes on.
@@ -75,6 +76,7 @@ type Network {
   queue: List<Delivery> = [],
   // Every message that has been saved or sent.
   cast: Set<Message<Int>> = Set(),
+  rivals: List<Decision<Int>> = [],
 }
 
 fn Network.new(weights: [Int], faulty: [Voter], seed: Int) -> Network {
@@ -123,6 +125,7 @@ fn Network.deliver(edit self, me: Voter, event: Event<Int>) {
   }
 
   expect output.unremembered_vote is none
+  if output.rival_decision is some(rival) { @rivals.push(rival) }
   @hosts[me].keep_signatures(event, output)
 
   // A crash may come partway through the save, or between that and the rest.
@@ -144,6 +147,7 @@ fn Network.save(edit self, me: Voter, messages: [Message<Int>]) {
 fn Network.restart(edit self, me: Voter) {
   edit host = @hosts[me]
   host.node = Node.new(@voters, me, host.decisions.size, host.saved, options)
+  host.restarted_at = host.decisions.size
   host.signatures = Set.of(host.saved)
   @queue.retain(delivery => delivery.to != me)
   @schedule(me, :start, 1)
@@ -261,7 +265,7 @@ fn Network.is_split(self) -> Bool {
 }
 
 fn Network.check_rules(self) {
-  expect not @is_split()
+  expect not @is_split() and @rivals.is_empty()
   for _, host in @hosts {
     for decision in host.decisions {
       expect decision.value != invalid
@@ -370,6 +374,25 @@ test "liars with half the weight can split the honest voters" {
   }
 
   expect splits > 0
+}
+
+test "once they have, each side's decision is a rival to the other, unless that has restarted" {
+  var told = 0
+  for seed in 0..40 {
+    var network = Network([1, 1, 1, 1], [0, 3], seed)
+    while network.now < 150 and not network.is_split() { network.step() }
+    for (me, peer) in [(1, 2), (2, 1)] {
+      own = copy network.hosts[me].decisions.last() else continue
+      other = copy network.hosts[peer].decisions.get(own.height) else continue
+      network.rivals.clear()
+      network.deliver(me, :decision(other))
+      is_known = own.height >= network.hosts[me].restarted_at
+      expect network.rivals == if is_known and other.value != own.value { [other] } else { [] }
+      told += network.rivals.size
+    }
+  }
+
+  expect told > 0
 }
 
 test "a liar can't fill a host's memory with signatures" {
