@@ -25,7 +25,7 @@ None.
 - A node skips to the latest round that more than a third of the weight has reached or passed. For that and for the timers, a voter that has been heard at a later height doesn't count.
 - A voting step's timer starts once more than two thirds of the weight has reached or passed that step. A round that decides nothing always ends by its timer or by a skip.
 - A proposer offers the value with the newest quorum of preliminary votes again, if it has seen one that passes its validity test. Otherwise it asks for a value, and an answer that comes after the round has ended is ignored.
-- Until its `:start`, a node takes in messages and reports evidence, but does nothing else. It ignores a `:value` or a timer.
+- Until its `:start`, a node takes in messages and late decisions, and reports evidence and those decisions' alarms, but does nothing else. It ignores a `:value` or a timer.
 - Only a round's first proposal is considered. A quorum of votes is enough to lock or decide without it.
 - A double vote counts toward both values, and a third value counts only if it has a backer already. Evidence is reported once for each voter and step, though it may be reported again after a restart.
 - A node holds up to `max_early_messages` (64 unless changed) from each voter for later rounds and heights, and rejects more as `:too_early`.

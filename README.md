@@ -94,9 +94,11 @@ For any one call, even with forged messages:
 
 - Nothing in the package panics, whatever the events, weights or saved messages. That leaves out running out of memory, and a panic in your validity test.
 - A node proposes, votes for and decides only values that pass the validity test that it's given, and an `invalid_decision`'s value fails it.
-- Neither kind of decision lists a voter twice.
+- Neither a `decision` nor an `invalid_decision` lists a voter twice.
 - `holds` is true for each of the `recent_messages()`.
 - It sends and decides nothing, and sets no timer, until its `:start`.
+- An Output has an `unremembered_vote` just when its event is a decision with a quorum, and with a vote that would have been rejected as `:not_sent_by_me` by itself. It's that vote.
+- An Output has a `rival_decision` just when its event is a decision with a quorum for another value at the height that the node decided last. It's that decision, with each voter listed once.
 - No timer has a negative delay.
 - A rejected event changes nothing.
 - A node doesn't reject a timeout, a valid value, or another voter's well-formed message that isn't for a later round or height. Once started, it adopts any decision for its height that has a quorum and a valid value.

@@ -138,6 +138,7 @@ pub type Node<V: Key + Copy + Owned> {
 }
   claim @options.has_no_negative_duration()
   claim @progress.adds_up(@safety.tally.voters)
+  claim if @previous is some(ended) { ended.height == @safety.height - 1 }
   claim not @is_started or @safety.height < Int.max_value()
   claim every turn, offer in @offers {
     Turn.of(offer.proposal) == turn
@@ -302,6 +303,18 @@ pub fn Node.handle(edit self, event: Event<V>, is_valid: fn(V) -> Bool) -> Outpu
       and (old self).can_decide(decision)
       and is_valid(decision.value) {
     succeeds and result.decision is some(adopted) and adopted.says_the_same_as(decision)
+  }
+
+  // Each alarm is raised just when it's due, and by the event that causes it.
+  claim if succeeds { (old self).has_warned_of(event, result) }
+  claim if event is :message(:vote(vote)) { (fails :not_sent_by_me) == (old self).disowns(vote) }
+
+  // It knows its last decision until it makes the next.
+  claim if succeeds {
+    match result.decision {
+      some(decision) => @decided_last(decision.height, decision.value)
+      none => identical(@previous, old @previous)
+    }
   }
 
   claim every history: History<V> {
@@ -746,6 +759,41 @@ internal spec fn Node.has_stepped_from(self, height: Height, output: Output<V>) 
   }
 }
 
+internal spec fn Node.decided_last(self, height: Height, value: V) -> Bool {
+  @previous is some(ended) and ended.height == height and ended.value == value
+}
+
+// The output has each alarm that the event calls for, and no other.
+spec fn Node.has_warned_of(self, event: Event<V>, output: Output<V>) -> Bool {
+  if event is :decision(decision) and decision.has_support(@voters()) {
+    is_rival =
+      @previous is some(ended) and ended.height == decision.height and ended.value != decision.value
+    (match output.rival_decision {
+      some(rival) => is_rival
+        and rival.says_the_same_as(decision)
+        and rival.has_support(@voters())
+        and rival.lists_voters_once()
+      none => not is_rival
+    })
+      and match output.unremembered_vote {
+        some(vote) => decision.votes.has(vote) and @disowns(vote)
+        none => every vote in decision.votes { not @disowns(vote) }
+      }
+  } else {
+    output.rival_decision is none and output.unremembered_vote is none
+  }
+}
+
+spec fn Node.disowns(self, vote: Vote<V>) -> Bool {
+  vote.voter == @me() and not @holds(:vote(vote)) and @has_room_for(vote.height, vote.round)
+}
+
+// Of the heights that are over, it keeps only the last, up to the round in which that ended.
+spec fn Node.has_room_for(self, height: Height, round: Round) -> Bool {
+  height >= @height()
+    or (@previous is some(ended) and height == @height() - 1 and round <= ended.round)
+}
+
 // There's nothing wrong with the event, and it isn't early.
 spec fn Node.has_to_accept(self, event: Event<V>, is_valid: fn(V) -> Bool) -> Bool {
   match event {
@@ -775,8 +823,14 @@ spec fn Options.has_no_negative_duration(self) -> Bool {
   @proposal_timeout >= 0s and @vote_timeout >= 0s and @timeout_growth >= 0s
 }
 
-// It has nothing in it but evidence.
-spec fn Output.is_idle(self) -> Bool { identical(self, Output { evidence: @evidence }) }
+// It has nothing in it but evidence, and the alarms that a late decision can raise.
+spec fn Output.is_idle(self) -> Bool {
+  identical(self, Output {
+    evidence: @evidence,
+    unremembered_vote: @unremembered_vote,
+    rival_decision: @rival_decision,
+  })
+}
 
 // Every value that it proposes, votes for or decides passes the test, and one that it raises the
 // alarm about doesn't.
