@@ -82,7 +82,7 @@ fn is_rival(decision: Decision<Text>, record: [Decision<Text>], voters: Voters) 
 ## What's proved
 proved.stet runs real nodes on a network that loses, repeats and reorders messages, fires any timer, crashes and restarts nodes, and lets the faulty voters say anything. For any weights and any such run:
 
-- With under a third of the weight faulty, honest voters never decide differently.
+- With under a third of the weight faulty, honest voters never decide differently, and none ever reports a `rival_decision`.
 - A voter's decisions come one for each height, in order and with no gap. That holds across a restart if you restart it at the height where it left off.
 - Each decision comes with final votes that were really cast for its value, in one round, by more than two thirds of the weight. So does each `invalid_decision`.
 - An honest voter never casts two different votes in one step of a round, or makes two different proposals in one round, even across restarts.

@@ -162,6 +162,7 @@ pub fn Node.new(
 
   claim if succeeds { result.me() == me and identical(result.voters(), old voters) }
   claim if succeeds { result.height() == height and not result.is_started }
+  claim if succeeds { result.previous is none }
   claim every history: History<V> {
     if succeeds
         and history.is_honest(old voters, me)
@@ -748,6 +749,7 @@ internal spec fn Node.is_faithful(self, history: History<V>, output: Output<V>) 
     and (every message in output.save { later.messages.has(message) })
     and (every evidence in output.evidence { later.shows(evidence) })
     and (if output.invalid_decision is some(invalid) { later.supports(@voters(), invalid) })
+    and (if output.rival_decision is some(rival) { later.supports(@voters(), rival) })
     and if output.decision is some(decision) { later.supports(@voters(), decision) }
 }
 
@@ -759,7 +761,12 @@ internal spec fn Node.has_stepped_from(self, height: Height, output: Output<V>) 
   }
 }
 
-internal spec fn Node.decided_last(self, height: Height, value: V) -> Bool {
+// If it knows of a last decision, that's one of these.
+internal spec fn Node.recalls_only(self, decisions: [Decision<V>]) -> Bool {
+  @previous is none or any decision in decisions { @decided_last(decision.height, decision.value) }
+}
+
+spec fn Node.decided_last(self, height: Height, value: V) -> Bool {
   @previous is some(ended) and ended.height == height and ended.value == value
 }
 

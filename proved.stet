@@ -33,6 +33,8 @@ pub type Network {
   decisions: List<Decision<Int>>,
   // All the evidence that an honest voter has reported.
   evidence: List<Evidence<Int>>,
+  // Every rival decision that an honest voter has reported.
+  rivals: List<Decision<Int>>,
 }
   claim every voter, host in @hosts {
     @faulty.has(voter) or host.is_sound(@history(), @voters, voter)
@@ -44,6 +46,12 @@ pub type Network {
   claim @hosts.size == @voters.weights.size
   claim every decision in @decisions { @history().supports(@voters, decision) }
   claim every each in @evidence { @history().shows(each) }
+  claim every host in @hosts {
+    if host.node is some(running) { running.recalls_only(@decisions) }
+  }
+  claim every rival in @rivals {
+    @history().supports(@voters, rival) and contradicts(rival, @decisions)
+  }
 
 spec fn Network.history(self) -> History<Int> { History { messages: @signed } }
 
@@ -71,6 +79,12 @@ spec fn Host.is_in_sequence(self) -> Bool {
     and if @node is some(running) { running.height() == @first_height + @record.size }
 }
 
+spec fn contradicts(rival: Decision<Int>, decisions: [Decision<Int>]) -> Bool {
+  any decision in decisions {
+    decision.height == rival.height and decision.value != rival.value
+  }
+}
+
 // With under a third of the weight faulty, honest voters never decide differently.
 pub proof fn Network.never_splits(self, a: Decision<Int>, b: Decision<Int>) {
   require 3 * @voters.weight_where(voter => @faulty.has(voter)) < @voters.weights.sum()
@@ -78,6 +92,20 @@ pub proof fn Network.never_splits(self, a: Decision<Int>, b: Decision<Int>) {
   claim a.value == b.value
 
   decisions_agree(@history(), @voters, @faulty, a, b)
+}
+
+// With under a third of the weight faulty, no node ever reports a rival decision.
+pub proof fn Network.never_reports_a_rival(self) {
+  require 3 * @voters.weight_where(voter => @faulty.has(voter)) < @voters.weights.sum()
+  claim @rivals.is_empty()
+
+  if @rivals.first() is some(rival) {
+    prove every decision in @decisions {
+      if decision.height == rival.height { decision.value == rival.value }
+    } by {
+      decisions_agree(@history(), @voters, @faulty, decision, rival)
+    }
+  }
 }
 
 // A locked voter backs another value only after seeing a newer quorum for it. This holds as soon as
@@ -102,7 +130,7 @@ pub proof fn Network.never_blames_the_honest(self, evidence: Evidence<Int>, hone
 
 pub fn Network.new(take voters: Voters, faulty: [Voter]) -> Network {
   hosts = List.filled(voters.weights.size, Host {})
-  Network { voters, faulty, hosts, signed: [], decisions: [], evidence: [] }
+  Network { voters, faulty, hosts, signed: [], decisions: [], evidence: [], rivals: [] }
 }
 
 // Boots a node, or crashes and reboots it. It may start at any height, and is given only what it
@@ -176,6 +204,7 @@ pub fn Network.deliver(edit self, me: Voter, event: Event<Int>, valid_values: [I
   @signed.extend(output.send)
   @evidence.extend(output.evidence)
   if output.decision is some(decision) { @decisions.push(decision) }
+  if output.rival_decision is some(rival) { @rivals.push(rival) }
 }
 
 fn messages_in(event: Event<Int>) -> List<Message<Int>> {

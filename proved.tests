@@ -34,3 +34,16 @@ test "the proof's network gathers evidence against a faulty proposer" {
 
   expect network.evidence is [:double_proposal(_, _)]
 }
+
+test "the proof's network reports a rival, if enough of it is faulty" {
+  var network = Network(Voters([1, 3]), [1])
+  network.restart(0, 0)
+  network.deliver(0, :start, [7, 8])
+  for value in [7, 8] {
+    lie = Vote<Int> { voter: 1, height: 0, round: 0, step: :final, value }
+    network.sign_for_faulty(:vote(lie))
+    network.deliver(0, :decision(Decision { height: 0, round: 0, value, votes: [lie] }), [7, 8])
+  }
+
+  expect network.rivals.map(rival => rival.value) == [8]
+}
