@@ -88,6 +88,7 @@ proved.stet runs real nodes on a network that loses, repeats and reorders messag
 - An honest voter never casts two different votes in one step of a round, or makes two different proposals in one round, even across restarts.
 - It gives a final vote only to a value for which it has seen a quorum of preliminary votes in that round. After that, it backs another value at that height only once it has seen a quorum for that one in a newer round. It has *seen* the messages in the events that it accepted, and its own, including those from before a restart.
 - Evidence is two conflicting votes or proposals that were really signed, and so never accuses an honest voter, however many are faulty.
+- An honest voter is never told of an `unremembered_vote`, however many are faulty.
 - `recent_messages()` has only messages that were really signed.
 
 For any one call, even with forged messages:

@@ -195,6 +195,12 @@ pub fn Node.new(
       if saved[..at].has(:vote(vote)) and vote.voter == me { node.safety.is_bound_by(vote) }
     }
 
+    invariant every history: History<V> {
+      if is_complete(saved, history, me, height) and history.votes_once(me) {
+        node.owns_its_votes(History { messages: saved[..at] })
+      }
+    }
+
     // Going on would have it vote at that height again, with no memory of the first time.
     if message.height() > height { fail :saved_at_later_height(message.height()) }
     if message.height() == height { node.restore(message) }
@@ -724,7 +730,14 @@ fn Node.set_timer(edit self, stage: Stage, edit output: Output<V>) {
 
 // This voter has been honest so far, and remembers enough of the history to stay so.
 internal spec fn Node.fits(self, history: History<V>) -> Bool {
-  @safety.fits(history) and @offers_fit(history)
+  @safety.fits(history) and @offers_fit(history) and @owns_its_votes(history)
+}
+
+// It would take none of the votes that it has really cast for someone else's.
+spec fn Node.owns_its_votes(self, history: History<V>) -> Bool {
+  every vote: Vote<V> {
+    if history.has(vote) { not @disowns(vote) }
+  }
 }
 
 // It has proposed at most once in each round, and remembers the rounds in which it has.

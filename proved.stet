@@ -35,6 +35,8 @@ pub type Network {
   evidence: List<Evidence<Int>>,
   // Every rival decision that an honest voter has reported.
   rivals: List<Decision<Int>>,
+  // Every vote that an honest voter has been told that it doesn't remember.
+  unremembered: List<Vote<Int>>,
 }
   claim every voter, host in @hosts {
     @faulty.has(voter) or host.is_sound(@history(), @voters, voter)
@@ -52,6 +54,8 @@ pub type Network {
   claim every rival in @rivals {
     @history().supports(@voters, rival) and contradicts(rival, @decisions)
   }
+  // No honest voter is ever told so, however much of the weight is faulty.
+  claim @unremembered.is_empty()
 
 spec fn Network.history(self) -> History<Int> { History { messages: @signed } }
 
@@ -130,7 +134,16 @@ pub proof fn Network.never_blames_the_honest(self, evidence: Evidence<Int>, hone
 
 pub fn Network.new(take voters: Voters, faulty: [Voter]) -> Network {
   hosts = List.filled(voters.weights.size, Host {})
-  Network { voters, faulty, hosts, signed: [], decisions: [], evidence: [], rivals: [] }
+  Network {
+    voters,
+    faulty,
+    hosts,
+    signed: [],
+    decisions: [],
+    evidence: [],
+    rivals: [],
+    unremembered: [],
+  }
 }
 
 // Boots a node, or crashes and reboots it. It may start at any height, and is given only what it
@@ -205,6 +218,7 @@ pub fn Network.deliver(edit self, me: Voter, event: Event<Int>, valid_values: [I
   @evidence.extend(output.evidence)
   if output.decision is some(decision) { @decisions.push(decision) }
   if output.rival_decision is some(rival) { @rivals.push(rival) }
+  if output.unremembered_vote is some(vote) { @unremembered.push(vote) }
 }
 
 fn messages_in(event: Event<Int>) -> List<Message<Int>> {

@@ -48,7 +48,9 @@ pub fn Safety.restore(edit self, vote: Vote<V>) {
   }
 
   claim every history: History<V> {
-    if (old self).knows_only(history) and history.has(vote) { @knows_only(history) }
+    if (old self).knows_only(history) and history.has(vote) {
+      @knows_only(history) and if history.votes_once(vote.voter) { @tally.has(vote) }
+    }
   }
 
   _ = @tally.add(vote)
@@ -84,7 +86,7 @@ pub fn Safety.cast_preliminary(edit self, value: V?, quorum_round: Round?) -> Vo
   require if value is some(backed) { @may_back(backed, quorum_round) } else { true }
   claim result == Vote { voter: @me, height: @height, round: @round, step: :preliminary, value }
   claim every history: History<V> {
-    if (old self).fits(history) { @fits(history.then([:vote(result)])) }
+    if (old self).fits(history) { @fits(history.then([:vote(result)])) and @tally.has(result) }
   } by {
     if (old self).fits(history) {
       (old self).preliminary_is_honest(history, result, quorum_round)
@@ -100,7 +102,7 @@ pub fn Safety.cast_final(edit self, value: V?) -> Vote<V> {
   require value is none or @has_seen_quorum(@round, value)
   claim result == Vote { voter: @me, height: @height, round: @round, step: :final, value }
   claim every history: History<V> {
-    if (old self).fits(history) { @fits(history.then([:vote(result)])) }
+    if (old self).fits(history) { @fits(history.then([:vote(result)])) and @tally.has(result) }
   } by {
     if (old self).fits(history) { (old self).final_is_honest(history, result) }
   }

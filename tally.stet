@@ -118,6 +118,11 @@ pub fn Tally.votes_since(self, height: Height, round: Round) -> List<Vote<V>> {
 pub fn Tally.add(edit self, vote: Vote<V>) -> Evidence<V>? {
   require @voters.has(vote.voter)
   claim every other: Vote<V> { other == vote or @has(other) == (old self).has(other) }
+
+  // Only a voter that has voted twice can have a vote left out.
+  claim @has(vote)
+    or (not (old self).has(vote) and any value: V? { (old self).has(Vote { ..vote, value }) })
+
   claim if result is some(evidence) {
     evidence.is_conflict()
       and evidence is :double_vote(first, second)
