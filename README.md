@@ -100,6 +100,7 @@ For any one call, even with forged messages:
 - It sends and decides nothing, and sets no timer, until its `:start`.
 - An Output has an `unremembered_vote` just when its event is a decision with a quorum, and with a vote that would have been rejected as `:not_sent_by_me` by itself. It's that vote.
 - An Output has a `rival_decision` just when its event is a decision with a quorum for another value at the height that the node decided last. It's that decision, with each voter listed once.
+- A node comes to hold no message for a height that's over, unless it's the height that it decided last, and a round no later than the one in which that ended.
 - No timer has a negative delay.
 - A rejected event changes nothing.
 - A node doesn't reject a timeout, a valid value, or another voter's well-formed message that isn't for a later round or height. Once started, it adopts any decision for its height that has a quorum and a valid value.
@@ -114,7 +115,7 @@ For any one call, even with forged messages:
 
 ## What's only tested
 - That the voters go on deciding once messages get through. tests/network.tests runs whole networks through liars, partitions and crashes, some of them partway through a save that's written in order. No claim says that a node ever proposes or votes, or decides on votes that come one by one.
-- The proposers' exact order and their shares of the turns, when timers are set and how long they are, what a proposer offers, which messages are sent again, and the limits on memory.
+- The proposers' exact order and their shares of the turns, when timers are set and how long they are, what a proposer offers, which messages are sent again, and the other limits on memory.
 - That a double vote or proposal is noticed, and that a vote counts the same in a decision as by itself.
 - That an Output needs no signatures but its event's, and those of messages that the node holds.
 - That a node rejects a message in its own name that it has no record of, and ignores a late `:value`.

@@ -296,6 +296,9 @@ pub fn Node.handle(edit self, event: Event<V>, is_valid: fn(V) -> Bool) -> Outpu
   // Nobody can swell the record, or be counted twice in it.
   claim if succeeds { result.lists_voters_once() }
 
+  // A liar can't fill its memory with messages for heights that are over.
+  claim @adds_nothing_stale_to(old self)
+
   // No timer runs backward.
   claim if succeeds { result.has_no_negative_delay() }
 
@@ -317,12 +320,7 @@ pub fn Node.handle(edit self, event: Event<V>, is_valid: fn(V) -> Bool) -> Outpu
   claim if event is :message(:vote(vote)) { (fails :not_sent_by_me) == (old self).disowns(vote) }
 
   // It knows its last decision until it makes the next.
-  claim if succeeds {
-    match result.decision {
-      some(decision) => @decided_last(decision.height, decision.value)
-      none => identical(@previous, old @previous)
-    }
-  }
+  claim if succeeds { @has_noted_ending(old @previous, result) }
 
   claim every history: History<V> {
     if succeeds and (old self).fits(history) and event.is_authentic(history) {
@@ -345,12 +343,14 @@ pub fn Node.handle(edit self, event: Event<V>, is_valid: fn(V) -> Bool) -> Outpu
     }
   }
 
+  prove @adds_nothing_stale_to(old self)
   if @is_started { @advance(is_valid, edit output) }
   output
 }
 
 fn Node.receive(edit self, message: Message<V>, edit output: Output<V>) fails Rejection {
   claim if fails { identical(self, old self) }
+  claim @adds_nothing_stale_to(old self)
   claim identical(output, Output { ..old output, evidence: output.evidence })
   claim every history: History<V> {
     if (old self).is_faithful(history, old output) and history.messages.has(message) {
@@ -368,6 +368,7 @@ fn Node.receive(edit self, message: Message<V>, edit output: Output<V>) fails Re
 // Takes in a message, whether it came by itself or in a decision.
 fn Node.hear(edit self, message: Message<V>, edit output: Output<V>) {
   proved require malformed(@voters(), message) is none
+  claim @adds_nothing_stale_to(old self)
   claim identical(output, Output { ..old output, evidence: output.evidence })
   claim every history: History<V> {
     if (old self).is_faithful(history, old output) and history.messages.has(message) {
@@ -453,6 +454,7 @@ fn Node.catch_up(edit self, decision: Decision<V>, is_valid: fn(V) -> Bool, edit
   claim if (old output).passes(is_valid) { output.passes(is_valid) }
   claim if (old output).decision is none { @has_stepped_from((old self).height(), output) }
   claim if (old output).lists_voters_once() { output.lists_voters_once() }
+  claim @adds_nothing_stale_to(old self)
   claim every history: History<V> {
     if (old self).is_faithful(history, old output)
         and decision.votes.all(vote => history.has(vote)) {
@@ -476,22 +478,42 @@ fn Node.catch_up(edit self, decision: Decision<V>, is_valid: fn(V) -> Bool, edit
     output.rival_decision = decision.without_repeats()
   }
 
-  for vote in decision.votes {
+  @hear_others(decision.votes, edit output)
+  prove every history: History<V> {
+    if (old self).is_faithful(history, old output)
+        and decision.votes.all(vote => history.has(vote)) {
+      @is_faithful(history, output)
+    }
+  }
+
+  if is_awaited { @conclude(decision.without_repeats(), is_valid, edit output) }
+}
+
+fn Node.hear_others(edit self, votes: [Vote<V>], edit output: Output<V>) {
+  proved require every vote in votes { @voters().has(vote.voter) }
+  claim identical(output, Output { ..old output, evidence: output.evidence })
+  claim @adds_nothing_stale_to(old self)
+  claim every history: History<V> {
+    if (old self).is_faithful(history, old output) and votes.all(vote => history.has(vote)) {
+      @is_faithful(history, output)
+    }
+  }
+
+  for vote in votes {
+    invariant @adds_nothing_stale_to(old self)
     invariant every history: History<V> {
-      if (old self).is_faithful(history, old output)
-          and decision.votes.all(each => history.has(each)) {
+      if (old self).is_faithful(history, old output) and votes.all(each => history.has(each)) {
         @is_faithful(history, output)
       }
     }
 
     if vote.voter != @safety.me { @hear(:vote(vote), edit output) }
   }
-
-  if is_awaited { @conclude(decision.without_repeats(), is_valid, edit output) }
 }
 
 fn Node.time_out(edit self, timer: Timer, edit output: Output<V>) {
   claim output.only_adds_votes_for(none, old output)
+  claim @adds_nothing_stale_to(old self)
   claim every history: History<V> {
     if (old self).is_faithful(history, old output) { @is_faithful(history, output) }
   }
@@ -510,9 +532,11 @@ fn Node.time_out(edit self, timer: Timer, edit output: Output<V>) {
 fn Node.advance(edit self, is_valid: fn(V) -> Bool, edit output: Output<V>) {
   proved require @is_started
   claim if (old output).decision is none { @has_stepped_from((old self).height(), output) }
+  claim if (old output).decision is none { @has_noted_ending(old @previous, output) }
   claim if (old output).lists_voters_once() { output.lists_voters_once() }
   claim if (old output).passes(is_valid) { output.passes(is_valid) }
   claim if (old output).has_no_negative_delay() { output.has_no_negative_delay() }
+  claim @adds_nothing_past_to(old self)
   claim every history: History<V> {
     if (old self).is_faithful(history, old output) { @is_faithful(history, output) }
   }
@@ -525,8 +549,11 @@ fn Node.advance(edit self, is_valid: fn(V) -> Bool, edit output: Output<V>) {
   }
 
   if not @timed.has(:proposal) { @open_round(is_valid, edit output) }
+  prove @adds_nothing_past_to(old self)
   if @safety.voted is none { @answer_proposal(is_valid, edit output) }
+  prove @adds_nothing_past_to(old self)
   if @safety.voted == :preliminary { @answer_quorum(is_valid, edit output) }
+  prove @adds_nothing_past_to(old self)
   if not output.send.is_empty() { @decide(is_valid, edit output) }
   if @is_started { @wait_for_votes(edit output) }
 }
@@ -779,6 +806,13 @@ internal spec fn Node.recalls_only(self, decisions: [Decision<V>]) -> Bool {
   @previous is none or any decision in decisions { @decided_last(decision.height, decision.value) }
 }
 
+spec fn Node.has_noted_ending(self, before: Ending<V>?, output: Output<V>) -> Bool {
+  match output.decision {
+    some(decision) => @decided_last(decision.height, decision.value)
+    none => identical(@previous, before)
+  }
+}
+
 spec fn Node.decided_last(self, height: Height, value: V) -> Bool {
   @previous is some(ended) and ended.height == height and ended.value == value
 }
@@ -812,6 +846,22 @@ spec fn Node.disowns(self, vote: Vote<V>) -> Bool {
 spec fn Node.has_room_for(self, height: Height, round: Round) -> Bool {
   height >= @height()
     or (@previous is some(ended) and height == @height() - 1 and round <= ended.round)
+}
+
+// It holds no more of the heights that are over than it did.
+spec fn Node.adds_nothing_past_to(self, before: Node<V>) -> Bool {
+  every message: Message<V> {
+    if @holds(message) and message.height() < before.height() { before.holds(message) }
+  }
+}
+
+// Whatever it has come to hold, it had room for.
+spec fn Node.adds_nothing_stale_to(self, before: Node<V>) -> Bool {
+  every message: Message<V> {
+    if @holds(message) and not before.holds(message) {
+      before.has_room_for(message.height(), message.round())
+    }
+  }
 }
 
 // There's nothing wrong with the event, and it isn't early.

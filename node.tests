@@ -28,3 +28,17 @@ test "a node keeps only the last height, however many it decides and whatever a 
     expect height == 0 or node.safety.tally.votes_since(height - 1, 0).is_empty()
   }
 }
+
+test "a liar's proposals for rounds that a finished height never reached aren't kept" {
+  var node = Node<Int>.new(Voters([1, 1, 1, 1]), 1, 0, [])
+  node.feed(:start)
+  votes = [0, 2, 3].map(voter => Vote<Int> { voter, height: 0, round: 0, step: :final, value: 5 })
+  node.feed(:decision(Decision { height: 0, round: 0, value: 5, votes }))
+  node.feed(:start)
+  for round in 1..=3997 by 4 {
+    lie = Message<Int>.proposal(Proposal { voter: 3, height: 0, round, value: 6 })
+    expect node.feed(:message(lie)) == Output {} and not node.holds(lie)
+  }
+
+  expect node.height() == 1 and node.offers.is_empty()
+}
