@@ -89,7 +89,7 @@ proved.stet runs real nodes on a network that loses, repeats and reorders messag
 - It gives a final vote only to a value for which it has seen a quorum of preliminary votes in that round. After that, it backs another value at that height only once it has seen a quorum for that one in a newer round. It has *seen* the messages in the events that it accepted, and its own, including those from before a restart.
 - Evidence is two conflicting votes or proposals that were really signed, and so never accuses an honest voter, however many are faulty.
 - An honest voter is never told of an `unremembered_vote`, however many are faulty.
-- `recent_messages()` has only messages that were really signed.
+- `recent_messages()` has only messages that were really signed, and `holds` is true only of a message that the voter has seen.
 
 For any one call, even with forged messages:
 
@@ -101,6 +101,7 @@ For any one call, even with forged messages:
 - An Output has an `unremembered_vote` just when its event is a decision with a quorum, and with a vote that would have been rejected as `:not_sent_by_me` by itself. It's that vote.
 - An Output has a `rival_decision` just when its event is a decision with a quorum for another value at the height that the node decided last. It's that decision, with each voter listed once.
 - A node comes to hold no message for a height that's over, unless it's the height that it decided last, and a round no later than the one in which that ended.
+- If a node accepts a proposal that differs in any way from the one that it has kept for that round, it gives both as evidence, unless the round is too old, or it has marked the round as reported.
 - No timer has a negative delay.
 - A rejected event changes nothing.
 - A node doesn't reject a timeout, a valid value, or another voter's well-formed message that isn't for a later round or height. Once started, it adopts any decision for its height that has a quorum and a valid value.
@@ -116,7 +117,7 @@ For any one call, even with forged messages:
 ## What's only tested
 - That the voters go on deciding once messages get through. tests/network.tests runs whole networks through liars, partitions and crashes, some of them partway through a save that's written in order. No claim says that a node ever proposes or votes, or decides on votes that come one by one.
 - The proposers' exact order and their shares of the turns, when timers are set and how long they are, what a proposer offers, which messages are sent again, and the other limits on memory.
-- That a double vote or proposal is noticed, and that a vote counts the same in a decision as by itself.
+- That a double vote is noticed, that a round's first proposal is kept, that the round is marked only once it has been reported, and that a vote counts the same in a decision as by itself.
 - That an Output needs no signatures but its event's, and those of messages that the node holds.
 - That a node rejects a message in its own name that it has no record of, and ignores a late `:value`.
 - That the validity test is only asked between a `:start` and the next decision.

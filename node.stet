@@ -239,6 +239,13 @@ pub fn Node.height_of(self, voter: Voter) -> Height? { @progress.height_of(voter
 // signatures need keeping. A node accepts any number of others, and lets go of some at each
 // decision.
 pub fn Node.holds(self, message: Message<V>) -> Bool {
+  // It can't hold what never reached it, however like a kept message that is.
+  claim every history: History<V> {
+    if result and @safety.knows_only(history) and @offers_are_within(history) {
+      history.messages.has(message)
+    }
+  }
+
   match message {
     :proposal(proposal) =>
       @offers.get(Turn.of(proposal)) is some(offer) and offer.proposal == proposal
@@ -298,6 +305,11 @@ pub fn Node.handle(edit self, event: Event<V>, is_valid: fn(V) -> Bool) -> Outpu
 
   // A liar can't fill its memory with messages for heights that are over.
   claim @adds_nothing_stale_to(old self)
+
+  // A second proposal for a round is evidence, however little it differs from the first.
+  claim if succeeds and event is :message(:proposal(second)) {
+    (old self).has_exposed(second, result)
+  }
 
   // No timer runs backward.
   claim if succeeds { result.has_no_negative_delay() }
@@ -835,6 +847,16 @@ spec fn Node.has_warned_of(self, event: Event<V>, output: Output<V>) -> Bool {
       }
   } else {
     output.rival_decision is none and output.unremembered_vote is none
+  }
+}
+
+// If the proposal is the first to differ from the one kept for its round, the output has both.
+spec fn Node.has_exposed(self, second: Proposal<V>, output: Output<V>) -> Bool {
+  if @offers.get(Turn.of(second)) is some(offer)
+      and not offer.is_exposed
+      and offer.proposal != second
+      and @has_room_for(second.height, second.round) {
+    output.evidence.has(:double_proposal(offer.proposal, second))
   }
 }
 

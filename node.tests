@@ -42,3 +42,13 @@ test "a liar's proposals for rounds that a finished height never reached aren't 
 
   expect node.height() == 1 and node.offers.is_empty()
 }
+
+test "two proposals of one value are evidence if they cite different quorums, and one is kept" {
+  var node = Node<Int>.new(Voters([1, 1, 1, 1]), 1, 0, [])
+  node.feed(:start)
+  first = Proposal<Int> { voter: 3, height: 0, round: 1, value: 5 }
+  second = Proposal { ..first, quorum_round: 0 }
+  expect node.feed(:message(:proposal(first))) == Output {}
+  expect node.feed(:message(:proposal(second))).evidence == [:double_proposal(first, second)]
+  expect node.holds(:proposal(first)) and not node.holds(:proposal(second))
+}
