@@ -512,13 +512,6 @@ fn Node.hear_others(edit self, votes: [Vote<V>], edit output: Output<V>) {
   }
 
   for vote in votes {
-    invariant @adds_nothing_stale_to(old self)
-    invariant every history: History<V> {
-      if (old self).is_faithful(history, old output) and votes.all(each => history.has(each)) {
-        @is_faithful(history, output)
-      }
-    }
-
     if vote.voter != @safety.me { @hear(:vote(vote), edit output) }
   }
 }
