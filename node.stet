@@ -518,7 +518,7 @@ fn Node.hear_others(edit self, votes: [Vote<V>], edit output: Output<V>) {
 
 fn Node.time_out(edit self, timer: Timer, edit output: Output<V>) {
   claim output.only_adds_votes_for(none, old output)
-  claim @adds_nothing_stale_to(old self)
+  claim @adds_nothing_past_to(old self)
   claim every history: History<V> {
     if (old self).is_faithful(history, old output) { @is_faithful(history, output) }
   }
@@ -554,11 +554,8 @@ fn Node.advance(edit self, is_valid: fn(V) -> Bool, edit output: Output<V>) {
   }
 
   if not @timed.has(:proposal) { @open_round(is_valid, edit output) }
-  prove @adds_nothing_past_to(old self)
   if @safety.voted is none { @answer_proposal(is_valid, edit output) }
-  prove @adds_nothing_past_to(old self)
   if @safety.voted == :preliminary { @answer_quorum(is_valid, edit output) }
-  prove @adds_nothing_past_to(old self)
   if not output.send.is_empty() { @decide(is_valid, edit output) }
   if @is_started { @wait_for_votes(edit output) }
 }
@@ -571,6 +568,7 @@ fn Node.enter_round(edit self, round: Round) {
 }
 
 fn Node.open_round(edit self, is_valid: fn(V) -> Bool, edit output: Output<V>) {
+  claim @adds_nothing_past_to(old self)
   claim if (old output).passes(is_valid) { output.passes(is_valid) }
   claim every history: History<V> {
     if (old self).is_faithful(history, old output) { @is_faithful(history, output) }
@@ -655,6 +653,7 @@ fn Node.cast_preliminary(edit self, value: V?, quorum_round: Round?, edit output
   require @safety.voted is none
   proved require if value is some(backed) { @safety.may_back(backed, quorum_round) }
   claim output.only_adds_votes_for(value, old output)
+  claim @adds_nothing_past_to(old self)
   claim every history: History<V> {
     if (old self).is_faithful(history, old output) { @is_faithful(history, output) }
   }
@@ -667,6 +666,7 @@ fn Node.cast_final(edit self, value: V?, edit output: Output<V>) {
   require @safety.voted == :preliminary
   proved require value is none or @safety.has_seen_quorum(@safety.round, value)
   claim output.only_adds_votes_for(value, old output)
+  claim @adds_nothing_past_to(old self)
   claim every history: History<V> {
     if (old self).is_faithful(history, old output) { @is_faithful(history, output) }
   }
@@ -699,6 +699,7 @@ fn Node.send(edit self, message: Message<V>, edit output: Output<V>) {
 // The quorum may be from any round of this height.
 fn Node.decide(edit self, is_valid: fn(V) -> Bool, edit output: Output<V>) {
   proved require @is_started
+  claim @adds_nothing_past_to(old self)
   claim if (old output).passes(is_valid) { output.passes(is_valid) }
   claim every history: History<V> {
     if (old self).is_faithful(history, old output) { @is_faithful(history, output) }
