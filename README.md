@@ -98,9 +98,10 @@ For any one call, even with forged messages:
 - Neither a `decision` nor an `invalid_decision` lists a voter twice.
 - `holds` is true for each of the `recent_messages()`.
 - It sends and decides nothing, and sets no timer, until its `:start`.
+- A vote is rejected as `:not_sent_by_me` just when it's in the node's own name, the node doesn't hold it, and it isn't old enough to be ignored.
 - An Output has an `unremembered_vote` just when its event is a decision with a quorum, and with a vote that would have been rejected as `:not_sent_by_me` by itself. It's that vote.
-- An Output has a `rival_decision` just when its event is a decision with a quorum for another value at the height that the node decided last. It's that decision, with each voter listed once.
-- A node comes to hold no message for a height that's over, unless it's the height that it decided last, and a round no later than the one in which that ended.
+- An Output has a `rival_decision` just when its event is a decision with a quorum for another value at the height that the node decided last, since it was made. It's that decision, with each voter listed once.
+- A node comes to hold no message for a height that's over, unless it's the height that it decided last, and a round no later than the one that it noted as that height's last. Noting the right round is only tested.
 - If a node accepts a proposal that differs in any way from the one that it has kept for that round, it gives both as evidence, unless the round is too old, or it has marked the round as reported.
 - No timer has a negative delay.
 - A rejected event changes nothing.
@@ -112,13 +113,13 @@ For any one call, even with forged messages:
 - The proofs about a network assume that signatures can't be forged, that each `save` is written whole before anything is sent, and that nothing saved is lost. Your host has to see to those.
 - They're all checked with Int as the value's type, and a validity test that accepts any chosen list of values. `stet add` says that some guards could panic, because it doesn't read the claims that rule those out. To prove that for your own type, put `claim never panics` on your function that calls the node, as test/importer.sh does.
 - Skipping ahead and starting a step's timer rest on sums of weight, which are proved right for the places that the node has noted for each voter. Noting those places, and acting on the sums, are only tested.
-- `stet prove` lists some loop invariants and one step as "Not proved, since this program doesn't build their code". That line is mistaken: the same run does prove them, and fails if any one of them is made false.
+- `stet prove` lists some loop invariants and steps as "Not proved, since this program doesn't build their code". That line is mistaken: the same run does prove them, and fails if any one of them is made false.
 
 ## What's only tested
 - That the voters go on deciding once messages get through. tests/network.tests runs whole networks through liars, partitions and crashes, some of them partway through a save that's written in order. No claim says that a node ever proposes or votes, or decides on votes that come one by one.
 - The proposers' exact order and their shares of the turns, when timers are set and how long they are, what a proposer offers, which messages are sent again, and the other limits on memory.
 - That a double vote is noticed, that a round's first proposal is kept, that the round is marked only once it has been reported, and that a vote counts the same in a decision as by itself.
 - That an Output needs no signatures but its event's, and those of messages that the node holds.
-- That a node rejects a message in its own name that it has no record of, and ignores a late `:value`.
+- That a node rejects a proposal in its own name that it has no record of, and ignores a late `:value`.
 - That the validity test is only asked between a `:start` and the next decision.
 - That a restart accepts what the node saved, and that messages, decisions and evidence read back from JSON and bytes.
