@@ -556,6 +556,7 @@ fn Node.advance(edit self, is_valid: fn(V) -> Bool, edit output: Output<V>) {
   if not @timed.has(:proposal) { @open_round(is_valid, edit output) }
   if @safety.voted is none { @answer_proposal(is_valid, edit output) }
   if @safety.voted == :preliminary { @answer_quorum(is_valid, edit output) }
+  prove @adds_nothing_past_to(old self)  // Without this step, the proof is slow.
   if not output.send.is_empty() { @decide(is_valid, edit output) }
   if @is_started { @wait_for_votes(edit output) }
 }
@@ -616,6 +617,7 @@ fn Node.propose(edit self, value: V, quorum_round: Round?, edit output: Output<V
 
 fn Node.answer_proposal(edit self, is_valid: fn(V) -> Bool, edit output: Output<V>) {
   require @safety.voted is none
+  claim @adds_nothing_past_to(old self)
   claim if (old output).passes(is_valid) { output.passes(is_valid) }
   claim every history: History<V> {
     if (old self).is_faithful(history, old output) { @is_faithful(history, output) }
@@ -636,6 +638,7 @@ fn Node.answer_proposal(edit self, is_valid: fn(V) -> Bool, edit output: Output<
 
 fn Node.answer_quorum(edit self, is_valid: fn(V) -> Bool, edit output: Output<V>) {
   require @safety.voted == :preliminary
+  claim @adds_nothing_past_to(old self)
   claim if (old output).passes(is_valid) { output.passes(is_valid) }
   claim every history: History<V> {
     if (old self).is_faithful(history, old output) { @is_faithful(history, output) }
