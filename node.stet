@@ -31,11 +31,7 @@ pub data Timer { height: Height, round: Round, stage: Stage, delay: Duration }
 // A round in which this voter is the proposer.
 pub data Turn { height: Height, round: Round }
 
-fn Turn.of<V: Key + Copy + Owned>(proposal: Proposal<V>) -> Turn {
-  Turn { height: proposal.height, round: proposal.round }
-}
-
-fn Turn.is_before(self, other: Turn) -> Bool { (@height, @round) < (other.height, other.round) }
+fn Turn.is_before(self, place: Place) -> Bool { (@height, @round) < (place.height, place.round) }
 
 pub type Event<V: Key + Copy + Owned> =
   // Starts work on the node's height. Every earlier decision has to be saved and applied by now.
@@ -117,7 +113,16 @@ BadStart is Shown {
   }
 }
 
-// The first proposal of a round, which is the only one that this voter considers.
+// One voter's one chance to propose in a round, should the turn be its own.
+data Slot { voter: Voter, height: Height, round: Round }
+
+fn Slot.of<V: Key + Copy + Owned>(proposal: Proposal<V>) -> Slot {
+  Slot { voter: proposal.voter, height: proposal.height, round: proposal.round }
+}
+
+fn Slot.is_in_turn(self, voters: Voters) -> Bool { @voter == voters.proposer(@height, @round) }
+
+// A voter's first proposal in a round, which is the only one that this voter considers.
 data Offer<V: Key + Copy + Owned> { proposal: Proposal<V>, is_exposed: Bool = false }
 
 // How a height ended: the last round that the node knew it to reach, and the value decided.
@@ -127,9 +132,10 @@ pub type Node<V: Key + Copy + Owned> {
   safety: Safety<V>,
   options: Options,
   progress: Progress = Progress(),
-  offers: Map<Turn, Offer<V>> = Map(),
+  // Until a height's weights are fixed, any voter may turn out to be a round's proposer.
+  offers: Map<Slot, Offer<V>> = Map(),
   // When each voter's early messages are due. Some may have come due since.
-  early: Map<Voter, List<Turn>> = Map(),
+  early: Map<Voter, List<Place>> = Map(),
   is_started: Bool = false,
   // The stages of this round whose timers have been set.
   timed: Set<Stage> = Set(),
@@ -140,10 +146,8 @@ pub type Node<V: Key + Copy + Owned> {
   claim @progress.adds_up(@safety.tally.voters)
   claim if @previous is some(ended) { ended.height == @safety.height - 1 }
   claim not @is_started or @safety.height < Int.max_value()
-  claim every turn, offer in @offers {
-    Turn.of(offer.proposal) == turn
-      and offer.proposal.voter == @safety.tally.voters.proposer(turn.height, turn.round)
-  }
+  claim every slot, offer in @offers { Slot.of(offer.proposal) == slot }
+  claim every slot, _ in @offers { not @knows_is_out_of_turn(slot) }
 
 // Makes the node of voter `me`, whose next value to decide is the one at `height`.
 //
@@ -187,7 +191,7 @@ pub fn Node.new(
 
     invariant every proposal: Proposal<V> {
       if saved[..at].has(:proposal(proposal)) and proposal.height >= height {
-        node.offers.has(Turn.of(proposal))
+        node.offers.has(Slot.of(proposal))
       }
     }
 
@@ -212,7 +216,7 @@ pub fn Node.new(
 fn Node.restore(edit self, message: Message<V>) fails BadStart {
   proved require message.height() == @safety.height
 
-  if malformed(@safety.tally.voters, message) is not none { fail :saved_under_other_weights }
+  if @malformed(message) is not none { fail :saved_under_other_weights }
 
   @note_progress(message)
   match message {
@@ -237,7 +241,7 @@ pub fn Node.height_of(self, voter: Voter) -> Height? { @progress.height_of(voter
 
 // Whether the node has kept the message, and so may pass it on later. Only those messages'
 // signatures need keeping. A node accepts any number of others, and lets go of some at each
-// decision.
+// start and decision.
 pub fn Node.holds(self, message: Message<V>) -> Bool {
   // It can't hold what never reached it, however like a kept message that is.
   claim every history: History<V> {
@@ -248,7 +252,7 @@ pub fn Node.holds(self, message: Message<V>) -> Bool {
 
   match message {
     :proposal(proposal) =>
-      @offers.get(Turn.of(proposal)) is some(offer) and offer.proposal == proposal
+      @offers.get(Slot.of(proposal)) is some(offer) and offer.proposal == proposal
     :vote(vote) => @safety.tally.has(vote)
   }
 }
@@ -275,8 +279,8 @@ pub fn Node.recent_messages(self) -> List<Message<V>> {
   }
 
   var messages = List<Message<V>>()
-  for turn, offer in @offers {
-    if turn.height == height and turn.round >= first_round {
+  for slot, offer in @offers {
+    if slot.height == height and slot.round >= first_round and slot.is_in_turn(@voters()) {
       messages.push(:proposal(offer.proposal))
     }
   }
@@ -286,6 +290,21 @@ pub fn Node.recent_messages(self) -> List<Message<V>> {
 }
 
 fn Node.turn(self) -> Turn { Turn { height: @safety.height, round: @safety.round } }
+
+fn Node.proposer_slot(self) -> Slot {
+  voter = @voters().proposer(@safety.height, @safety.round)
+  Slot { voter, height: @safety.height, round: @safety.round }
+}
+
+// A height's weights are fixed when a node is made at it, or else by its first start.
+fn Node.has_fixed_weights(self) -> Bool { @is_started or @previous is none }
+
+// It knows the weights of the height that it decided last, and of its own once they're fixed.
+fn Node.voters_at(self, height: Height) -> read Voters? {
+  if height == @safety.height and @has_fixed_weights() { return @voters() }
+  if @previous is some(ended) and height == ended.height { return @voters() }
+  none
+}
 
 // Takes in one event, and returns what to do about it. A rejected event changes nothing.
 //
@@ -344,7 +363,7 @@ pub fn Node.handle(edit self, event: Event<V>, is_valid: fn(V) -> Bool) -> Outpu
   match event {
     :start => {
       if @safety.height == Int.max_value() { fail :out_of_heights }
-      @is_started = true
+      @start()
     }
     :message(message) => @receive(message, edit output)
     :decision(decision) => @catch_up(decision, is_valid, edit output)
@@ -360,6 +379,30 @@ pub fn Node.handle(edit self, event: Event<V>, is_valid: fn(V) -> Bool) -> Outpu
   output
 }
 
+// The height's weights are now fixed, so the proposals that came early can be judged.
+fn Node.start(edit self) {
+  proved require @safety.height < Int.max_value()
+
+  if @is_started { return }
+
+  height = @safety.height
+  voters = @safety.tally.voters
+  var strays = Set<Slot>()
+  for slot, _ in @offers {
+    if slot.height != height { continue }
+    place = Place { height, round: slot.round, stage: :proposal }
+    if slot.is_in_turn(voters) {
+      @progress.note(voters, slot.voter, place)
+    } else {
+      strays.add(slot)
+      if edit @early.get(slot.voter) is some(waiting) { waiting.retain(due => due != place) }
+    }
+  }
+
+  if not strays.is_empty() { @offers.retain((slot, _) => not strays.has(slot)) }
+  @is_started = true
+}
+
 fn Node.receive(edit self, message: Message<V>, edit output: Output<V>) fails Rejection {
   claim if fails { identical(self, old self) }
   claim @adds_nothing_stale_to(old self)
@@ -370,7 +413,7 @@ fn Node.receive(edit self, message: Message<V>, edit output: Output<V>) fails Re
     }
   }
 
-  if malformed(@safety.tally.voters, message) is some(rejection) { fail rejection }
+  if @malformed(message) is some(rejection) { fail rejection }
   if @holds(message) { return }
   if @is_unremembered(message) { fail :not_sent_by_me }
   @make_room_if_early(message)
@@ -379,7 +422,7 @@ fn Node.receive(edit self, message: Message<V>, edit output: Output<V>) fails Re
 
 // Takes in a message, whether it came by itself or in a decision.
 fn Node.hear(edit self, message: Message<V>, edit output: Output<V>) {
-  proved require malformed(@voters(), message) is none
+  proved require @malformed(message) is none
   claim @adds_nothing_stale_to(old self)
   claim identical(output, Output { ..old output, evidence: output.evidence })
   claim every history: History<V> {
@@ -399,10 +442,13 @@ fn Node.hear(edit self, message: Message<V>, edit output: Output<V>) {
   if found is some(evidence) { output.evidence.push(evidence) }
 }
 
-fn malformed<V: Key + Copy + Owned>(voters: Voters, message: Message<V>) -> Rejection? {
-  if not voters.has(message.sender()) { return :unknown_voter(message.sender()) }
+fn Node.malformed(self, message: Message<V>) -> Rejection? {
+  if not @voters().has(message.sender()) { return :unknown_voter(message.sender()) }
   :proposal(proposal) = message else return none
-  if proposal.voter != voters.proposer(proposal.height, proposal.round) { return :not_the_proposer }
+  if @voters_at(proposal.height) is some(voters) and not Slot.of(proposal).is_in_turn(voters) {
+    return :not_the_proposer
+  }
+
   if proposal.quorum_round is some(round) and round >= proposal.round {
     return :quorum_round_not_earlier
   }
@@ -424,10 +470,10 @@ fn Node.is_unremembered(self, message: Message<V>) -> Bool {
 
 fn Node.make_room_if_early(edit self, message: Message<V>) fails Rejection {
   now = @turn()
-  due = Turn { height: message.height(), round: message.round() }
+  due = Place.of(message)
   if not now.is_before(due) { return }
 
-  var waiting = (@early.get(message.sender()) else []).filter(turn => now.is_before(turn))
+  var waiting = (@early.get(message.sender()) else []).filter(place => now.is_before(place))
   if waiting.size >= @options.max_early_messages { fail :too_early }
   waiting.push(due)
   @early[message.sender()] = waiting
@@ -436,25 +482,28 @@ fn Node.make_room_if_early(edit self, message: Message<V>) fails Rejection {
 fn Node.note_progress(edit self, message: Message<V>) {
   proved require @voters().has(message.sender())
 
-  @progress.note(@safety.tally.voters, message.sender(), Place.of(message))
+  // A proposal that may be out of turn mustn't count toward a skip or a timer.
+  var place = Place.of(message)
+  if message is :proposal(_) and @voters_at(place.height) is none { place.round = 0 }
+  @progress.note(@safety.tally.voters, message.sender(), place)
 }
 
 fn Node.add_proposal(edit self, proposal: Proposal<V>) -> Evidence<V>? {
-  proved require proposal.voter == @voters().proposer(proposal.height, proposal.round)
-  claim every turn: Turn {
-    @offers.get(turn)?.proposal
-      == ((old @offers).get(turn)?.proposal
-        else if turn == Turn.of(proposal) { some(proposal) } else { none })
+  proved require not @knows_is_out_of_turn(Slot.of(proposal))
+  claim every slot: Slot {
+    @offers.get(slot)?.proposal
+      == ((old @offers).get(slot)?.proposal
+        else if slot == Slot.of(proposal) { some(proposal) } else { none })
   }
 
   claim if result is some(evidence) {
     evidence.is_conflict()
       and evidence is :double_proposal(first, second)
-      and (old @offers).get(Turn.of(proposal))?.proposal == first
+      and (old @offers).get(Slot.of(proposal))?.proposal == first
       and second == proposal
   }
 
-  edit offer = @offers.get_or_insert(Turn.of(proposal), Offer { proposal })
+  edit offer = @offers.get_or_insert(Slot.of(proposal), Offer { proposal })
   if offer.is_exposed or offer.proposal == proposal { return none }
   offer.is_exposed = true
   :double_proposal(offer.proposal, proposal)
@@ -478,7 +527,8 @@ fn Node.catch_up(edit self, decision: Decision<V>, is_valid: fn(V) -> Bool, edit
   is_late = decision.height < @safety.height
   is_awaited = decision.height == @safety.height and @is_started
   if not is_late and not is_awaited { fail :height_not_started }
-  if not decision.is_supported(@safety.tally.voters) {
+  voters = @voters_at(decision.height) else return
+  if not decision.is_supported(voters) {
     if is_late { return }
     fail :unsupported_decision
   }
@@ -588,9 +638,8 @@ fn Node.open_round(edit self, is_valid: fn(V) -> Bool, edit output: Output<V>) {
 }
 
 fn Node.owes_proposal(self) -> Bool {
-  @is_started
-    and not @offers.has(@turn())
-    and @safety.tally.voters.proposer(@safety.height, @safety.round) == @safety.me
+  slot = @proposer_slot()
+  @is_started and slot.voter == @safety.me and not @offers.has(slot)
 }
 
 fn Node.propose(edit self, value: V, quorum_round: Round?, edit output: Output<V>) {
@@ -611,7 +660,7 @@ fn Node.propose(edit self, value: V, quorum_round: Round?, edit output: Output<V
     quorum_round,
   }
 
-  @offers[@turn()] = Offer { proposal }
+  @offers[Slot.of(proposal)] = Offer { proposal }
   @send(:proposal(proposal), edit output)
 }
 
@@ -623,7 +672,7 @@ fn Node.answer_proposal(edit self, is_valid: fn(V) -> Bool, edit output: Output<
     if (old self).is_faithful(history, old output) { @is_faithful(history, output) }
   }
 
-  offer = @offers.get(@turn()) else return
+  offer = @offers.get(@proposer_slot()) else return
   value = offer.proposal.value
   quorum_round = offer.proposal.quorum_round
   if @safety.may_back(value, quorum_round) {
@@ -780,7 +829,7 @@ spec fn Node.owns_its_votes(self, history: History<V>) -> Bool {
 spec fn Node.offers_fit(self, history: History<V>) -> Bool {
   history.proposes_once(@me()) and @offers_are_within(history) and every proposal: Proposal<V> {
     if history.has_proposal(proposal) and proposal.voter == @me() and proposal.height >= @height() {
-      @offers.has(Turn.of(proposal))
+      @offers.has(Slot.of(proposal))
     }
   }
 }
@@ -847,14 +896,23 @@ spec fn Node.has_warned_of(self, event: Event<V>, output: Output<V>) -> Bool {
   }
 }
 
-// If the proposal is the first to differ from the one kept for its round, the output has both.
+// If the proposal is the first to differ from the one kept in its slot, the output has both.
 spec fn Node.has_exposed(self, second: Proposal<V>, output: Output<V>) -> Bool {
-  if @offers.get(Turn.of(second)) is some(offer)
+  if @offers.get(Slot.of(second)) is some(offer)
       and not offer.is_exposed
       and offer.proposal != second
       and @has_room_for(second.height, second.round) {
     output.evidence.has(:double_proposal(offer.proposal, second))
   }
+}
+
+spec fn Node.knows_weights_at(self, height: Height) -> Bool {
+  if @previous is none { return height == @height() }
+  height == @height() - 1 or (height == @height() and @is_started)
+}
+
+spec fn Node.knows_is_out_of_turn(self, slot: Slot) -> Bool {
+  @knows_weights_at(slot.height) and slot.voter != @voters().proposer(slot.height, slot.round)
 }
 
 spec fn Node.disowns(self, vote: Vote<V>) -> Bool {
@@ -899,7 +957,7 @@ spec fn Node.is_in_order(self, message: Message<V>) -> Bool {
     and message.sender() != @me()
     and (message.height(), message.round()) <= (@height(), @round())
     and if message is :proposal(proposal) {
-      proposal.voter == @voters().proposer(proposal.height, proposal.round)
+      not @knows_is_out_of_turn(Slot.of(proposal))
         and if proposal.quorum_round is some(round) { round < proposal.round }
     }
 }
