@@ -5,7 +5,7 @@ import ./messages { Decision, Evidence, Message, Proposal, Vote }
 import ./progress { Place, Progress, Stage }
 import ./safety { Safety }
 import ./tally { Backed, Choice }
-import ./voters { Height, Round, Voter, Voters }
+import ./voters { BadWeights, Height, Round, Voter, Voters }
 
 pub type MessageCount = Int where it >= 1
 
@@ -36,6 +36,9 @@ fn Turn.is_before(self, place: Place) -> Bool { (@height, @round) < (place.heigh
 pub type Event<V: Key + Copy + Owned> =
   // Starts work on the node's height. Every earlier decision has to be saved and applied by now.
   | start
+  // The same, with the weights for this height and those after it. Work them out from the record
+  // alone. A newcomer goes at the end of the list, and a leaver gets weight 0.
+  | start_with(List<Int>)
   // A message whose signature has been checked.
   | message(Message<V>)
   // Another voter's decision, whose votes' signatures have all been checked.
@@ -78,6 +81,9 @@ pub type Rejection =
   | height_not_started
   | invalid_value
   | out_of_heights
+  | too_few_voters
+  | weights_already_fixed
+  | bad_weights(BadWeights)
 
 Rejection is Shown {
   fn text(self) -> Text {
@@ -91,6 +97,9 @@ Rejection is Shown {
       :height_not_started => "the decision is for a height that this node hasn't started"
       :invalid_value => "the value fails the validity test"
       :out_of_heights => "the node's height is the largest Int, so no height could follow it"
+      :too_few_voters => "the list of weights is shorter than before, but a voter who leaves has to stay in it with weight 0"
+      :weights_already_fixed => "this height already has other weights"
+      :bad_weights(problem) => problem.text()
     }
   }
 }
@@ -141,6 +150,8 @@ pub type Node<V: Key + Copy + Owned> {
   timed: Set<Stage> = Set(),
   // The height before this one, if this node decided that.
   previous: Ending<V>? = none,
+  // That height's weights, if this one's start replaced them.
+  replaced_voters: Voters? = none,
 }
   claim @options.has_no_negative_duration()
   claim @progress.adds_up(@safety.tally.voters)
@@ -149,7 +160,8 @@ pub type Node<V: Key + Copy + Owned> {
   claim every slot, offer in @offers { Slot.of(offer.proposal) == slot }
   claim every slot, _ in @offers { not @knows_is_out_of_turn(slot) }
 
-// Makes the node of voter `me`, whose next value to decide is the one at `height`.
+// Makes the node of voter `me`, whose next value to decide is the one at `height`. `voters` has
+// that height's weights.
 //
 // `saved` is all that its Outputs ever said to save, in any order, and so is empty only the first
 // time. Messages from heights whose decisions have been saved may be left out.
@@ -225,6 +237,7 @@ fn Node.restore(edit self, message: Message<V>) fails BadStart {
   }
 }
 
+// The latest weights that it was given.
 pub fn Node.voters(self) -> read Voters { @safety.tally.voters }
 
 pub fn Node.me(self) -> Voter { @safety.me }
@@ -302,8 +315,8 @@ fn Node.has_fixed_weights(self) -> Bool { @is_started or @previous is none }
 // It knows the weights of the height that it decided last, and of its own once they're fixed.
 fn Node.voters_at(self, height: Height) -> read Voters? {
   if height == @safety.height and @has_fixed_weights() { return @voters() }
-  if @previous is some(ended) and height == ended.height { return @voters() }
-  none
+  if @previous?.height != height { return none }
+  @replaced_voters else @voters()
 }
 
 // Takes in one event, and returns what to do about it. A rejected event changes nothing.
@@ -314,7 +327,11 @@ pub fn Node.handle(edit self, event: Event<V>, is_valid: fn(V) -> Bool) -> Outpu
     fails Rejection {
   claim if fails { identical(self, old self) }
   claim if succeeds { result.passes(is_valid) }
-  claim @me() == (old self).me() and identical(@voters(), (old self).voters())
+  claim @me() == (old self).me()
+  claim if succeeds {
+    @voters().weights
+      == if event is :start_with(weights) { weights } else { (old self).voters().weights }
+  }
 
   // It moves on by one height when it reports that height's decision, and at no other time.
   claim if succeeds { @has_stepped_from((old self).height(), result) }
@@ -361,8 +378,9 @@ pub fn Node.handle(edit self, event: Event<V>, is_valid: fn(V) -> Bool) -> Outpu
 
   var output = Output<V> {}
   match event {
-    :start => {
+    :start | :start_with(_) => {
       if @safety.height == Int.max_value() { fail :out_of_heights }
+      if event is :start_with(weights) { @change_weights(weights) }
       @start()
     }
     :message(message) => @receive(message, edit output)
@@ -377,6 +395,17 @@ pub fn Node.handle(edit self, event: Event<V>, is_valid: fn(V) -> Bool) -> Outpu
   prove @adds_nothing_stale_to(old self)
   if @is_started { @advance(is_valid, edit output) }
   output
+}
+
+fn Node.change_weights(edit self, weights: [Int]) fails Rejection {
+  if weights == @voters().weights { return }
+  if weights.size < @voters().weights.size { fail :too_few_voters }
+  if @has_fixed_weights() { fail :weights_already_fixed }
+  voters = Voters(weights) catch problem { fail :bad_weights(problem) }
+
+  @replaced_voters = @safety.tally.voters
+  @safety.reweigh(voters)
+  @progress = @progress.reweighed(voters)
 }
 
 // The height's weights are now fixed, so the proposals that came early can be judged.
@@ -433,6 +462,7 @@ fn Node.hear(edit self, message: Message<V>, edit output: Output<V>) {
 
   @note_progress(message)  // A stale message is how a voter that's behind gets noticed.
   if @is_stale(message) { return }
+  if @voters_at(message.height()) is some(voters) and not voters.has(message.sender()) { return }
 
   found = match message {
     :proposal(proposal) => @add_proposal(proposal)
@@ -782,6 +812,7 @@ fn Node.conclude(
 
   height = @safety.height
   @previous = Ending { height, round: max(@safety.round, decision.round), value: decision.value }
+  @replaced_voters = none
   @safety.enter_next_height()
   @offers.retain((turn, _) => turn.height >= height)
   @timed.clear()
@@ -945,6 +976,7 @@ spec fn Node.adds_nothing_stale_to(self, before: Node<V>) -> Bool {
 spec fn Node.has_to_accept(self, event: Event<V>, is_valid: fn(V) -> Bool) -> Bool {
   match event {
     :start => @height() < Int.max_value()
+    :start_with(weights) => @height() < Int.max_value() and weights == @voters().weights
     :message(message) => @is_in_order(message)
     :decision(decision) => decision.height < @height() or @can_decide(decision)
     :timeout(_) => true
@@ -1012,7 +1044,7 @@ internal spec fn Event.is_authentic(self, history: History<V>) -> Bool {
   match self {
     :message(message) => history.messages.has(message)
     :decision(decision) => every vote in decision.votes { history.has(vote) }
-    :start | :timeout(_) | :value(_, _) => true
+    :start | :start_with(_) | :timeout(_) | :value(_, _) => true
   }
 }
 

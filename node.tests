@@ -52,3 +52,20 @@ test "two proposals of one value are evidence if they cite different quorums, an
   expect node.feed(:message(:proposal(second))).evidence == [:double_proposal(first, second)]
   expect node.holds(:proposal(first)) and not node.holds(:proposal(second))
 }
+
+test "a node keeps only the last height and its weights, however often they change" {
+  var node = Node<Int>.new(Voters([0, 9, 1]), 0, 0, [])
+  for height in 0..300 {
+    node.feed(:start_with([0, 9 + height, 1]))
+    expect height == 0 or node.replaced_voters?.weights == [0, 8 + height, 1]
+
+    for voter in 1..3 {
+      node.feed(:message(:proposal(Proposal { voter, height: height + 1, round: 0, value: 5 })))
+    }
+
+    node.feed(:message(:vote(Vote { voter: 1, height, round: 0, step: :final, value: 5 })))
+    expect node.height() == height + 1 and node.offers.size <= 3
+    expect node.early.all((_, waiting) => waiting.size <= 1)
+    expect height == 0 or node.safety.tally.votes_since(height - 1, 0).is_empty()
+  }
+}

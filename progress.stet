@@ -89,6 +89,16 @@ internal fn Progress.note(edit self, voters: Voters, voter: Voter, place: Place)
   @shift_weight(place, weight)
 }
 
+// The same voters in the same places, by new weights.
+internal fn Progress.reweighed(self, voters: Voters) -> Progress {
+  claim result.adds_up(voters)
+  claim every voter: Voter { result.furthest.get(voter) == @furthest.get(voter) }
+
+  var recount = Progress()
+  for voter, place in @furthest { recount.note(voters, voter, place) }
+  recount
+}
+
 fn Progress.shift_weight(edit self, place: Place, change: Int) {
   proved require Int.min_value() <= (@weight_at.get(place) else 0) + change <= Int.max_value()
   claim every other: Place {

@@ -225,7 +225,7 @@ fn messages_in(event: Event<Int>) -> List<Message<Int>> {
   match event {
     :message(message) => [message]
     :decision(decision) => decision.votes.map(vote => Message.vote(vote))
-    :start | :timeout(_) | :value(_, _) => []
+    :start | :start_with(_) | :timeout(_) | :value(_, _) => []
   }
 }
 
@@ -235,7 +235,7 @@ fn is_forged(event: Event<Int>, signed: [Message<Int>]) -> Bool {
   match event {
     :message(message) => not signed.has(message)
     :decision(decision) => decision.votes.any(vote => not signed.has(:vote(vote)))
-    :start | :timeout(_) | :value(_, _) => false
+    :start | :start_with(_) | :timeout(_) | :value(_, _) => false
   }
 }
 

@@ -142,6 +142,13 @@ internal fn Safety.enter_next_height(edit self) {
   @lock = none
 }
 
+// Call this only between heights, before this voter has acted on any quorum.
+pub fn Safety.reweigh(edit self, take voters: Voters) {
+  require voters.weights.size >= @tally.voters.weights.size
+
+  @tally.reweigh(voters)
+}
+
 // This voter has been honest so far, and remembers enough of the history to stay so.
 pub spec fn Safety.fits(self, history: History<V>) -> Bool {
   history.is_honest(@tally.voters, @me) and @knows_only(history) and every vote: Vote<V> {

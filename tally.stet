@@ -156,6 +156,22 @@ fn Tally.count(edit self, vote: Vote<V>) {
   @newest[(vote.height, vote.step)] = Backed { round: vote.round, value }
 }
 
+// Counts every vote again by new weights. Votes from a height that's over are kept only as
+// evidence, so it doesn't matter that these aren't their weights.
+pub fn Tally.reweigh(edit self, take voters: Voters) {
+  require voters.weights.size >= @voters.weights.size
+  claim identical(@voters, old voters)
+  claim every vote: Vote<V> { @has(vote) == (old self).has(vote) }
+
+  var recount = Tally<V>.new(voters)
+  for choice, group in @backers {
+    for voter in group.members { recount.count(choice.cast_by(voter)) }
+  }
+
+  recount.ballots = replace(edit @ballots, Map())
+  self = recount
+}
+
 pub fn Tally.forget_before(edit self, height: Height) {
   claim every vote: Vote<V> {
     @has(vote) == ((old self).has(vote) and vote.height >= height)

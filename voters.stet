@@ -26,8 +26,8 @@ pub type Voters { pub readonly weights: List<Int>, pub readonly total: Int, rota
   claim @total == @weights.sum() and @total > 0
   claim @rota.is_for(@weights)
 
-// Every voter has to be given the same weights in the same order. A voter of weight 0 follows
-// along, but never counts or proposes.
+// At each height, every voter has to be given the same weights in the same order. A voter of weight
+// 0 follows along, but never counts or proposes.
 pub fn Voters.new(weights: [Int]) -> Voters fails BadWeights {
   claim succeeds == (weights.all(weight => weight >= 0) and 0 < weights.sum() <= Int.max_value())
   claim if succeeds { result.weights == weights }

@@ -3,6 +3,7 @@
 
 import rounds {
   Decision, Event, Height, Message, Node, Options, Output, Proposal, Round, Step, Vote, Voter,
+  Voters,
 }
 import ./helpers { four }
 
@@ -12,6 +13,10 @@ fn feed(edit node: Node<Int>, event: Event<Int>) -> ignorable Output<Int> {
 
 fn tell(edit node: Node<Int>, message: Message<Int>) -> ignorable Output<Int> {
   feed(edit node, :message(message))
+}
+
+fn start_with(edit node: Node<Int>, weights: [Int]) -> ignorable Output<Int> {
+  feed(edit node, :start_with(copy weights))
 }
 
 fn decision(value: Int, height: Height, round: Round, voters: [Voter]) -> Decision<Int> {
@@ -43,6 +48,10 @@ test "early proposals are held until the start, which keeps the true proposer's"
   }
 
   expect node.recent_messages() == [early[0]]
+
+  var changed = copy node
+  expect start_with(edit changed, [1, 1, 7, 1]).send == [vote(1, :preliminary, 7, 1, 0)]
+  expect early.filter(message => changed.holds(message)) == [early[1]]
 
   expect feed(edit node, :start).send == [vote(1, :preliminary, 6, 1, 0)]
   expect early.filter(message => node.holds(message)) == [early[0]]
@@ -118,4 +127,158 @@ test "at an older height, or one from before a restart, nothing is judged" {
   stray = proposal(2, 7, 0, 0)
   expect tell(edit node, stray) == Output {} and not node.holds(stray)
   expect node.height_of(2) == (heard_at else 0)
+}
+
+test "one voter leaves and another joins, and a plain start keeps the new weights" {
+  var node = between_heights()
+  start_with(edit node, [1, 1, 1, 0, 1])
+  expect tell(edit node, proposal(3, 7, 1, 0)) fails :not_the_proposer
+  expect tell(edit node, proposal(4, 7, 1, 0)).send == [vote(1, :preliminary, 7, 1, 0)]
+  expect feed(edit node, :decision(decision(7, 1, 0, [0, 2, 3]))) fails :unsupported_decision
+
+  decided = decision(7, 1, 0, [0, 2, 4])
+  expect feed(edit node, :decision(decided)).decision == decided
+
+  feed(edit node, :start)
+  expect feed(edit node, :decision(decision(8, 2, 0, [0, 2, 3]))) fails :unsupported_decision
+}
+
+test "early votes that were a quorum by the old weights needn't be one by the new" {
+  var node = between_heights()
+  for voter in [0, 2, 3] { tell(edit node, vote(voter, :final, 7, 1, 0)) }
+  expect tell(edit node, vote(4, :final, 7, 1, 0)) fails :unknown_voter(4)
+
+  var unchanged = copy node
+  expect feed(edit unchanged, :start).decision == decision(7, 1, 0, [0, 2, 3])
+
+  expect start_with(edit node, [1, 1, 1, 0, 1]).decision is none
+  expect tell(edit node, vote(4, :final, 7, 1, 0)).decision == decision(7, 1, 0, [0, 2, 3, 4])
+}
+
+test "an early vote can be a quorum by the new weights" {
+  var node = between_heights()
+  tell(edit node, vote(2, :final, 7, 1, 0))
+  expect start_with(edit node, [1, 1, 7, 1]).decision == decision(7, 1, 0, [2])
+}
+
+test "early votes count toward a skip by the new weights" {
+  var node = between_heights()
+  tell(edit node, vote(2, :preliminary, none, 1, 5))
+  var unchanged = copy node
+  start_with(edit node, [1, 1, 7, 1])
+  feed(edit unchanged, :start)
+  expect node.round() == 5 and unchanged.round() == 0
+}
+
+test "early votes count toward a timer by the new weights" {
+  var node = between_heights()
+  is_heavy = each(true, false)
+  for voter in [0, 2, 3] {
+    if (voter == 2) == is_heavy { tell(edit node, vote(voter, :final, none, 1, 0)) }
+  }
+
+  expect start_with(edit node, [1, 1, 7, 1]).timers.any(timer => timer.stage == :final) == is_heavy
+}
+
+test "an early message goes by its own height's weights, and not by those on the way there" {
+  var node = between_heights()
+  for message in [vote(2, :final, 8, 2, 5), proposal(3, 9, 2, 0)] { tell(edit node, message) }
+  start_with(edit node, [1, 1, 7, 0])
+  feed(edit node, :decision(decision(7, 1, 0, [2])))
+
+  output = start_with(edit node, [0, 0, 0, 1])
+  expect output.decision is none and output.send == [vote(1, :preliminary, 9, 2, 0)]
+}
+
+test "the last height's alarms and evidence go by its own weights" {
+  var node = between_heights()
+  start_with(edit node, [1, 1, 1, 0, 1])
+  expect feed(edit node, :decision(decision(6, 0, 1, [0, 2, 4]))) == Output {}
+  expect feed(edit node, :decision(decision(5, 0, 0, [0, 1, 4]))) == Output {}
+
+  rival = decision(6, 0, 1, [0, 2, 3])
+  expect feed(edit node, :decision(rival)) == Output<Int> { rival_decision: rival }
+  expect feed(edit node, :decision(decision(5, 0, 0, [0, 1, 3]))).unremembered_vote?.voter == 1
+  expect tell(edit node, vote(3, :final, 6, 0, 0)).evidence is [:double_vote(_, _)]
+}
+
+test "a voter that has become a quorum by itself can't make a rival at the last height" {
+  var node = between_heights()
+  for _ in 0..each(1, 2) { start_with(edit node, [1, 1, 7, 1]) }
+  expect feed(edit node, :decision(decision(6, 0, 1, [2]))) == Output {}
+
+  feed(edit node, :decision(decision(7, 1, 0, [2])))
+  expect feed(edit node, :decision(decision(6, 1, 1, [2]))).rival_decision is not none
+}
+
+test "a leaver still has its turn at the last height" {
+  var node = between_heights()
+  start_with(edit node, [0, 1, 1, 1])
+  expect tell(edit node, proposal(0, 5, 0, 0)) == Output {}
+  expect tell(edit node, proposal(0, 6, 0, 0)).evidence is [:double_proposal(_, _)]
+}
+
+test "a vote from outside the last height's list only shows how far its voter has got" {
+  var node = between_heights()
+  start_with(edit node, [1, 1, 1, 0, 1])
+  for value in [5, 6] {
+    late = vote(4, :final, value, 0, 0)
+    expect tell(edit node, late) == Output {} and not node.holds(late)
+  }
+
+  expect node.height_of(4) == 0
+  expect tell(edit node, proposal(4, 5, 0, each(0..4))) fails :not_the_proposer
+}
+
+test "a double vote that was reported before a change isn't reported again" {
+  var node = between_heights()
+  tell(edit node, vote(3, :final, 6, 1, 0))
+  expect tell(edit node, vote(3, :final, 7, 1, 0)).evidence.size == 1
+  start_with(edit node, [1, 1, 7, 1])
+  expect tell(edit node, vote(3, :final, 8, 1, 0)) == Output {}
+}
+
+test "a shorter list is rejected, and so are other weights once they're fixed" {
+  var node = between_heights()
+  expect start_with(edit node, [1, 1, 1]) fails :too_few_voters
+  expect feed(edit node, :decision(decision(7, 1, 0, [0, 2, 3]))) fails :height_not_started
+
+  expect start_with(edit node, [1, 1, 7, 1]).timers.size == 1
+  expect start_with(edit node, [1, 1, 7, 1]) == Output {} and feed(edit node, :start) == Output {}
+  expect start_with(edit node, [1, 1, 1, 1]) fails :weights_already_fixed
+  expect start_with(edit node, [1, 1, 7, 1, 0]) fails :weights_already_fixed
+  expect start_with(edit node, [1, 1, 7]) fails :too_few_voters
+  expect node.voters().weights == [1, 1, 7, 1]
+}
+
+test "weights that Voters.new would refuse are rejected, and leave the height open to others" {
+  var node = between_heights()
+  expect start_with(edit node, [1, 1, -1, 1]) fails :bad_weights(:negative(2))
+  expect start_with(edit node, [0, 0, 0, 0]) fails :bad_weights(:no_weight)
+  expect start_with(edit node, [1, 1, 1, Int.max_value()]) fails :bad_weights(:total_too_large)
+  expect start_with(edit node, [1, 1, 7, 1]) succeeds
+}
+
+test "a host can still print an event" {
+  expect "{Event<Int>.start_with([1, 7])}".contains("[1, 7]")
+}
+
+test "making a node fixes its height's weights, and so does a plain start" {
+  var node = between_heights()
+  feed(edit node, :start)
+  if each(false, true) { node = Node<Int>.new(four(), 1, 1, []) }
+  expect start_with(edit node, [1, 1, 7, 1]) fails :weights_already_fixed
+  expect start_with(edit node, [1, 1, 1, 1]) succeeds
+}
+
+test "a node restarts with the weights of its height, and keeps its lock" {
+  var node = between_heights()
+  start_with(edit node, [1, 1, 7, 1])
+  var saved = tell(edit node, proposal(2, 7, 1, 0)).save
+  saved += tell(edit node, vote(2, :preliminary, 7, 1, 0)).save
+  expect node.lock()?.value == 7
+
+  node = Node<Int>.new(Voters([1, 1, 7, 1]), 1, 1, saved)
+  expect node.lock()?.value == 7 and feed(edit node, :start).send.is_empty()
+  expect tell(edit node, vote(2, :final, 7, 1, 0)).decision?.value == 7
 }
