@@ -176,19 +176,25 @@ pub fn Node.new(
     succeeds == options.has_no_negative_duration()
   }
 
-  claim if succeeds { result.me() == me and identical(result.voters(), old voters) }
-  claim if succeeds { result.height() == height and not result.is_started }
-  claim if succeeds { result.previous is none }
-  claim every history: History<V> {
-    if succeeds
-        and history.is_honest(old voters, me)
-        and history.proposes_once(me)
-        and is_complete(saved, history, me, height) {
-      result.fits(history)
-    }
-  }
+  claim if me >= (old voters).weights.size { fails :unknown_voter(_) }
+  claim if succeeds { result.is_made_from(old voters, me, height, saved) }
 
   if not voters.has(me) { fail :unknown_voter(me) }
+  Node.newcomer(voters, me, height, saved, options)
+}
+
+// The same, for a position that needn't be in the list yet. Until it is, the node acts as a voter
+// of weight 0 does.
+pub fn Node.newcomer(
+  take voters: Voters,
+  me: Voter,
+  height: Height,
+  saved: [Message<V>],
+  options: Options = Options {},
+) -> Node<V> fails BadStart {
+  claim if saved.is_empty() { succeeds == options.has_no_negative_duration() }
+  claim if succeeds { result.is_made_from(old voters, me, height, saved) }
+
   if options.proposal_timeout < 0s { fail :negative_duration(:proposal_timeout) }
   if options.vote_timeout < 0s { fail :negative_duration(:vote_timeout) }
   if options.timeout_growth < 0s { fail :negative_duration(:timeout_growth) }
@@ -473,7 +479,7 @@ fn Node.hear(edit self, message: Message<V>, edit output: Output<V>) {
 }
 
 fn Node.malformed(self, message: Message<V>) -> Rejection? {
-  if not @voters().has(message.sender()) { return :unknown_voter(message.sender()) }
+  if not @safety.knows(message.sender()) { return :unknown_voter(message.sender()) }
   :proposal(proposal) = message else return none
   if @voters_at(proposal.height) is some(voters) and not Slot.of(proposal).is_in_turn(voters) {
     return :not_the_proposer
@@ -510,8 +516,6 @@ fn Node.make_room_if_early(edit self, message: Message<V>) fails Rejection {
 }
 
 fn Node.note_progress(edit self, message: Message<V>) {
-  proved require @voters().has(message.sender())
-
   // A proposal that may be out of turn mustn't count toward a skip or a timer.
   var place = Place.of(message)
   if message is :proposal(_) and @voters_at(place.height) is none { place.round = 0 }
@@ -843,6 +847,28 @@ fn Node.set_timer(edit self, stage: Stage, edit output: Output<V>) {
 }
 
 // The claims above are written in these terms. proved.stet puts them together for a whole network.
+
+// It has just been made with these, and takes up where the saved messages left off.
+spec fn Node.is_made_from(
+  self,
+  voters: Voters,
+  me: Voter,
+  height: Height,
+  saved: [Message<V>],
+) -> Bool {
+  @me() == me
+    and identical(@voters(), voters)
+    and @height() == height
+    and not @is_started
+    and @previous is none
+    and every history: History<V> {
+      if history.is_honest(voters, me)
+          and history.proposes_once(me)
+          and is_complete(saved, history, me, height) {
+        @fits(history)
+      }
+    }
+}
 
 // This voter has been honest so far, and remembers enough of the history to stay so.
 internal spec fn Node.fits(self, history: History<V>) -> Bool {

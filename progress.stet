@@ -67,12 +67,11 @@ spec fn Progress.weight_from(self, voters: Voters, height: Height, round: Round)
 }
 
 internal fn Progress.note(edit self, voters: Voters, voter: Voter, place: Place) {
-  require voters.has(voter)
   proved require @adds_up(voters)
   claim @adds_up(voters)
 
   spec before = self
-  weight = voters.weights[voter]
+  weight = voters.weight_of(voter)
   if @furthest.get(voter) is some(previous) {
     if not previous.is_before(place) { return }
     proof weight_is_bounded(voters, each => before.furthest.get(each) == previous)

@@ -18,17 +18,20 @@ pub type Safety<V: Key + Copy + Owned> {
   // The last value that it gave a final vote at this height.
   pub readonly lock: Backed<V>?,
 }
-  claim @me < @tally.voters.weights.size
+  claim every vote: Vote<V> {
+    if @tally.has(vote) { vote.voter == @me or @tally.voters.has(vote.voter) }
+  }
 
 pub fn Safety.new(take voters: Voters, me: Voter, height: Height) -> Safety<V> {
-  require voters.has(me)
-
   Safety { me, tally: Tally.new(voters), height, round: 0, voted: none, lock: none }
 }
 
+// A newcomer knows itself, though it isn't listed yet.
+pub fn Safety.knows(self, voter: Voter) -> Bool { @tally.voters.has(voter) or voter == @me }
+
 // Counts another voter's vote.
 pub fn Safety.hear(edit self, vote: Vote<V>) -> Evidence<V>? {
-  require @tally.voters.has(vote.voter)
+  require @knows(vote.voter)
   claim every history: History<V> {
     if (old self).fits(history) and history.has(vote) {
       @fits(history) and if result is some(evidence) { history.shows(evidence) }
@@ -41,7 +44,7 @@ pub fn Safety.hear(edit self, vote: Vote<V>) -> Evidence<V>? {
 // Counts a vote that was saved at this height. If it's this voter's own, it binds it as it did
 // before.
 pub fn Safety.restore(edit self, vote: Vote<V>) {
-  require @tally.voters.has(vote.voter) and vote.height == @height
+  require @knows(vote.voter) and vote.height == @height
   claim if vote.voter == @me { @is_bound_by(vote) }
   claim every other: Vote<V> {
     if (old self).is_bound_by(other) { @is_bound_by(other) }

@@ -42,9 +42,6 @@ pub type Tally<V: Key + Copy + Owned> {
   newest: Map<(Height, Step), Backed<V>>,
 }
   claim every _, group in @backers { group.adds_up(@voters) }
-  claim every vote: Vote<V> {
-    if @has(vote) { @voters.has(vote.voter) }
-  }
   claim every ballot, cast in @ballots { @has(ballot.vote_for(cast.first_value)) }
   claim every key, backed in @newest { @has_quorum(Choice.behind(backed, key.0, key.1)) }
 
@@ -81,7 +78,8 @@ pub fn Tally.decision(self, height: Height) -> Decision<V>? {
 
   backed = try @newest_quorum(height, :final)
   choice = Choice.behind(backed, height, :final)
-  votes = @votes_for(choice)
+  var votes = @votes_for(choice)
+  votes.retain(vote => @voters.has(vote.voter))  // A newcomer's own vote would get it rejected.
   proof @quorum_is_held(choice)
 
   proof more_weight(
@@ -116,7 +114,6 @@ pub fn Tally.votes_since(self, height: Height, round: Round) -> List<Vote<V>> {
 // one, and this voter has to be able to see the same quorum. So that a liar can't fill the memory,
 // any further vote of its counts only for a value that has a backer already. A real quorum has.
 pub fn Tally.add(edit self, vote: Vote<V>) -> Evidence<V>? {
-  require @voters.has(vote.voter)
   claim every other: Vote<V> { other == vote or @has(other) == (old self).has(other) }
 
   // Only a voter that has voted twice can have a vote left out.
@@ -144,7 +141,6 @@ pub fn Tally.add(edit self, vote: Vote<V>) -> Evidence<V>? {
 }
 
 fn Tally.count(edit self, vote: Vote<V>) {
-  require @voters.has(vote.voter)
   claim every other: Vote<V> { @has(other) == (other == vote or (old self).has(other)) }
 
   edit group = @backers.get_or_insert(Choice.of(vote), Group())
@@ -159,7 +155,6 @@ fn Tally.count(edit self, vote: Vote<V>) {
 // Counts every vote again by new weights. Votes from a height that's over are kept only as
 // evidence, so it doesn't matter that these aren't their weights.
 pub fn Tally.reweigh(edit self, take voters: Voters) {
-  require voters.weights.size >= @voters.weights.size
   claim identical(@voters, old voters)
   claim every vote: Vote<V> { @has(vote) == (old self).has(vote) }
 

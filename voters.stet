@@ -43,6 +43,9 @@ pub fn Voters.new(weights: [Int]) -> Voters fails BadWeights {
 
 pub fn Voters.has(self, voter: Voter) -> Bool { voter < @weights.size }
 
+// A newcomer has no weight until it's listed.
+internal fn Voters.weight_of(self, voter: Voter) -> Int { @weights.get(voter) else 0 }
+
 // Any two quorums share more than a third of the weight, and so an honest voter.
 pub fn Voters.is_quorum(self, weight: Int) -> Bool {
   claim result == (3 * weight > 2 * @weights.sum())
@@ -86,7 +89,6 @@ pub spec fn Group.adds_up(self, voters: Voters) -> Bool {
 
 // A voter that's added again still counts once.
 internal fn Group.add(edit self, voters: Voters, voter: Voter) {
-  require voters.has(voter)
   proved require @adds_up(voters)
   claim every other: Voter {
     @members.has(other) == (other == voter or (old @members).has(other))
@@ -100,7 +102,7 @@ internal fn Group.add(edit self, voters: Voters, voter: Voter) {
 
   proof one_more_voter(voters, voter, each => before.has(each), each => @members.has(each))
   proof weight_is_bounded(voters, each => @members.has(each))
-  @weight += voters.weights[voter]
+  @weight += voters.weight_of(voter)
 }
 
 pub proof fn one_more_voter(
@@ -109,10 +111,11 @@ pub proof fn one_more_voter(
   others: fn(Voter) -> Bool,
   all: fn(Voter) -> Bool,
 ) {
-  require voter < voters.weights.size, not others(voter)
+  require not others(voter)
   require every each in 0..voters.weights.size { all(each) == (each == voter or others(each)) }
-  claim voters.weight_where(all) == voters.weight_where(others) + voters.weights[voter]
+  claim voters.weight_where(all) == voters.weight_where(others) + voters.weight_of(voter)
 
+  if not voters.has(voter) { return }
   sum_differs_at(
     range_list(0, voters.weights.size),
     voter,

@@ -16,13 +16,13 @@ spec fn Progress.has_moved_weight(
 }
 
 proof fn Progress.weight_moves(self, before: Progress, voters: Voters, voter: Voter, place: Place) {
-  require voter < voters.weights.size
   require every each: Voter {
     each == voter or @furthest.get(each) == before.furthest.get(each)
   }
 
   claim @has_moved_weight(before, voters, voter, place)
 
+  if not voters.has(voter) { return }
   sum_differs_at(
     range_list(0, voters.weights.size),
     voter,

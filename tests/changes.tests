@@ -2,7 +2,7 @@
 // voter 3 under [1, 1, 1, 1], voter 4 under [1, 1, 1, 0, 1], and voter 2 under [1, 1, 7, 1].
 
 import rounds {
-  Decision, Event, Height, Message, Node, Options, Output, Proposal, Round, Step, Vote, Voter,
+  Decision, Event, Height, Message, Node, Options, Output, Proposal, Round, Step, Turn, Vote, Voter,
   Voters,
 }
 import ./helpers { four }
@@ -281,4 +281,61 @@ test "a node restarts with the weights of its height, and keeps its lock" {
   node = Node<Int>.new(Voters([1, 1, 7, 1]), 1, 1, saved)
   expect node.lock()?.value == 7 and feed(edit node, :start).send.is_empty()
   expect tell(edit node, vote(2, :final, 7, 1, 0)).decision?.value == 7
+}
+
+fn newcomer(saved: [Message<Int>] = []) -> Node<Int> {
+  var node = Node<Int>.newcomer(four(), 4, 0, saved)
+  feed(edit node, :start)
+  node
+}
+
+test "a newcomer follows along, leaves its own vote out of a decision, and proposes once listed" {
+  expect Node<Int>.new(four(), 4, 0, []) fails :unknown_voter(4)
+
+  var node = newcomer()
+  var outputs: List<Output<Int>> = [tell(edit node, proposal(0, 5, 0, 0))]
+  for step in Step.all {
+    for voter in [0, 2, 3] { outputs.push(tell(edit node, vote(voter, step, 5, 0, 0))) }
+  }
+
+  expect outputs.flat_map(output => output.send) == Step.all.map(step => vote(4, step, 5, 0, 0))
+  expect outputs.filter_map(output => output.decision) == [decision(5, 0, 0, [0, 2, 3])]
+  expect start_with(edit node, [1, 1, 1, 0, 1]).value_wanted == Turn { height: 1, round: 0 }
+}
+
+test "a member knows a newcomer only from its own start with the longer list" {
+  var node = between_heights()
+  sent = vote(4, each(Step.all), 5, 0, 0)
+  expect tell(edit node, sent) fails :unknown_voter(4)
+  expect node.height_of(4) is none
+
+  start_with(edit node, [1, 1, 1, 0, 1])
+  expect tell(edit node, sent) == Output {} and node.height_of(4) == 0
+}
+
+test "a newcomer restarts from its saves, and sends its votes again" {
+  var node = newcomer()
+  var saved = tell(edit node, proposal(0, 5, 0, 0)).save
+  for voter in [0, 2, 3] {
+    saved += tell(edit node, vote(voter, :preliminary, 5, 0, 0)).save
+  }
+
+  node = Node<Int>.newcomer(four(), 4, 0, saved)
+  expect feed(edit node, :start).send.is_empty() and node.lock()?.value == 5
+  expect node.recent_messages().has(vote(4, :final, 5, 0, 0))
+}
+
+test "a newcomer knows its own votes, and no other newcomer's" {
+  mine = vote(4, :preliminary, 5, 0, 0)
+  var node = newcomer([mine])
+  expect tell(edit node, mine) == Output {}
+  expect tell(edit node, vote(4, :preliminary, 6, 0, 0)) fails :not_sent_by_me
+  expect tell(edit node, vote(5, :preliminary, 5, 0, 0)) fails :unknown_voter(5)
+  expect feed(edit node, :decision(decision(5, 0, 0, [0, 2, 3, 4]))) fails :unsupported_decision
+}
+
+test "a newcomer's position can be far beyond the list, or in it already" {
+  me = each(0, 1 << 56)
+  var node = Node<Int>.newcomer(four(), me, 0, [vote(me, :preliminary, none, 0, 0)])
+  expect (feed(edit node, :start).value_wanted is not none) == (me == 0)
 }
