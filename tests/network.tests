@@ -4,7 +4,8 @@
 
 import random
 import rounds {
-  Decision, Event, Evidence, Message, Node, Options, Output, Proposal, Step, Vote, Voter, Voters,
+  Decision, Event, Evidence, Message, Node, Options, Output, Proposal, Rejection, Step, Vote, Voter,
+  Voters,
 }
 
 const tick = 100ms
@@ -62,7 +63,8 @@ fn both_of(evidence: Evidence<Int>) -> [Message<Int>; 2] {
 data Delivery { due: Int, to: Voter, event: Event<Int> }
 
 type Network {
-  voters: Voters,
+  // The weights at each height. The last list is for all the later heights too.
+  lists: List<Voters>,
   hosts: Map<Voter, Host>,
   faulty: List<Voter>,
   rng: random.Rng,
@@ -80,14 +82,27 @@ type Network {
 }
 
 fn Network.new(weights: [Int], faulty: [Voter], seed: Int) -> Network {
-  var network = Network { voters: Voters(weights), hosts: Map(), faulty, rng: random.new(seed) }
-  for me in 0..weights.size {
-    if faulty.has(me) { continue }
-    network.hosts[me] = Host { node: Node.new(network.voters, me, 0, [], options) }
-    network.schedule(me, :start, 0)
-  }
-
+  var network = Network { lists: [Voters(weights)], hosts: Map(), faulty, rng: random.new(seed) }
+  for me in 0..weights.size { network.join(me) }
   network
+}
+
+fn Network.voters_at(self, height: Int) -> read Voters { @lists[min(height, @lists.size - 1)] }
+
+fn Network.join(edit self, me: Voter) {
+  if @faulty.has(me) { return }
+  @hosts[me] = Host { node: make_node(@voters_at(0), me, 0, []) }
+  @schedule(me, :start, 0)
+}
+
+fn Network.stop(edit self, me: Voter) {
+  @hosts.swap_remove(me)
+  @queue.retain(delivery => delivery.to != me)
+}
+
+fn make_node(voters: Voters, me: Voter, height: Int, saved: [Message<Int>]) -> Node<Int> {
+  if voters.has(me) { return Node.new(voters, me, height, saved, options) }
+  Node.newcomer(voters, me, height, saved, options)
 }
 
 fn Network.schedule(edit self, to: Voter, take event: Event<Int>, ticks: Int) {
@@ -104,7 +119,7 @@ fn Network.transmit(edit self, from: Voter, to: Voter, take event: Event<Int>) {
 
 fn Network.step(edit self) {
   now = @now
-  if @rng.chance(0.2) { @cut_off = @rng.below(@voters.weights.size) }
+  if @rng.chance(0.2) { @cut_off = @rng.below(@voters_at(@lists.size).weights.size) }
 
   var due = @queue.filter(delivery => delivery.due <= now)
   @queue.retain(delivery => delivery.due > now)
@@ -120,7 +135,7 @@ fn Network.step(edit self) {
 
 fn Network.deliver(edit self, me: Voter, event: Event<Int>) {
   output = @hosts[me].node.handle(event, value => value != invalid) catch rejection {
-    expect rejection is :too_early | :height_not_started
+    expect @may_reject(me, event, rejection)
     return
   }
 
@@ -139,15 +154,28 @@ fn Network.deliver(edit self, me: Voter, event: Event<Int>) {
   @carry_out(me, output)
 }
 
+fn Network.may_reject(self, me: Voter, event: Event<Int>, rejection: Rejection) -> Bool {
+  match rejection {
+    :too_early | :height_not_started => true
+    :unknown_voter(voter) => voter != me and voter >= @hosts[me].node.voters().weights.size
+    :not_the_proposer => event is :message(:proposal(proposal))
+      and proposal.voter != @voters_at(proposal.height).proposer(proposal.height, proposal.round)
+      and @faulty.has(proposal.voter)
+    else => false
+  }
+}
+
 fn Network.save(edit self, me: Voter, messages: [Message<Int>]) {
   @hosts[me].saved.extend(messages)
   @cast.extend(messages)
 }
 
 fn Network.restart(edit self, me: Voter) {
+  height = @hosts[me].decisions.size
+  node = make_node(@voters_at(height), me, height, @hosts[me].saved)
   edit host = @hosts[me]
-  host.node = Node.new(@voters, me, host.decisions.size, host.saved, options)
-  host.restarted_at = host.decisions.size
+  host.node = node
+  host.restarted_at = height
   host.signatures = Set.of(host.saved)
   @queue.retain(delivery => delivery.to != me)
   @schedule(me, :start, 1)
@@ -180,7 +208,12 @@ fn Network.carry_out(edit self, me: Voter, output: Output<Int>) {
     expect decision.height == @hosts[me].decisions.size
     @hosts[me].decisions.push(decision)
     @hosts[me].saved.clear()
-    @schedule(me, :start, 1)
+    start: Event<Int> = match @lists.get(decision.height + 1) {
+      some(voters) => :start_with(voters.weights)
+      none => :start
+    }
+
+    @schedule(me, start, 1)
   }
 }
 
@@ -221,11 +254,16 @@ fn Network.lie_to(edit self, victim: Voter, message: Message<Int>) {
     if @rng.chance(0.02) {
       @whisper(victim, :vote(Vote { ..echo, height: vote.height + 1 + @rng.below(3) }))
     }
+
+    if @rng.chance(0.05) {
+      (height, round, value) = (vote.height + 1, @rng.below(3), @rng.below(3))
+      @whisper(victim, :proposal(Proposal { voter: liar, height, round, value }))
+    }
   }
 }
 
 fn Network.propose_falsely(edit self, victim: Voter, height: Int, round: Int) {
-  voter = @voters.proposer(height, round)
+  voter = @voters_at(height).proposer(height, round)
   if not @faulty.has(voter) { return }
 
   quorum_round = if round > 0 and @rng.chance(0.5) { some(@rng.below(round)) } else { none }
@@ -245,12 +283,13 @@ fn Network.has_quorum(
   step: Step,
   value: Int,
 ) -> Bool {
+  weights = @voters_at(height).weights
   var weight = 0
-  for voter, own in @voters.weights {
+  for voter, own in weights {
     if votes.has(Vote { voter, height, round, step, value }) { weight += own }
   }
 
-  3 * weight > 2 * @voters.weights.sum()
+  3 * weight > 2 * weights.sum()
 }
 
 fn Network.is_split(self) -> Bool {
@@ -268,7 +307,7 @@ fn Network.check_rules(self) {
   expect not @is_split() and @rivals.is_empty()
   for _, host in @hosts {
     for decision in host.decisions {
-      expect decision.value != invalid
+      expect decision.value != invalid and decision.is_supported(@voters_at(decision.height))
       expect @has_quorum(decision.votes, decision.height, decision.round, :final, decision.value)
     }
   }
@@ -279,6 +318,8 @@ fn Network.check_rules(self) {
       :vote(vote) => votes.push(vote)
       :proposal(proposal) => if not @faulty.has(proposal.voter) {
         expect turns.add((proposal.height, proposal.round))
+        expect proposal.voter
+          == @voters_at(proposal.height).proposer(proposal.height, proposal.round)
       }
     }
   }
@@ -362,6 +403,72 @@ test "so do voters of any weights, on a slow network whose liars never stop" (se
 
   network.calm_delay = 1 + rng.below(8)
   network.recover_by(4000)
+}
+
+// Some voters have no weight, and the liars have as much as they may, or else none.
+fn random_weights(edit rng: random.Rng, size: Int, faulty: [Voter]) -> List<Int> {
+  var weights =
+    List.filled_by(size, voter => if faulty.has(voter) { 0 } else { rng.below(3) * rng.below(7) })
+  weights[size - 1] += 1
+  liar = rng.choice(faulty) else panic("no liars")
+  if liar < size { weights[liar] = (weights.sum() - 1) / 2 }
+  weights
+}
+
+test "so do voters whose weights change at every height, while newcomers join" (seed: Int) {
+  set_time_limit(120s)
+  var rng = random.new(seed)
+  faulty: List<Voter> = [1, 3]
+  var network = Network(random_weights(edit rng, 3, faulty), faulty, seed)
+  for size in [3, 5, 5, 6, 7] + List.filled(20, 7) {
+    network.lists.push(Voters(random_weights(edit rng, size, faulty)))
+  }
+
+  for newcomer in 4..7 {
+    network.join(newcomer)
+    for _ in 0..rng.below(80) { network.step() }
+  }
+
+  network.liars_speak = rng.chance(0.5)
+  network.recover_by(2000)
+}
+
+test "the voters go on deciding when every member is replaced at once" (seed: Int) {
+  set_time_limit(120s)
+  var network = Network([1, 1, 1, 1], [], seed)
+  network.lists += [Voters([1, 1, 1, 1]), Voters([0, 0, 0, 0, 1, 1, 1, 1])]
+  network.recover_by(100)
+  expect network.hosts.all((_, host) => host.decisions.size == 2)
+
+  for newcomer in 4..8 { network.join(newcomer) }
+  while network.hosts.any((_, host) => host.decisions.size < 5) {
+    expect network.now < 500
+    network.step()
+  }
+
+  network.check_rules()
+}
+
+// README.md says that this is long enough.
+test "the leavers can stop once they've decided the first height without them" (seed: Int) {
+  set_time_limit(120s)
+  var network = Network([1, 1], [], seed)
+  network.lists.push(Voters([0, 0, 1, 1, 1, 1]))
+  for newcomer in 2..5 { network.join(newcomer) }
+
+  network.is_stormy = false
+  while network.hosts.has(0) or network.hosts.has(1) {
+    expect network.now < 2000
+    network.step()
+    for leaver in 0..2 {
+      if network.hosts.get(leaver)?.decisions.size == 2 { network.stop(leaver) }
+    }
+  }
+
+  // Without voter 2 the others need voter 5, who has the whole record to catch up on.
+  network.stop(2)
+  network.join(5)
+  network.recover_by(3000)
 }
 
 // This shows that the storm is harsh enough to matter.
