@@ -1,20 +1,38 @@
 import system { FakeLog, FakeStdout }
 
-test "the demo exposes the liar, and gets past its turn" {
+test "the demo expels the liar, and admits a newcomer, who catches up and proposes" {
   var stdout = FakeStdout.new()
   code = with Console = edit stdout, Log = FakeLog.new() { main() }
   expect code == 0
   expect stdout.out.utf8_lossy().lines() == [
     `50ms: Insurer voted twice`,
     `100ms: "shipment 1, entered by Bank" in round 0, backed by Bank, Port`,
-    `300ms: "shipment 2, entered by Customs" in round 0, backed by Bank, Port`,
-    `450ms: "shipment 3, entered by Port" in round 0, backed by Bank, Port`,
-    `550ms: "shipment 4, entered by Bank" in round 0, backed by Bank, Port`,
-    `750ms: "shipment 5, entered by Customs" in round 0, backed by Bank, Port`,
-    `900ms: "shipment 6, entered by Port" in round 0, backed by Bank, Port`,
-    `1s: "shipment 7, entered by Bank" in round 0, backed by Bank, Port`,
-    `5.3s: "shipment 8, entered by Port" in round 1, backed by Bank, Port`,
+    `300ms: "expulsion of Insurer" in round 0, backed by Bank, Port`,
+    `400ms: "admission of Carrier" in round 0, backed by Bank, Port`,
+    `500ms: "shipment 4, entered by Bank" in round 0, backed by Bank, Port`,
+    `700ms: "shipment 5, entered by Customs" in round 0, backed by Bank, Port`,
+    `850ms: "shipment 6, entered by Port" in round 0, backed by Bank, Port`,
+    `950ms: "shipment 7, entered by Bank" in round 0, backed by Bank, Port`,
+    `5.25s: "shipment 8, entered by Port" in round 1, backed by Bank, Port`,
+    `5.35s: "shipment 9, entered by Port" in round 0, backed by Bank, Port`,
+    `5.45s: "shipment 10, entered by Bank" in round 0, backed by Bank, Port`,
+    `5.55s: "shipment 11, entered by Bank" in round 0, backed by Bank, Port`,
+    `5.75s: "shipment 12, entered by Customs" in round 0, backed by Bank, Port`,
+    `5.9s: "shipment 13, entered by Port" in round 0, backed by Bank, Port`,
+    `6s: "shipment 14, entered by Bank" in round 0, backed by Bank, Port`,
+    `6.2s: "shipment 15, entered by Customs" in round 0, backed by Bank, Port`,
+    `6.35s: "shipment 16, entered by Port" in round 0, backed by Bank, Port`,
+    `6.45s: "shipment 17, entered by Bank" in round 0, backed by Bank, Port`,
+    `6.65s: "shipment 18, entered by Carrier" in round 0, backed by Bank, Port`,
   ]
+}
+
+test "an expulsion is valid only with real evidence against a member" {
+  lie = Vote<Text> { voter: liar, height: 0, round: 0, step: :final, value: "shipment" }
+  second = each(copy lie, Vote { ..lie, value: none })
+  entry = "expulsion for {json.encode(Evidence.double_vote(lie, second))}"
+  expect is_valid(entry, first_weights) == (second != lie)
+  expect not is_valid(entry, [4, 3, 2, 0]) and not is_valid(entry, [4, 3, 2])
 }
 
 // Bank and Port are a quorum, and go on deciding. This is how far behind them Customs is, ten
@@ -22,10 +40,10 @@ test "the demo exposes the liar, and gets past its turn" {
 fn lag_after_missing(entries: Int) -> Int {
   var world = World {}
   with Console = FakeStdout.new(), Log = FakeLog.new() {
-    for _ in 0..2 { world.add_member() }
+    for voter in 0..2 { world.add_member(voter) }
     while world.members[0].record.size < entries { world.step() }
 
-    world.add_member()
+    world.add_member(2)
     deadline = world.now + 10s
     while world.now < deadline { world.step() }
   }
