@@ -146,6 +146,8 @@ pub type Node<V: Key + Copy + Owned> {
   // When each voter's early messages are due. Some may have come due since.
   early: Map<Voter, List<Place>> = Map(),
   is_started: Bool = false,
+  // Whose turn this round is, once the height has started.
+  proposer: Voter = 0,
   // The stages of this round whose timers have been set.
   timed: Set<Stage> = Set(),
   // The height before this one, if this node decided that.
@@ -157,6 +159,7 @@ pub type Node<V: Key + Copy + Owned> {
   claim @progress.adds_up(@safety.tally.voters)
   claim if @previous is some(ended) { ended.height == @safety.height - 1 }
   claim not @is_started or @safety.height < Int.max_value()
+  claim not @is_started or @proposer == @safety.tally.voters.proposer(@safety.height, @safety.round)
   claim every slot, offer in @offers { Slot.of(offer.proposal) == slot }
   claim every slot, _ in @offers { not @knows_is_out_of_turn(slot) }
 
@@ -311,8 +314,7 @@ pub fn Node.recent_messages(self) -> List<Message<V>> {
 fn Node.turn(self) -> Turn { Turn { height: @safety.height, round: @safety.round } }
 
 fn Node.proposer_slot(self) -> Slot {
-  voter = @voters().proposer(@safety.height, @safety.round)
-  Slot { voter, height: @safety.height, round: @safety.round }
+  Slot { voter: @proposer, height: @safety.height, round: @safety.round }
 }
 
 // A height's weights are fixed when a node is made at it, or else by its first start.
@@ -435,6 +437,7 @@ fn Node.start(edit self) {
   }
 
   if not strays.is_empty() { @offers.retain((slot, _) => not strays.has(slot)) }
+  @proposer = voters.proposer(height, @safety.round)
   @is_started = true
 }
 
@@ -649,6 +652,7 @@ fn Node.enter_round(edit self, round: Round) {
   require round > @safety.round
 
   @safety.enter_round(round)
+  @proposer = @safety.tally.voters.proposer(@safety.height, round)
   @timed.clear()
 }
 
@@ -672,8 +676,7 @@ fn Node.open_round(edit self, is_valid: fn(V) -> Bool, edit output: Output<V>) {
 }
 
 fn Node.owes_proposal(self) -> Bool {
-  slot = @proposer_slot()
-  @is_started and slot.voter == @safety.me and not @offers.has(slot)
+  @is_started and @proposer == @safety.me and not @offers.has(@proposer_slot())
 }
 
 fn Node.propose(edit self, value: V, quorum_round: Round?, edit output: Output<V>) {
