@@ -1,13 +1,18 @@
 // What it means to vote honestly, and why honest votes can't decide two values. None of this is
-// compiled.
+// in a user's build.
 
 part proofs/conduct
 
 import ./messages { Decision, Evidence, Message, Proposal, Step, Vote }
 import ./voters { Height, Round, Voter, Voters, more_weight }
 
+// The weights that the hosts work out for each of the first heights, and for all the later ones.
+pub data Schedule { first: List<Voters>, later: Voters }
+
+pub fn Schedule.at(self, height: Height) -> read Voters { @first.get(height) else @later }
+
 // Every message that anyone has signed, whether honest or not, and whoever has received it.
-pub spec data History<V: Key + Copy + Owned> { messages: List<Message<V>> }
+pub spec data History<V: Key + Copy + Owned> { messages: List<Message<V>>, schedule: Schedule }
 
 pub spec fn History.has(self, vote: Vote<V>) -> Bool { @messages.has(:vote(vote)) }
 
@@ -16,24 +21,19 @@ pub spec fn History.has_proposal(self, proposal: Proposal<V>) -> Bool {
 }
 
 pub spec fn History.then(self, more: [Message<V>]) -> History<V> {
-  History { messages: @messages + more }
+  History { ..self, messages: @messages + more }
 }
 
-pub spec fn History.has_quorum(
-  self,
-  voters: Voters,
-  height: Height,
-  round: Round,
-  step: Step,
-  value: V?,
-) -> Bool {
+pub spec fn History.has_quorum(self, height: Height, round: Round, step: Step, value: V?) -> Bool {
+  voters = @schedule.at(height)
   3 * voters.weight_where(voter => @has(Vote { voter, height, round, step, value }))
     > 2 * voters.weights.sum()
 }
 
-// The decision's votes are a quorum, and none of them is made up.
-pub spec fn History.supports(self, voters: Voters, decision: Decision<V>) -> Bool {
-  decision.has_support(voters) and every vote in decision.votes { @has(vote) }
+// The decision's votes are a quorum by its own height's weights, and none of them is made up.
+pub spec fn History.supports(self, decision: Decision<V>) -> Bool {
+  decision.has_support(@schedule.at(decision.height))
+    and every vote in decision.votes { @has(vote) }
 }
 
 // The two messages conflict, and both were really signed.
@@ -60,8 +60,8 @@ pub spec fn History.proposes_once(self, voter: Voter) -> Bool {
   }
 }
 
-pub spec fn History.is_honest(self, voters: Voters, voter: Voter) -> Bool {
-  @votes_once(voter) and @locks_on_quorums(voters, voter) and @keeps_locks(voters, voter)
+pub spec fn History.is_honest(self, voter: Voter) -> Bool {
+  @votes_once(voter) and @locks_on_quorums(voter) and @keeps_locks(voter)
 }
 
 // The voter has never cast two votes in one step of a round.
@@ -82,22 +82,22 @@ pub spec fn History.votes_once(self, voter: Voter) -> Bool {
 }
 
 // It has given a final vote only to a value with a quorum of preliminary votes in that round.
-pub spec fn History.locks_on_quorums(self, voters: Voters, voter: Voter) -> Bool {
+pub spec fn History.locks_on_quorums(self, voter: Voter) -> Bool {
   every lock: Vote<V> {
     if @has(lock) and lock.voter == voter and locks(lock) {
-      @has_quorum(voters, lock.height, lock.round, :preliminary, lock.value)
+      @has_quorum(lock.height, lock.round, :preliminary, lock.value)
     }
   }
 }
 
 // After a lock, it has backed another value only if that had a quorum in a round between the two.
-pub spec fn History.keeps_locks(self, voters: Voters, voter: Voter) -> Bool {
+pub spec fn History.keeps_locks(self, voter: Voter) -> Bool {
   every lock: Vote<V> {
     every vote: Vote<V> {
       if @has(lock) and @has(vote) and lock.voter == voter and departs_from(vote, lock) {
         any round: Round {
           lock.round < round < vote.round
-            and @has_quorum(voters, vote.height, round, :preliminary, vote.value)
+            and @has_quorum(vote.height, round, :preliminary, vote.value)
         }
       }
     }
@@ -120,7 +120,7 @@ pub spec fn departs_from<V: Key + Copy + Owned>(vote: Vote<V>, lock: Vote<V>) ->
 
 // The later history has all of the earlier one, and no more of this voter's votes.
 pub spec fn History.grows_without(self, voter: Voter, later: History<V>) -> Bool {
-  every vote: Vote<V> {
+  identical(later.schedule, @schedule) and every vote: Vote<V> {
     (if @has(vote) { later.has(vote) })
       and if later.has(vote) and vote.voter == voter { @has(vote) }
   }
@@ -134,7 +134,8 @@ pub spec fn History.grows_without_proposing(self, voter: Voter, later: History<V
   }
 }
 
-pub proof fn History.quorums_last(self, later: History<V>, voters: Voters) {
+pub proof fn History.quorums_last(self, later: History<V>) {
+  require identical(later.schedule, @schedule)
   require every vote: Vote<V> {
     if @has(vote) { later.has(vote) }
   }
@@ -142,8 +143,8 @@ pub proof fn History.quorums_last(self, later: History<V>, voters: Voters) {
   claim every height: Height {
     every round: Round {
       every value: V? {
-        if @has_quorum(voters, height, round, :preliminary, value) {
-          later.has_quorum(voters, height, round, :preliminary, value)
+        if @has_quorum(height, round, :preliminary, value) {
+          later.has_quorum(height, round, :preliminary, value)
         }
       }
     }
@@ -151,36 +152,36 @@ pub proof fn History.quorums_last(self, later: History<V>, voters: Voters) {
 }
 
 // Nothing that the others do can make a voter dishonest.
-pub proof fn History.stays_honest(self, later: History<V>, voters: Voters, voter: Voter) {
-  require @is_honest(voters, voter), @grows_without(voter, later)
-  claim later.is_honest(voters, voter)
+pub proof fn History.stays_honest(self, later: History<V>, voter: Voter) {
+  require @is_honest(voter), @grows_without(voter, later)
+  claim later.is_honest(voter)
 
-  @quorums_last(later, voters)
+  @quorums_last(later)
 }
 
-// All the voters are honest apart from the faulty ones, who have under a third of the weight.
-pub spec fn History.is_mostly_honest(self, voters: Voters, faulty: [Voter]) -> Bool {
+// That height's voters are honest apart from the faulty ones, who have under a third of its weight.
+pub spec fn History.is_mostly_honest(self, height: Height, faulty: [Voter]) -> Bool {
+  voters = @schedule.at(height)
   3 * voters.weight_where(voter => faulty.has(voter)) < voters.weights.sum()
-    and every voter in 0..voters.weights.size { faulty.has(voter) or @is_honest(voters, voter) }
+    and every voter in 0..voters.weights.size { faulty.has(voter) or @is_honest(voter) }
 }
 
 // Two decisions for one height are for the same value, whatever their rounds.
 pub proof fn decisions_agree<V: Key + Copy + Owned>(
   history: History<V>,
-  voters: Voters,
   faulty: [Voter],
   a: Decision<V>,
   b: Decision<V>,
 ) {
-  require history.is_mostly_honest(voters, faulty)
-  require history.supports(voters, a), history.supports(voters, b), a.height == b.height
+  require history.is_mostly_honest(a.height, faulty)
+  require history.supports(a), history.supports(b), a.height == b.height
   claim a.value == b.value
 
-  decision_has_quorums(history, voters, faulty, a)
-  decision_has_quorums(history, voters, faulty, b)
+  decision_has_quorums(history, faulty, a)
+  decision_has_quorums(history, faulty, b)
   if a.round <= b.round {
-    no_later_rival(history, voters, faulty, a, b.round, b.value)
+    no_later_rival(history, faulty, a, b.round, b.value)
   } else {
-    no_later_rival(history, voters, faulty, b, a.round, a.value)
+    no_later_rival(history, faulty, b, a.round, a.value)
   }
 }

@@ -1,6 +1,6 @@
 // One voter's side of the protocol. It does no input or output, and never reads the clock.
 
-import ./conduct { History }
+import ./conduct { History, Schedule }
 import ./messages { Decision, Evidence, Message, Proposal, Vote }
 import ./progress { Place, Progress, Stage }
 import ./safety { Safety }
@@ -158,6 +158,9 @@ pub type Node<V: Key + Copy + Owned> {
   claim @options.has_no_negative_duration()
   claim @progress.adds_up(@safety.tally.voters)
   claim if @previous is some(ended) { ended.height == @safety.height - 1 }
+  claim if @replaced_voters is some(voters) {
+    @is_started and voters.weights.size <= @safety.tally.voters.weights.size
+  }
   claim not @is_started or @safety.height < Int.max_value()
   claim not @is_started or @proposer == @safety.tally.voters.proposer(@safety.height, @safety.round)
   claim every slot, offer in @offers { Slot.of(offer.proposal) == slot }
@@ -212,7 +215,7 @@ pub fn Node.newcomer(
 
     invariant every proposal: Proposal<V> {
       if saved[..at].has(:proposal(proposal)) and proposal.height >= height {
-        node.offers.has(Slot.of(proposal))
+        node.offers.has(Slot.of(proposal)) and proposal.height == height
       }
     }
 
@@ -222,7 +225,7 @@ pub fn Node.newcomer(
 
     invariant every history: History<V> {
       if is_complete(saved, history, me, height) and history.votes_once(me) {
-        node.owns_its_votes(History { messages: saved[..at] })
+        node.owns_its_votes(History { ..history, messages: saved[..at] })
       }
     }
 
@@ -235,7 +238,7 @@ pub fn Node.newcomer(
 }
 
 fn Node.restore(edit self, message: Message<V>) fails BadStart {
-  proved require message.height() == @safety.height
+  proved require message.height() == @safety.height and not @is_started
 
   if @malformed(message) is not none { fail :saved_under_other_weights }
 
@@ -341,8 +344,17 @@ pub fn Node.handle(edit self, event: Event<V>, is_valid: fn(V) -> Bool) -> Outpu
       == if event is :start_with(weights) { weights } else { (old self).voters().weights }
   }
 
+  // The list never shrinks, and a height's weights never change once they're fixed.
+  claim if event is :start_with(weights) { succeeds == (old self).can_start_with(weights) }
+
   // It moves on by one height when it reports that height's decision, and at no other time.
   claim if succeeds { @has_stepped_from((old self).height(), result) }
+
+  // A proposal is out of turn only by its own height's weights.
+  claim if event is :message(:proposal(proposal))
+      and proposal.voter < (old self).voters().weights.size {
+    (fails :not_the_proposer) == (old self).knows_is_out_of_turn(Slot.of(proposal))
+  }
 
   // Nobody can swell the record, or be counted twice in it.
   claim if succeeds { result.lists_voters_once() }
@@ -359,7 +371,7 @@ pub fn Node.handle(edit self, event: Event<V>, is_valid: fn(V) -> Bool) -> Outpu
   claim if succeeds { result.has_no_negative_delay() }
 
   // Until its :start, it only listens.
-  claim if succeeds and not (old self).is_started and event is not :start {
+  claim if succeeds and not (old self).is_started and event is not (:start | :start_with(_)) {
     not @is_started and result.is_idle()
   }
 
@@ -379,7 +391,10 @@ pub fn Node.handle(edit self, event: Event<V>, is_valid: fn(V) -> Bool) -> Outpu
   claim if succeeds { @has_noted_ending(old @previous, result) }
 
   claim every history: History<V> {
-    if succeeds and (old self).fits(history) and event.is_authentic(history) {
+    if succeeds
+        and (old self).fits(history)
+        and event.is_authentic(history)
+        and (old self).is_on_schedule(event, history.schedule) {
       @is_faithful(history, result)
     }
   }
@@ -388,8 +403,8 @@ pub fn Node.handle(edit self, event: Event<V>, is_valid: fn(V) -> Bool) -> Outpu
   match event {
     :start | :start_with(_) => {
       if @safety.height == Int.max_value() { fail :out_of_heights }
-      if event is :start_with(weights) { @change_weights(weights) }
-      @start()
+      change = if event is :start_with(weights) { @change_to(weights) } else { none }
+      if not @is_started { @start(change) }
     }
     :message(message) => @receive(message, edit output)
     :decision(decision) => @catch_up(decision, is_valid, edit output)
@@ -405,27 +420,52 @@ pub fn Node.handle(edit self, event: Event<V>, is_valid: fn(V) -> Bool) -> Outpu
   output
 }
 
-fn Node.change_weights(edit self, weights: [Int]) fails Rejection {
-  if weights == @voters().weights { return }
+// The voters for a start with these weights, or none if that changes nothing.
+fn Node.change_to(self, weights: [Int]) -> Voters? fails Rejection {
+  if weights == @voters().weights { return none }
   if weights.size < @voters().weights.size { fail :too_few_voters }
   if @has_fixed_weights() { fail :weights_already_fixed }
-  voters = Voters(weights) catch problem { fail :bad_weights(problem) }
-
-  @replaced_voters = @safety.tally.voters
-  @safety.reweigh(voters)
-  @progress = @progress.reweighed(voters)
+  Voters(weights) catch problem { fail :bad_weights(problem) }
 }
 
-// The height's weights are now fixed, so the proposals that came early can be judged.
-fn Node.start(edit self) {
-  proved require @safety.height < Int.max_value()
+// Fixes the height's weights, and judges the messages that came early by them.
+fn Node.start(edit self, change: Voters?) {
+  proved require not @is_started and @safety.height < Int.max_value()
+  proved require if change is some(voters) {
+    not @has_fixed_weights() and voters.weights.size >= @voters().weights.size
+  }
 
-  if @is_started { return }
+  claim @is_started and identical(@voters(), change else (old self).voters())
+
+  // It drops the proposals that turn out to be out of turn, and nothing else.
+  claim every message: Message<V> {
+    is_stray = message is :proposal(proposal) and @knows_is_out_of_turn(Slot.of(proposal))
+    @holds(message) == ((old self).holds(message) and not is_stray)
+  }
+
+  claim every history: History<V> {
+    if (old self).fits(history) and @safety.has_weights_of(history) { @fits(history) }
+  }
+
+  if change is some(changed) {
+    @replaced_voters = @safety.tally.voters
+    @safety.reweigh(changed)
+    @progress = @progress.reweighed(changed)
+  }
 
   height = @safety.height
   voters = @safety.tally.voters
   var strays = Set<Slot>()
   for slot, _ in @offers {
+    invariant @progress.adds_up(voters)
+    invariant every done: Slot {
+      strays.has(done)
+        == (@offers.has(done)
+          and not _rest.has(done)
+          and done.height == height
+          and not done.is_in_turn(voters))
+    }
+
     if slot.height != height { continue }
     place = Place { height, round: slot.round, stage: :proposal }
     if slot.is_in_turn(voters) {
@@ -461,6 +501,7 @@ fn Node.receive(edit self, message: Message<V>, edit output: Output<V>) fails Re
 // Takes in a message, whether it came by itself or in a decision.
 fn Node.hear(edit self, message: Message<V>, edit output: Output<V>) {
   proved require @malformed(message) is none
+  claim if message is :proposal(second) { (old self).has_exposed(second, output) }
   claim @adds_nothing_stale_to(old self)
   claim identical(output, Output { ..old output, evidence: output.evidence })
   claim every history: History<V> {
@@ -551,6 +592,10 @@ fn Node.catch_up(edit self, decision: Decision<V>, is_valid: fn(V) -> Bool, edit
   claim if fails { identical(self, old self) }
   claim if (old output).passes(is_valid) { output.passes(is_valid) }
   claim if (old output).decision is none { @has_stepped_from((old self).height(), output) }
+  claim if succeeds and (old output).has_no_alarm() {
+    (old self).has_warned_of(:decision(decision), output)
+  }
+
   claim if (old output).lists_voters_once() { output.lists_voters_once() }
   claim @adds_nothing_stale_to(old self)
   claim every history: History<V> {
@@ -570,13 +615,7 @@ fn Node.catch_up(edit self, decision: Decision<V>, is_valid: fn(V) -> Bool, edit
     fail :unsupported_decision
   }
 
-  output.unremembered_vote = decision.votes.first_where(vote => @is_unremembered(:vote(vote)))
-  if @previous is some(ended)
-      and decision.height == ended.height
-      and decision.value != ended.value {
-    output.rival_decision = decision.without_repeats()
-  }
-
+  @raise_alarms(decision, edit output)
   @hear_others(decision.votes, edit output)
   prove every history: History<V> {
     if (old self).is_faithful(history, old output)
@@ -586,6 +625,18 @@ fn Node.catch_up(edit self, decision: Decision<V>, is_valid: fn(V) -> Bool, edit
   }
 
   if is_awaited { @conclude(decision.without_repeats(), is_valid, edit output) }
+}
+
+fn Node.raise_alarms(self, decision: Decision<V>, edit output: Output<V>) {
+  proved require @sees_support_for(decision)
+  claim if (old output).has_no_alarm() { @has_warned_of(:decision(decision), output) }
+
+  output.unremembered_vote = decision.votes.first_where(vote => @is_unremembered(:vote(vote)))
+  if @previous is some(ended)
+      and decision.height == ended.height
+      and decision.value != ended.value {
+    output.rival_decision = decision.without_repeats()
+  }
 }
 
 fn Node.hear_others(edit self, votes: [Vote<V>], edit output: Output<V>) {
@@ -640,12 +691,24 @@ fn Node.advance(edit self, is_valid: fn(V) -> Bool, edit output: Output<V>) {
     @enter_round(round)
   }
 
+  @take_part(is_valid, edit output)
+  if not output.send.is_empty() { @decide(is_valid, edit output) }
+  if @is_started { @wait_for_votes(edit output) }
+}
+
+// Proposes and votes as far as this round allows.
+fn Node.take_part(edit self, is_valid: fn(V) -> Bool, edit output: Output<V>) {
+  proved require @is_started
+  claim @adds_nothing_past_to(old self)
+  claim if (old output).passes(is_valid) { output.passes(is_valid) }
+  claim if (old output).has_no_negative_delay() { output.has_no_negative_delay() }
+  claim every history: History<V> {
+    if (old self).is_faithful(history, old output) { @is_faithful(history, output) }
+  }
+
   if not @timed.has(:proposal) { @open_round(is_valid, edit output) }
   if @safety.voted is none { @answer_proposal(is_valid, edit output) }
   if @safety.voted == :preliminary { @answer_quorum(is_valid, edit output) }
-  prove @adds_nothing_past_to(old self)  // Without this step, the proof is slow.
-  if not output.send.is_empty() { @decide(is_valid, edit output) }
-  if @is_started { @wait_for_votes(edit output) }
 }
 
 fn Node.enter_round(edit self, round: Round) {
@@ -702,6 +765,7 @@ fn Node.propose(edit self, value: V, quorum_round: Round?, edit output: Output<V
 }
 
 fn Node.answer_proposal(edit self, is_valid: fn(V) -> Bool, edit output: Output<V>) {
+  proved require @is_started
   require @safety.voted is none
   claim @adds_nothing_past_to(old self)
   claim if (old output).passes(is_valid) { output.passes(is_valid) }
@@ -723,6 +787,7 @@ fn Node.answer_proposal(edit self, is_valid: fn(V) -> Bool, edit output: Output<
 }
 
 fn Node.answer_quorum(edit self, is_valid: fn(V) -> Bool, edit output: Output<V>) {
+  proved require @is_started
   require @safety.voted == :preliminary
   claim @adds_nothing_past_to(old self)
   claim if (old output).passes(is_valid) { output.passes(is_valid) }
@@ -732,6 +797,7 @@ fn Node.answer_quorum(edit self, is_valid: fn(V) -> Bool, edit output: Output<V>
 
   newest = @safety.tally.newest_quorum(@safety.height, :preliminary)
   if newest is some(backed) and backed.round == @safety.round {
+    prove @safety.has_seen_quorum(@safety.round, some(backed.value))
     @cast_final(if is_valid(backed.value) { some(backed.value) } else { none }, edit output)
   } else if @safety.has_seen_quorum(@safety.round, none) {
     @cast_final(none, edit output)
@@ -739,6 +805,7 @@ fn Node.answer_quorum(edit self, is_valid: fn(V) -> Bool, edit output: Output<V>
 }
 
 fn Node.cast_preliminary(edit self, value: V?, quorum_round: Round?, edit output: Output<V>) {
+  proved require @is_started
   require @safety.voted is none
   proved require if value is some(backed) { @safety.may_back(backed, quorum_round) }
   claim output.only_adds_votes_for(value, old output)
@@ -752,6 +819,7 @@ fn Node.cast_preliminary(edit self, value: V?, quorum_round: Round?, edit output
 }
 
 fn Node.cast_final(edit self, value: V?, edit output: Output<V>) {
+  proved require @is_started
   require @safety.voted == :preliminary
   proved require value is none or @safety.has_seen_quorum(@safety.round, value)
   claim output.only_adds_votes_for(value, old output)
@@ -807,7 +875,7 @@ fn Node.conclude(
   proved require @is_started
   claim every history: History<V> {
     if (old self).is_faithful(history, old output)
-        and history.then((old output).send).supports((old self).voters(), old decision) {
+        and history.then((old output).send).supports(old decision) {
       @is_faithful(history, output)
     }
   }
@@ -829,6 +897,8 @@ fn Node.conclude(
 
 // A step's timer waits for a quorum, so that a voter who's cut off doesn't run ahead by itself.
 fn Node.wait_for_votes(edit self, edit output: Output<V>) {
+  claim if (old output).has_no_negative_delay() { output.has_no_negative_delay() }
+
   if @safety.voted == :preliminary { @time_after_quorum(:preliminary, edit output) }
   @time_after_quorum(:final, edit output)
 }
@@ -865,7 +935,8 @@ spec fn Node.is_made_from(
     and not @is_started
     and @previous is none
     and every history: History<V> {
-      if history.is_honest(voters, me)
+      if voters.weights == history.schedule.at(height).weights
+          and history.is_honest(me)
           and history.proposes_once(me)
           and is_complete(saved, history, me, height) {
         @fits(history)
@@ -875,7 +946,27 @@ spec fn Node.is_made_from(
 
 // This voter has been honest so far, and remembers enough of the history to stay so.
 internal spec fn Node.fits(self, history: History<V>) -> Bool {
-  @safety.fits(history) and @offers_fit(history) and @owns_its_votes(history)
+  @safety.fits(history)
+    and @offers_fit(history)
+    and @owns_its_votes(history)
+    and @goes_by(history.schedule)
+}
+
+// Its height's weights are the right ones once they're fixed, and so are the last height's.
+spec fn Node.goes_by(self, schedule: Schedule) -> Bool {
+  (if @knows_weights_at(@height()) { @voters().weights == schedule.at(@height()).weights })
+    and if @previous is some(ended) {
+      (@replaced_voters else @voters()).weights == schedule.at(ended.height).weights
+    }
+}
+
+// If the event is a start, it asks for the right weights.
+internal spec fn Node.is_on_schedule(self, event: Event<V>, schedule: Schedule) -> Bool {
+  match event {
+    :start => @voters().weights == schedule.at(@height()).weights
+    :start_with(weights) => weights == schedule.at(@height()).weights
+    :message(_) | :decision(_) | :timeout(_) | :value(_, _) => true
+  }
 }
 
 // It would take none of the votes that it has really cast for someone else's.
@@ -889,7 +980,7 @@ spec fn Node.owns_its_votes(self, history: History<V>) -> Bool {
 spec fn Node.offers_fit(self, history: History<V>) -> Bool {
   history.proposes_once(@me()) and @offers_are_within(history) and every proposal: Proposal<V> {
     if history.has_proposal(proposal) and proposal.voter == @me() and proposal.height >= @height() {
-      @offers.has(Slot.of(proposal))
+      @offers.has(Slot.of(proposal)) and @knows_weights_at(proposal.height)
     }
   }
 }
@@ -906,9 +997,9 @@ internal spec fn Node.is_faithful(self, history: History<V>, output: Output<V>) 
     and (every message in output.send { message.sender() == @me() and output.save.has(message) })
     and (every message in output.save { later.messages.has(message) })
     and (every evidence in output.evidence { later.shows(evidence) })
-    and (if output.invalid_decision is some(invalid) { later.supports(@voters(), invalid) })
-    and (if output.rival_decision is some(rival) { later.supports(@voters(), rival) })
-    and if output.decision is some(decision) { later.supports(@voters(), decision) }
+    and (if output.invalid_decision is some(invalid) { later.supports(invalid) })
+    and (if output.rival_decision is some(rival) { later.supports(rival) })
+    and if output.decision is some(decision) { later.supports(decision) }
 }
 
 // The node is at that height still, or has stopped at the next with that one's decision.
@@ -937,13 +1028,13 @@ spec fn Node.decided_last(self, height: Height, value: V) -> Bool {
 
 // The output has each alarm that the event calls for, and no other.
 spec fn Node.has_warned_of(self, event: Event<V>, output: Output<V>) -> Bool {
-  if event is :decision(decision) and decision.has_support(@voters()) {
+  if event is :decision(decision) and @sees_support_for(decision) {
     is_rival =
       @previous is some(ended) and ended.height == decision.height and ended.value != decision.value
     (match output.rival_decision {
       some(rival) => is_rival
         and rival.says_the_same_as(decision)
-        and rival.has_support(@voters())
+        and @sees_support_for(rival)
         and rival.lists_voters_once()
       none => not is_rival
     })
@@ -952,7 +1043,7 @@ spec fn Node.has_warned_of(self, event: Event<V>, output: Output<V>) -> Bool {
         none => every vote in decision.votes { not @disowns(vote) }
       }
   } else {
-    output.rival_decision is none and output.unremembered_vote is none
+    output.has_no_alarm()
   }
 }
 
@@ -972,7 +1063,21 @@ spec fn Node.knows_weights_at(self, height: Height) -> Bool {
 }
 
 spec fn Node.knows_is_out_of_turn(self, slot: Slot) -> Bool {
-  @knows_weights_at(slot.height) and slot.voter != @voters().proposer(slot.height, slot.round)
+  if not @knows_weights_at(slot.height) { return false }
+  if slot.height < @height() and @replaced_voters is some(voters) {
+    return slot.voter != voters.proposer(slot.height, slot.round)
+  }
+
+  slot.voter != @voters().proposer(slot.height, slot.round)
+}
+
+spec fn Node.sees_support_for(self, decision: Decision<V>) -> Bool {
+  if not @knows_weights_at(decision.height) { return false }
+  if decision.height < @height() and @replaced_voters is some(voters) {
+    return decision.has_support(voters)
+  }
+
+  decision.has_support(@voters())
 }
 
 spec fn Node.disowns(self, vote: Vote<V>) -> Bool {
@@ -1005,12 +1110,18 @@ spec fn Node.adds_nothing_stale_to(self, before: Node<V>) -> Bool {
 spec fn Node.has_to_accept(self, event: Event<V>, is_valid: fn(V) -> Bool) -> Bool {
   match event {
     :start => @height() < Int.max_value()
-    :start_with(weights) => @height() < Int.max_value() and weights == @voters().weights
+    :start_with(weights) => @can_start_with(weights)
     :message(message) => @is_in_order(message)
     :decision(decision) => decision.height < @height() or @can_decide(decision)
     :timeout(_) => true
     :value(_, value) => is_valid(value)
   }
+}
+
+spec fn Node.can_start_with(self, weights: [Int]) -> Bool {
+  is_good = weights.all(weight => weight >= 0) and 0 < weights.sum() <= Int.max_value()
+  is_open = not @knows_weights_at(@height()) and weights.size >= @voters().weights.size
+  @height() < Int.max_value() and (weights == @voters().weights or (is_good and is_open))
 }
 
 spec fn Node.is_in_order(self, message: Message<V>) -> Bool {
@@ -1030,6 +1141,8 @@ spec fn Node.can_decide(self, decision: Decision<V>) -> Bool {
 spec fn Options.has_no_negative_duration(self) -> Bool {
   @proposal_timeout >= 0s and @vote_timeout >= 0s and @timeout_growth >= 0s
 }
+
+spec fn Output.has_no_alarm(self) -> Bool { @rival_decision is none and @unremembered_vote is none }
 
 // It has nothing in it but evidence, and the alarms that a late decision can raise.
 spec fn Output.is_idle(self) -> Bool {

@@ -5,11 +5,14 @@
 // and reorders messages, fires any timer, picks the values and each answer of the validity test,
 // crashes nodes, and signs anything for the faulty voters. It can't forge an honest voter's
 // signature, or lose what has been saved.
+//
+// The weights may change in any way from one height to the next. The hosts all work out the same
+// ones, which the schedule stands for.
 
 // This covers the whole package. In rounds.stet, it would have each importer prove it all again.
 must not panic
 
-import ./conduct { History, decisions_agree, departs_from }
+import ./conduct { History, Schedule, decisions_agree, departs_from }
 import ./messages { Decision, Evidence, Message, Vote }
 import ./node { Event, Node, is_complete }
 import ./voters { Height, Round, Voter, Voters }
@@ -25,7 +28,7 @@ data Host {
 }
 
 pub type Network {
-  voters: Voters,
+  schedule: Schedule,
   faulty: List<Voter>,
   hosts: List<Host>,
   signed: List<Message<Int>>,
@@ -38,42 +41,39 @@ pub type Network {
   // Every vote that an honest voter has been told that it doesn't remember.
   unremembered: List<Vote<Int>>,
 }
+  claim every voter, host in @hosts { @faulty.has(voter) or host.is_sound(@history(), voter) }
   claim every voter, host in @hosts {
-    @faulty.has(voter) or host.is_sound(@history(), @voters, voter)
-  }
-  claim every voter, host in @hosts {
-    @faulty.has(voter) or host.goes_by_what_it_saw(@history(), @voters, voter)
+    @faulty.has(voter) or host.goes_by_what_it_saw(@history(), voter)
   }
   claim every host in @hosts { host.is_in_sequence() }
-  claim @hosts.size == @voters.weights.size
-  claim every decision in @decisions { @history().supports(@voters, decision) }
+  claim every decision in @decisions { @history().supports(decision) }
   claim every each in @evidence { @history().shows(each) }
   claim every host in @hosts {
     if host.node is some(running) { running.recalls_only(@decisions) }
   }
   claim every rival in @rivals {
-    @history().supports(@voters, rival) and contradicts(rival, @decisions)
+    @history().supports(rival) and contradicts(rival, @decisions)
   }
   // No honest voter is ever told so, however much of the weight is faulty.
   claim @unremembered.is_empty()
 
-spec fn Network.history(self) -> History<Int> { History { messages: @signed } }
+spec fn Network.history(self) -> History<Int> { History { messages: @signed, schedule: @schedule } }
 
-spec fn Host.is_sound(self, history: History<Int>, voters: Voters, me: Voter) -> Bool {
-  history.is_honest(voters, me)
+spec fn Host.is_sound(self, history: History<Int>, me: Voter) -> Bool {
+  history.is_honest(me)
     and history.proposes_once(me)
     and is_complete(@disk, history, me, 0)
-    and if @node is some(running) {
-      running.me() == me and identical(running.voters(), voters) and running.fits(history)
-    }
+    and if @node is some(running) { running.me() == me and running.fits(history) }
 }
 
-spec fn Host.view(self) -> History<Int> { History { messages: @seen } }
+spec fn Host.view(self, schedule: Schedule) -> History<Int> {
+  History { messages: @seen, schedule }
+}
 
 // It would be just as sound if nothing had been signed but what it has seen. So each quorum that
 // it has acted on is one that it had seen by then.
-spec fn Host.goes_by_what_it_saw(self, history: History<Int>, voters: Voters, me: Voter) -> Bool {
-  @is_sound(@view(), voters, me)
+spec fn Host.goes_by_what_it_saw(self, history: History<Int>, me: Voter) -> Bool {
+  @is_sound(@view(history.schedule), me)
     and every message in history.messages { message.sender() != me or @seen.has(message) }
 }
 
@@ -89,25 +89,32 @@ spec fn contradicts(rival: Decision<Int>, decisions: [Decision<Int>]) -> Bool {
   }
 }
 
-// With under a third of the weight faulty, honest voters never decide differently.
+// Each of that height's voters has a host, and the faulty ones have under a third of its weight.
+spec fn Network.is_mostly_honest(self, height: Height) -> Bool {
+  voters = @schedule.at(height)
+  voters.weights.size <= @hosts.size
+    and 3 * voters.weight_where(voter => @faulty.has(voter)) < voters.weights.sum()
+}
+
+// With under a third of a height's weight faulty, honest voters never decide it differently.
 pub proof fn Network.never_splits(self, a: Decision<Int>, b: Decision<Int>) {
-  require 3 * @voters.weight_where(voter => @faulty.has(voter)) < @voters.weights.sum()
+  require @is_mostly_honest(a.height)
   require @decisions.has(a), @decisions.has(b), a.height == b.height
   claim a.value == b.value
 
-  decisions_agree(@history(), @voters, @faulty, a, b)
+  decisions_agree(@history(), @faulty, a, b)
 }
 
-// With under a third of the weight faulty, no node ever reports a rival decision.
-pub proof fn Network.never_reports_a_rival(self) {
-  require 3 * @voters.weight_where(voter => @faulty.has(voter)) < @voters.weights.sum()
-  claim @rivals.is_empty()
+// With under a third of a height's weight faulty, no node ever reports a rival decision for it.
+pub proof fn Network.never_reports_a_rival(self, height: Height) {
+  require @is_mostly_honest(height)
+  claim every rival in @rivals { rival.height != height }
 
-  if @rivals.first() is some(rival) {
+  if @rivals.first_where(each => each.height == height) is some(rival) {
     prove every decision in @decisions {
       if decision.height == rival.height { decision.value == rival.value }
     } by {
-      decisions_agree(@history(), @voters, @faulty, decision, rival)
+      decisions_agree(@history(), @faulty, decision, rival)
     }
   }
 }
@@ -115,27 +122,28 @@ pub proof fn Network.never_reports_a_rival(self) {
 // A locked voter backs another value only after seeing a newer quorum for it. This holds as soon as
 // the vote has been sent, so the quorum can't have reached the voter later.
 pub proof fn Network.unlocks_only_on_sight(self, me: Voter, lock: Vote<Int>, vote: Vote<Int>) {
-  require me < @voters.weights.size, not @faulty.has(me)
+  require me < @hosts.size, not @faulty.has(me)
   require @history().has(lock), @history().has(vote), lock.voter == me, departs_from(vote, lock)
   claim any round: Round {
     lock.round < round < vote.round
-      and @hosts[me].view().has_quorum(@voters, vote.height, round, :preliminary, vote.value)
+      and @hosts[me].view(@schedule).has_quorum(vote.height, round, :preliminary, vote.value)
   }
 }
 
 // No honest voter is ever accused, however much of the weight is faulty.
 pub proof fn Network.never_blames_the_honest(self, evidence: Evidence<Int>, honest: Voter) {
-  require @evidence.has(evidence), honest < @voters.weights.size, not @faulty.has(honest)
+  require @evidence.has(evidence), honest < @hosts.size, not @faulty.has(honest)
   claim match evidence {
     :double_vote(a, b) => a.voter != honest and b.voter != honest
     :double_proposal(a, b) => a.voter != honest and b.voter != honest
   }
 }
 
-pub fn Network.new(take voters: Voters, faulty: [Voter]) -> Network {
-  hosts = List.filled(voters.weights.size, Host {})
+// The lists only grow, so the last has a position for every voter.
+pub fn Network.new(take schedule: Schedule, faulty: [Voter]) -> Network {
+  hosts = List.filled(schedule.later.weights.size, Host {})
   Network {
-    voters,
+    schedule,
     faulty,
     hosts,
     signed: [],
@@ -152,11 +160,19 @@ pub fn Network.restart(edit self, me: Voter, height: Height) {
   if me >= @hosts.size or @faulty.has(me) { return }
 
   saved = @hosts[me].disk.filter(message => message.height() >= height)
-  prove @hosts[me].is_sound(@history(), @voters, me)
+  prove @hosts[me].is_sound(@history(), me)
   prove is_complete(saved, @history(), me, height)
-  prove @hosts[me].goes_by_what_it_saw(@history(), @voters, me)
-  prove is_complete(saved, @hosts[me].view(), me, height)
-  rebooted = Node.new(@voters, me, height, saved) catch _ { return }
+  prove @hosts[me].goes_by_what_it_saw(@history(), me)
+  prove is_complete(saved, @hosts[me].view(@schedule), me, height)
+  voters = @schedule.at(height)
+  rebooted = (if voters.has(me) {
+    Node.new(voters, me, height, saved)
+  } else {
+    Node.newcomer(voters, me, height, saved)
+  }) catch _ {
+    return
+  }
+
   edit host = @hosts[me]
   if height - host.record.size != host.first_height {
     host.record = []
@@ -171,10 +187,8 @@ pub fn Network.sign_for_faulty(edit self, message: Message<Int>) {
 
   spec before = @history()
   spec later = before.then([message])
-  prove every voter, host in @hosts {
-    @faulty.has(voter) or host.is_sound(later, @voters, voter)
-  } by {
-    if not @faulty.has(voter) { host.stays_sound(before, later, @voters, voter) }
+  prove every voter, host in @hosts { @faulty.has(voter) or host.is_sound(later, voter) } by {
+    if not @faulty.has(voter) { host.stays_sound(before, later, voter) }
   }
 
   @signed.push(message)
@@ -184,14 +198,15 @@ pub fn Network.deliver(edit self, me: Voter, event: Event<Int>, valid_values: [I
   if me >= @hosts.size or @faulty.has(me) or is_forged(event, @signed) { return }
 
   spec before = @history()
-  prove @hosts[me].is_sound(before, @voters, me) and event.is_authentic(before)
+  prove @hosts[me].is_sound(before, me) and event.is_authentic(before)
   received = messages_in(event)
-  spec view = @hosts[me].view().then(received)
-  prove @hosts[me].goes_by_what_it_saw(before, @voters, me)
-  proof @hosts[me].stays_sound(@hosts[me].view(), view, @voters, me)
+  spec view = @hosts[me].view(@schedule).then(received)
+  prove @hosts[me].goes_by_what_it_saw(before, me)
+  proof @hosts[me].stays_sound(@hosts[me].view(@schedule), view, me)
   prove event.is_authentic(view)
 
   var running = copy @hosts[me].node else return
+  if not is_on_schedule(event, running, @schedule) { return }
   output = running.handle(event, value => valid_values.has(value)) catch _ { return }
 
   spec later = before.then(output.send)
@@ -199,20 +214,20 @@ pub fn Network.deliver(edit self, me: Voter, event: Event<Int>, valid_values: [I
   prove running.is_faithful(before, output)
   prove running.is_faithful(view, output)
   prove every voter, host in @hosts {
-    voter == me or @faulty.has(voter) or host.is_sound(later, @voters, voter)
+    voter == me or @faulty.has(voter) or host.is_sound(later, voter)
   } by {
-    if voter != me and not @faulty.has(voter) { host.stays_sound(before, later, @voters, voter) }
+    if voter != me and not @faulty.has(voter) { host.stays_sound(before, later, voter) }
   }
 
   var host = Host { ..@hosts[me], node: running, disk: @hosts[me].disk + output.save }
   host.seen = host.seen + received + output.send
-  prove identical(host.view(), later_view)
-  prove is_complete(host.disk, host.view(), me, 0)
-  prove host.goes_by_what_it_saw(later, @voters, me)
+  prove identical(host.view(@schedule), later_view)
+  prove is_complete(host.disk, host.view(@schedule), me, 0)
+  prove host.goes_by_what_it_saw(later, me)
   if output.decision is some(decision) { host.record.push(decision) }
   prove host.is_in_sequence()
   prove is_complete(host.disk, later, me, 0)
-  prove host.is_sound(later, @voters, me)
+  prove host.is_sound(later, me)
   @hosts[me] = host
   @signed.extend(output.send)
   @evidence.extend(output.evidence)
@@ -230,7 +245,9 @@ fn messages_in(event: Event<Int>) -> List<Message<Int>> {
 }
 
 fn is_forged(event: Event<Int>, signed: [Message<Int>]) -> Bool {
-  claim result == not event.is_authentic(History { messages: signed })
+  claim every history: History<Int> {
+    if history.messages == signed { result == not event.is_authentic(history) }
+  }
 
   match event {
     :message(message) => not signed.has(message)
@@ -239,16 +256,21 @@ fn is_forged(event: Event<Int>, signed: [Message<Int>]) -> Bool {
   }
 }
 
-proof fn Host.stays_sound(
-  self,
-  history: History<Int>,
-  later: History<Int>,
-  voters: Voters,
-  me: Voter,
-) {
-  require @is_sound(history, voters, me), history.grows_without(me, later)
-  require history.grows_without_proposing(me, later)
-  claim @is_sound(later, voters, me)
+fn is_on_schedule(event: Event<Int>, running: Node<Int>, schedule: Schedule) -> Bool {
+  claim result == running.is_on_schedule(event, schedule)
 
-  history.stays_honest(later, voters, me)
+  due = schedule.at(running.height()).weights
+  match event {
+    :start => running.voters().weights == due
+    :start_with(weights) => weights == due
+    :message(_) | :decision(_) | :timeout(_) | :value(_, _) => true
+  }
+}
+
+proof fn Host.stays_sound(self, history: History<Int>, later: History<Int>, me: Voter) {
+  require @is_sound(history, me), history.grows_without(me, later)
+  require history.grows_without_proposing(me, later)
+  claim @is_sound(later, me)
+
+  history.stays_honest(later, me)
 }

@@ -1,6 +1,8 @@
+fn unchanging(weights: [Int]) -> Schedule { Schedule { first: [], later: Voters(weights) } }
+
 // The proof would be empty if this network could never decide anything.
 test "the proof's network decides, with a faulty voter's help" {
-  var network = Network(Voters([1, 1, 1, 1]), [3])
+  var network = Network(unchanging([1, 1, 1, 1]), [3])
   for me in 0..3 {
     network.restart(me, 0)
     network.deliver(me, :start, [7])
@@ -24,7 +26,7 @@ test "the proof's network decides, with a faulty voter's help" {
 }
 
 test "the proof's network gathers evidence against a faulty proposer" {
-  var network = Network(Voters([1, 1, 1, 1]), [0])
+  var network = Network(unchanging([1, 1, 1, 1]), [0])
   network.restart(1, 0)
   for value in [7, 8] {
     lie = Message<Int>.proposal(messages.Proposal { voter: 0, height: 0, round: 0, value })
@@ -36,7 +38,7 @@ test "the proof's network gathers evidence against a faulty proposer" {
 }
 
 test "the proof's network reports a rival, if enough of it is faulty" {
-  var network = Network(Voters([1, 3]), [1])
+  var network = Network(unchanging([1, 3]), [1])
   network.restart(0, 0)
   network.deliver(0, :start, [7, 8])
   for value in [7, 8] {
@@ -46,4 +48,19 @@ test "the proof's network reports a rival, if enough of it is faulty" {
   }
 
   expect network.rivals.map(rival => rival.value) == [8]
+}
+
+test "the proof's network lets a newcomer take over, and only with the scheduled weights" {
+  var network = Network(Schedule { first: [Voters([1])], later: Voters([0, 1]) }, [])
+  for me in 0..2 {
+    network.restart(me, 0)
+    network.deliver(me, :start, [7])
+  }
+
+  network.deliver(0, :value(node.Turn { height: 0, round: 0 }, 7), [7])
+  network.deliver(1, :decision(network.decisions[0]), [7])
+  network.deliver(1, each(:start, :start_with([9, 1])), [8])
+  network.deliver(1, :start_with([0, 1]), [8])
+  network.deliver(1, :value(node.Turn { height: 1, round: 0 }, 8), [8])
+  expect network.decisions.map(decision => decision.value) == [7, 7, 8]
 }

@@ -89,9 +89,11 @@ pub fn Safety.cast_preliminary(edit self, value: V?, quorum_round: Round?) -> Vo
   require if value is some(backed) { @may_back(backed, quorum_round) } else { true }
   claim result == Vote { voter: @me, height: @height, round: @round, step: :preliminary, value }
   claim every history: History<V> {
-    if (old self).fits(history) { @fits(history.then([:vote(result)])) and @tally.has(result) }
+    if (old self).fits(history) and @has_weights_of(history) {
+      @fits(history.then([:vote(result)])) and @tally.has(result)
+    }
   } by {
-    if (old self).fits(history) {
+    if (old self).fits(history) and @has_weights_of(history) {
       (old self).preliminary_is_honest(history, result, quorum_round)
     }
   }
@@ -105,9 +107,13 @@ pub fn Safety.cast_final(edit self, value: V?) -> Vote<V> {
   require value is none or @has_seen_quorum(@round, value)
   claim result == Vote { voter: @me, height: @height, round: @round, step: :final, value }
   claim every history: History<V> {
-    if (old self).fits(history) { @fits(history.then([:vote(result)])) and @tally.has(result) }
+    if (old self).fits(history) and @has_weights_of(history) {
+      @fits(history.then([:vote(result)])) and @tally.has(result)
+    }
   } by {
-    if (old self).fits(history) { (old self).final_is_honest(history, result) }
+    if (old self).fits(history) and @has_weights_of(history) {
+      (old self).final_is_honest(history, result)
+    }
   }
 
   if value is some(backed) { @lock = Backed { round: @round, value: backed } }
@@ -154,9 +160,14 @@ pub fn Safety.reweigh(edit self, take voters: Voters) {
 
 // This voter has been honest so far, and remembers enough of the history to stay so.
 pub spec fn Safety.fits(self, history: History<V>) -> Bool {
-  history.is_honest(@tally.voters, @me) and @knows_only(history) and every vote: Vote<V> {
+  history.is_honest(@me) and @knows_only(history) and every vote: Vote<V> {
     if history.has(vote) and vote.voter == @me { @is_bound_by(vote) }
   }
+}
+
+// It counts by its own height's weights. Between heights, it may not.
+pub spec fn Safety.has_weights_of(self, history: History<V>) -> Bool {
+  @tally.voters.weights == history.schedule.at(@height).weights
 }
 
 // Nothing that the others do, and no proposal, can change that.
@@ -164,7 +175,7 @@ pub proof fn Safety.still_fits(self, history: History<V>, later: History<V>) {
   require @fits(history), history.grows_without(@me, later)
   claim @fits(later)
 
-  history.stays_honest(later, @tally.voters, @me)
+  history.stays_honest(later, @me)
 }
 
 // Neither the tally nor the lock has anything that didn't happen.

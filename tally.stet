@@ -152,6 +152,25 @@ fn Tally.count(edit self, vote: Vote<V>) {
   @newest[(vote.height, vote.step)] = Backed { round: vote.round, value }
 }
 
+fn Tally.count_all(edit self, choice: Choice<V>, group: Group) {
+  claim every vote: Vote<V> {
+    @has(vote)
+      == ((old self).has(vote) or (Choice.of(vote) == choice and group.members.has(vote.voter)))
+  }
+
+  for voter in group.members {
+    invariant every vote: Vote<V> {
+      @has(vote)
+        == ((old self).has(vote)
+          or (Choice.of(vote) == choice
+            and group.members.has(vote.voter)
+            and not _rest.has(vote.voter)))
+    }
+
+    @count(choice.cast_by(voter))
+  }
+}
+
 // Counts every vote again by new weights. Votes from a height that's over are kept only as
 // evidence, so it doesn't matter that these aren't their weights.
 pub fn Tally.reweigh(edit self, take voters: Voters) {
@@ -160,7 +179,11 @@ pub fn Tally.reweigh(edit self, take voters: Voters) {
 
   var recount = Tally<V>.new(voters)
   for choice, group in @backers {
-    for voter in group.members { recount.count(choice.cast_by(voter)) }
+    invariant every vote: Vote<V> {
+      recount.has(vote) == (@has(vote) and not _rest.has(Choice.of(vote)))
+    }
+
+    recount.count_all(choice, group)
   }
 
   recount.ballots = replace(edit @ballots, Map())
@@ -202,7 +225,8 @@ proof fn Tally.quorum_is_held(self, choice: Choice<V>) {
 
 pub proof fn Tally.quorum_is_real(self, history: History<V>, choice: Choice<V>) {
   require @is_within(history), @has_quorum(choice)
-  claim history.has_quorum(@voters, choice.height, choice.round, choice.step, choice.value)
+  require @voters.weights == history.schedule.at(choice.height).weights
+  claim history.has_quorum(choice.height, choice.round, choice.step, choice.value)
 
   @quorum_is_held(choice)
 }

@@ -2,14 +2,12 @@
 // nothing, and votes both ways. The others expel it, and admit a newcomer in its place. The
 // network, the disks and the clock are simulated, and nothing is signed.
 
-import json
 import rounds { Decision, Event, Evidence, Height, Message, Node, Output, Vote, Voter, Voters }
 
 const names: List<Text> = ["Bank", "Port", "Customs", "Insurer", "Carrier"]
 const first_weights: List<Int> = [4, 3, 2, 1]
 const liar = 3
 const newcomer = 4
-const admission = "admission of Carrier"
 const network_delay = 50ms
 const repeat_interval = 2s
 
@@ -17,18 +15,32 @@ const repeat_interval = 2s
 // in that time. With no limit, a member that stays behind would be sent the whole record each time.
 const catch_up_batch = 1000
 
+type Entry =
+  | shipment(Int, Voter)
+  // It carries its evidence, so that every member judges it alike, whatever it saw itself.
+  | expulsion(Evidence<Entry>)
+  | admission(Voter)
+
+fn Entry.describe(self) -> Text {
+  match self {
+    :shipment(number, voter) => "shipment {number}, entered by {names[voter]}"
+    :expulsion(evidence) => "expulsion of {names[culprit(evidence)]}"
+    :admission(voter) => "admission of {names[voter]}"
+  }
+}
+
 // One honest organization. A real one keeps `saved` and `record` on its disk, and restarts from
 // `saved`, the record's size and `weights`.
 data Member {
-  node: Node<Text>,
-  saved: List<Message<Text>> = [],
-  record: List<Decision<Text>> = [],
+  node: Node<Entry>,
+  saved: List<Message<Entry>> = [],
+  record: List<Decision<Entry>> = [],
   // The weights that the record leads to. The node has older ones until its next start.
   weights: List<Int> = first_weights,
-  evidence: Evidence<Text>? = none,
+  evidence: Evidence<Entry>? = none,
 }
 
-type Task = handle(Event<Text>) | repeat_messages
+type Task = handle(Event<Entry>) | repeat_messages
 
 data Appointment { time: Duration, voter: Voter, task: Task }
 
@@ -38,45 +50,45 @@ type World {
   diary: List<Appointment> = [],
 }
 
-// An expulsion carries its evidence, so that every member judges it alike, whatever it saw itself.
-// A real member would check the two signatures too.
-fn expelled_by(entry: Str) -> Voter? {
-  evidence = try json.try_decode<Evidence<Text>>(try entry.strip_prefix("expulsion for "))
-  if not evidence.is_conflict() { return none }
+fn culprit(evidence: Evidence<Entry>) -> Voter {
   match evidence {
     :double_vote(vote, _) => vote.voter
     :double_proposal(proposal, _) => proposal.voter
   }
 }
 
-fn is_valid(entry: Str, weights: [Int]) -> Bool {
-  if expelled_by(entry) is some(voter) { return weights.get(voter) is some(weight) and weight > 0 }
-  if entry == admission { return weights.size == newcomer and weights.has(0) }
-  entry.starts_with("shipment")
+// A real member would check the signatures in an expulsion's evidence too.
+fn is_valid(entry: Entry, weights: [Int]) -> Bool {
+  match entry {
+    :shipment(_, voter) => voter < weights.size
+    :expulsion(evidence) =>
+      evidence.is_conflict() and weights.get(culprit(evidence)) is some(weight) and weight > 0
+    :admission(voter) => voter == newcomer and voter == weights.size and weights.has(0)
+  }
 }
 
 // This goes by the record alone, so every member gets the same weights.
-fn weights_after(entry: Str, weights: [Int]) -> List<Int> {
-  var next = copy weights
-  if expelled_by(entry) is some(voter) { next[voter] = 0 }
-  if entry == admission { next.push(1) }
-  next
+fn Member.apply(edit self, entry: Entry) {
+  match entry {
+    :shipment(_, _) => {}
+    :expulsion(evidence) => @weights[culprit(evidence)] = 0
+    :admission(_) => @weights.push(1)
+  }
 }
 
-fn Member.next_entry(self, height: Height) -> Text {
-  if @evidence is some(evidence) {
-    expulsion = "expulsion for {json.encode(evidence)}"
-    if is_valid(expulsion, @weights) { return expulsion }
+fn Member.next_entry(self, height: Height) -> Entry {
+  if @evidence is some(evidence) and is_valid(:expulsion(evidence), @weights) {
+    return :expulsion(evidence)
   }
 
-  if is_valid(admission, @weights) { return admission }
-  "shipment {height + 1}, entered by {names[@node.me()]}"
+  if is_valid(:admission(newcomer), @weights) { return :admission(newcomer) }
+  :shipment(height + 1, @node.me())
 }
 
 // A newcomer begins where the others did, with a list that it isn't in.
 fn World.add_member(edit self, me: Voter) {
   voters = Voters(first_weights)
-  node: Node<Text> = if me == newcomer {
+  node: Node<Entry> = if me == newcomer {
     Node.newcomer(voters, me, height: 0, saved: [])
   } else {
     Node.new(voters, me, height: 0, saved: [])
@@ -97,7 +109,7 @@ fn World.step(edit self) {
   }
 }
 
-fn World.handle(edit self, me: Voter, event: Event<Text>) {
+fn World.handle(edit self, me: Voter, event: Event<Entry>) {
   weights = @members[me].weights
 
   // Anyone can send a bad message, so a rejection mustn't stop the program.
@@ -118,7 +130,7 @@ fn World.handle(edit self, me: Voter, event: Event<Text>) {
   for evidence in output.evidence { @members[me].evidence = evidence }
 
   if output.invalid_decision is some(decision) {
-    Log.line("a quorum chose {decision.value}, which is invalid")
+    Log.line("a quorum chose an invalid entry at height {decision.height}")
   }
 
   // README.md says what a real member does about these two.
@@ -134,11 +146,11 @@ fn World.handle(edit self, me: Voter, event: Event<Text>) {
 
   if output.decision is some(decision) {
     @members[me].record.push(decision)
-    @members[me].weights = weights_after(decision.value, weights)
+    @members[me].apply(decision.value)
     @members[me].saved.clear()  // That's safe once the decision is on the disk.
 
     // This goes first, since the node would reject the rest of a batch until it has started.
-    start = Event<Text>.start_with(@members[me].weights)
+    start = Event<Entry>.start_with(@members[me].weights)
     @diary.insert(0, Appointment { time: @now, voter: me, task: :handle(start) })
   }
 }
@@ -158,7 +170,7 @@ fn World.repeat_messages(edit self, me: Voter) {
   @schedule(repeat_interval, me, :repeat_messages)
 }
 
-fn World.broadcast(edit self, from: Voter, event: Event<Text>) {
+fn World.broadcast(edit self, from: Voter, event: Event<Entry>) {
   for peer in @members.keys() {
     if peer != from { @schedule(network_delay, peer, :handle(event)) }
   }
@@ -168,7 +180,7 @@ fn World.schedule(edit self, delay: Duration, voter: Voter, take task: Task) {
   @diary.push(Appointment { time: @now + delay, voter, task })
 }
 
-fn World.report(self, output: Output<Text>) {
+fn World.report(self, output: Output<Entry>) {
   for evidence in output.evidence {
     if evidence is :double_vote(vote, _) {
       Console.print("{@now}: {names[vote.voter]} voted twice")
@@ -176,18 +188,15 @@ fn World.report(self, output: Output<Text>) {
   }
 
   decision = output.decision else return
-  entry: Text = match expelled_by(decision.value) {
-    some(voter) => "expulsion of {names[voter]}"
-    none => decision.value
-  }
-
   backers = decision.votes.map(vote => copy names[vote.voter]).join(", ")
-  Console.print("{@now}: \"{entry}\" in round {decision.round}, backed by {backers}")
+  Console.print(
+    "{@now}: \"{decision.value.describe()}\" in round {decision.round}, backed by {backers}"
+  )
 }
 
-// Runs until every member has an entry that ends with these words.
-fn World.run_until(edit self, words: Str) {
-  while not @members.all((_, member) => member.record.any(each => each.value.ends_with(words))) {
+// Runs until every member has such an entry.
+fn World.run_until(edit self, is_awaited: fn(Entry) -> Bool) {
+  while not @members.all((_, member) => member.record.any(each => is_awaited(each.value))) {
     @step()
   }
 }
@@ -196,12 +205,12 @@ fn main() {
   var world = World {}
   for voter in 0..liar { world.add_member(voter) }
 
-  for value in ["shipment of gold", "shipment of lead"] {
-    lie = Vote<Text> { voter: liar, height: 0, round: 0, step: :preliminary, value }
+  for value in [Entry.shipment(1, liar), Entry.shipment(2, liar)] {
+    lie = Vote<Entry> { voter: liar, height: 0, round: 0, step: :preliminary, value }
     world.broadcast(liar, :message(:vote(lie)))
   }
 
-  world.run_until(admission)
+  world.run_until(entry => entry is :admission(_))
   world.add_member(newcomer)
-  world.run_until("entered by {names[newcomer]}")
+  world.run_until(entry => entry is :shipment(_, voter) and voter == newcomer)
 }

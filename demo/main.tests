@@ -28,9 +28,16 @@ test "the demo expels the liar, and admits a newcomer, who catches up and propos
 }
 
 test "an expulsion is valid only with real evidence against a member" {
-  lie = Vote<Text> { voter: liar, height: 0, round: 0, step: :final, value: "shipment" }
+  lie = Vote<Entry> {
+    voter: liar,
+    height: 0,
+    round: 0,
+    step: :final,
+    value: Entry.shipment(1, liar),
+  }
+
   second = each(copy lie, Vote { ..lie, value: none })
-  entry = "expulsion for {json.encode(Evidence.double_vote(lie, second))}"
+  entry = Entry.expulsion(:double_vote(lie, second))
   expect is_valid(entry, first_weights) == (second != lie)
   expect not is_valid(entry, [4, 3, 2, 0]) and not is_valid(entry, [4, 3, 2])
 }

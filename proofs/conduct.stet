@@ -20,20 +20,14 @@ proof fn quorums_share_an_honest_voter(
 
 proof fn decision_has_quorums<V: Key + Copy + Owned>(
   history: History<V>,
-  voters: Voters,
   faulty: [Voter],
   decision: Decision<V>,
 ) {
-  require history.is_mostly_honest(voters, faulty), history.supports(voters, decision)
-  claim history.has_quorum(voters, decision.height, decision.round, :final, some(decision.value))
-  claim history.has_quorum(
-    voters,
-    decision.height,
-    decision.round,
-    :preliminary,
-    some(decision.value),
-  )
+  require history.is_mostly_honest(decision.height, faulty), history.supports(decision)
+  claim history.has_quorum(decision.height, decision.round, :final, some(decision.value))
+  claim history.has_quorum(decision.height, decision.round, :preliminary, some(decision.value))
 
+  voters = history.schedule.at(decision.height)
   more_weight(
     voters,
     voter => any vote in decision.votes { vote.voter == voter },
@@ -62,20 +56,20 @@ spec fn final_vote<V: Key + Copy + Owned>(decision: Decision<V>, voter: Voter) -
 // freed by an even earlier rival.
 proof fn no_later_rival<V: Key + Copy + Owned>(
   history: History<V>,
-  voters: Voters,
   faulty: [Voter],
   decision: Decision<V>,
   round: Round,
   value: V,
 ) {
-  require history.is_mostly_honest(voters, faulty), history.supports(voters, decision)
+  require history.is_mostly_honest(decision.height, faulty), history.supports(decision)
   require round >= decision.round,
-    history.has_quorum(voters, decision.height, round, :preliminary, some(value))
+    history.has_quorum(decision.height, round, :preliminary, some(value))
   claim value == decision.value
   decreases round
 
   height = decision.height
-  decision_has_quorums(history, voters, faulty, decision)
+  voters = history.schedule.at(height)
+  decision_has_quorums(history, faulty, decision)
   if round == decision.round {
     quorums_share_an_honest_voter(
       voters,
@@ -98,11 +92,11 @@ proof fn no_later_rival<V: Key + Copy + Owned>(
     )
     prove every earlier: Round {
       if decision.round < earlier < round
-          and history.has_quorum(voters, height, earlier, :preliminary, some(value)) {
+          and history.has_quorum(height, earlier, :preliminary, some(value)) {
         value == decision.value
       }
     } by {
-      no_later_rival(history, voters, faulty, decision, earlier, value)
+      no_later_rival(history, faulty, decision, earlier, value)
     }
   }
 }
