@@ -29,6 +29,7 @@ Pass each event to `node.handle(event, is_valid)`. It fails with a `Rejection` f
 | Event | When |
 |-|-|
 | `:start` | At first, and after you've saved and applied each decision. Until then, the next `:decision` is rejected |
+| `:start_with(weights)` | In place of `:start`, to change the weights. See [Changing the members](#changing-the-members) |
 | `:message(message)` | A proposal or a vote has arrived, and you've checked that `message.sender()` signed it |
 | `:decision(decision)` | Another voter has sent a decision, and you've checked the signature of each vote in it |
 | `:timeout(timer)` | A timer's delay has passed |
@@ -47,15 +48,71 @@ Pass each event to `node.handle(event, is_valid)`. It fails with a `Rejection` f
 | `rival_decision` | Raise an alarm, and stop relying on the record: it has split. See [Alarms](#alarms) |
 
 - **The delays** are `proposal_timeout` or `vote_timeout`, plus `timeout_growth` for each round. `Node.new` fails with `:negative_duration(option)` if any of the three is negative. Zero is allowed, but with no growth, a network that's slower than the timeouts may never decide.
-- **To restart,** give `Node.new` the first height whose decision you haven't saved, and all that you saved from it.
+- **To restart,** give `Node.new` the first height whose decision you haven't saved, that height's weights, and all that you saved from it.
 - **Every few seconds,** send the others `node.recent_messages()`. If `node.height_of(voter)` is below `node.height()`, send that voter your decisions from its height on. Without this, one lost message can stall a height for good. A voter may stay behind forever, so limit how many you send at a time, but to more than the network can decide between two sendings.
 - **Keep signatures,** since saves, decisions, evidence and recent messages all pass on other voters' votes. An event's own Output may need the signature of its message, or of each vote in its decision. Keep one for longer only if `node.holds(message)`, or a liar could fill your memory. Once you've acted on an Output with a decision, drop those that the node no longer holds. Save each message and decision with its signatures. Have signatures cover your network's name too, so that they can't be replayed in another.
-- **Someone who doesn't vote** can check a decision with `decision.is_supported(voters)`, and evidence with `evidence.is_conflict()`.
+- **Someone who doesn't vote** can check a decision with `decision.is_supported(voters)`, by the weights of its height, and evidence with `evidence.is_conflict()`.
+
+### Changing the members
+After applying a decision, start the next height with `:start_with(weights)`. **Work the weights out from the record alone,** so that every host gets the same ones. They last until the next change, and a plain `:start` keeps them. Positions are permanent: a newcomer goes at the end, and a leaver gets weight 0.
+
+Here the only member hands over to a newcomer, and then an outsider checks the whole record, each decision by the weights that the ones before it lead to:
+
+```stet
+import local/rounds { Decision, Event, Node, Voters }
+
+const first_weights: List<Int> = [1]
+
+fn is_valid(entry: Text) -> Bool { not entry.is_blank() }
+
+fn weights_after(entry: Text, weights: [Int]) -> List<Int> {
+  if entry == "hand over" { List.filled(weights.size, 0) + [1] } else { copy weights }
+}
+
+// An outsider needs only the first weights and the rule. It has to check the signatures too.
+fn is_genuine(record: [Decision<Text>]) -> Bool {
+  var voters = Voters(first_weights)
+  for height, decision in record {
+    if decision.height != height or not decision.is_supported(voters) { return false }
+    voters = Voters(weights_after(decision.value, voters.weights))
+  }
+
+  true
+}
+
+// A voter with all the weight decides by itself.
+fn enter(edit node: Node<Text>, start: Event<Text>, entry: Text) -> Decision<Text> {
+  turn = node.handle(start, is_valid).value_wanted else panic("it always proposes")
+  node.handle(:value(turn, entry), is_valid).decision else panic("it's a quorum")
+}
+
+fn main() {
+  var founder = Node<Text>.new(Voters(first_weights), me: 0, height: 0, saved: [])
+  handover = enter(edit founder, :start, "hand over")
+
+  var newcomer = Node<Text>.newcomer(Voters(first_weights), me: 1, height: 0, saved: [])
+  _ = newcomer.handle(:start, is_valid)
+  _ = newcomer.handle(:decision(handover), is_valid)
+  weights = weights_after(handover.value, first_weights)
+  entry = enter(edit newcomer, :start_with(weights), "under new management")
+  Console.print("{weights}: {is_genuine([handover, entry])}")  // [0, 1]: true
+
+  // The founder goes on as if it had never left.
+  forgery = enter(edit founder, :start, "still mine")
+  Console.print("{is_genuine([handover, forgery])}")  // false
+}
+```
+
+- **A height's weights are fixed** when a node is made at it, or else by its first start. The same weights again are a plain start. A start is rejected as `:too_few_voters` if its list is shorter than the last, or else as `:weights_already_fixed`, or as `:bad_weights(problem)` if `Voters.new` would refuse it. Have your validity test refuse a value that would lead to such a list.
+- **A start can vote and decide at once,** on messages that came early. So keep the weights with the rest of your own state, for `is_valid` and for the next change. `node.voters()` has the old ones until that start.
+- **A newcomer catches up** with `Node.newcomer`, which takes what `Node.new` does, and restarts it too. Make it at height 0 with the first weights, or check a copy of the record as an outsider does, and make it at the next height with that height's weights. Then run it as any other node, changing the weights as the record says. Until it's listed, it acts as a voter of weight 0. The others reject its votes as `:unknown_voter` until they start with a list that has it. From then on they see that it's behind, and send it their decisions. So send to everyone in your latest list, whatever their weight, and have a newcomer send to the present members, who may not be in its own list yet. A height stalls while a third of its weight is still catching up.
+- **A leaver keeps serving decisions** at least until it has decided the first height at which it has no weight. It starts that height with the new list, or it wouldn't know the newcomers. That decision shows that honest members of the new list have the record, and before it, the leavers may have the only copies. If those members may have begun from a later height, make sure that someone keeps the earlier decisions.
+- **A leaver's key still counts at the heights where it had weight.** Whoever gathers the keys of over two thirds of an old height's weight can forge another record from there on, which an outsider or a newcomer would accept. So a leaver has to guard its key or destroy it, and one that leaks counts as faulty at those heights.
 
 ### Alarms
 Each of these two alarms is only in the Output of the `:decision` that causes it, and comes again if that event is repeated. The node carries on just as it would without it, so it's up to you to act.
 
-**`unremembered_vote`** is a vote in this voter's name that the node has no record of, and would reject as `:not_sent_by_me` if it came by itself. It was in a decision whose votes are a quorum. The node takes the decision and doesn't adopt the vote, but it may go on to vote twice, and be punished.
+**`unremembered_vote`** is a vote in this voter's name that the node has no record of, and would reject as `:not_sent_by_me` if it came by itself. It was in a decision whose votes are a quorum by its height's weights. The node takes the decision and doesn't adopt the vote, but it may go on to vote twice, and be punished.
 
 - Sign nothing more, starting with this Output's `send`, and tell an operator. You can go on saving, applying decisions and passing in events, so that the node catches up.
 - If a second copy is running, stop it. If neither that nor lost saves explains the vote, someone else has the key.
@@ -80,13 +137,13 @@ fn is_rival(decision: Decision<Text>, record: [Decision<Text>], voters: Voters) 
 ```
 
 ## What's proved
-proved.stet runs real nodes on a network that loses, repeats and reorders messages, fires any timer, crashes and restarts nodes, and lets the faulty voters say anything. For any weights and any such run:
+proved.stet runs real nodes on a network that loses, repeats and reorders messages, fires any timer, crashes and restarts nodes, and lets the faulty voters say anything. Newcomers join it, and the weights may change at every height. For any weights and any such run:
 
-- With under a third of the weight faulty, honest voters never decide differently, and none ever reports a `rival_decision`.
+- With under a third of a height's weight faulty, honest voters never decide that height differently, and none ever reports a `rival_decision` for it.
 - A voter's decisions come one for each height, in order and with no gap. That holds across a restart if you restart it at the height where it left off.
-- Each decision comes with final votes that were really cast for its value, in one round, by more than two thirds of the weight. So does each `invalid_decision`.
+- Each decision comes with final votes that were really cast for its value, in one round, by more than two thirds of its height's weight, and by nobody outside that height's list. So does each `invalid_decision`.
 - An honest voter never casts two different votes in one step of a round, or makes two different proposals in one round, even across restarts.
-- It gives a final vote only to a value for which it has seen a quorum of preliminary votes in that round. After that, it backs another value at that height only once it has seen a quorum for that one in a newer round. It has *seen* the messages in the events that it accepted, and its own, including those from before a restart.
+- It gives a final vote only to a value for which it has seen a quorum of preliminary votes in that round. After that, it backs another value at that height only once it has seen a quorum for that one in a newer round. Both quorums go by that height's weights. It has *seen* the messages in the events that it accepted, and its own, including those from before a restart.
 - Evidence is two conflicting votes or proposals that were really signed, and so never accuses an honest voter, however many are faulty.
 - An honest voter is never told of an `unremembered_vote`, however many are faulty.
 - `recent_messages()` has only messages that were really signed, and `holds` is true only of a message that the voter has seen.
@@ -97,12 +154,14 @@ For any one call, even with forged messages:
 - A node proposes, votes for and decides only values that pass the validity test that it's given, and an `invalid_decision`'s value fails it.
 - Neither a `decision` nor an `invalid_decision` lists a voter twice.
 - `holds` is true for each of the `recent_messages()`.
-- It sends and decides nothing, and sets no timer, until its `:start`.
+- It sends and decides nothing, and sets no timer, until its start.
+- Only a `:start_with` changes a node's weights. Below the largest height, it's accepted just when its list is the node's own, or else is good, no shorter, and for a height whose weights aren't fixed.
+- A listed voter's proposal is rejected as `:not_the_proposer` just when the node *knows* its height's weights, and it's out of turn by them. A node knows those of the height that it decided last, since it was made, and of its own once they're fixed. It holds no proposal that it knows to be out of turn, and fixing a height's weights drops no other message.
 - A vote is rejected as `:not_sent_by_me` just when it's in the node's own name, the node doesn't hold it, and it isn't old enough to be ignored.
-- An Output has an `unremembered_vote` just when its event is a decision with a quorum, and with a vote that would have been rejected as `:not_sent_by_me` by itself. It's that vote.
-- An Output has a `rival_decision` just when its event is a decision with a quorum for another value at the height that the node decided last, since it was made. It's that decision, with each voter listed once.
+- An Output has an `unremembered_vote` just when its event is a decision with a quorum by its height's weights, which the node knows, and with a vote that would have been rejected as `:not_sent_by_me` by itself. It's that vote.
+- An Output has a `rival_decision` just when its event is a decision with a quorum for another value at the height that the node decided last, since it was made, by that height's weights. It's that decision, with each voter listed once.
 - A node comes to hold no message for a height that's over, unless it's the height that it decided last, and a round no later than the one that it noted as that height's last. Noting the right round is only tested.
-- If a node accepts a proposal that differs in any way from the one that it has kept for that round, it gives both as evidence, unless the round is too old, or it has marked the round as reported.
+- If a node accepts a proposal that differs in any way from the one that it has kept for that voter and round, it gives both as evidence, unless the round is too old, or it has marked the round as reported.
 - No timer has a negative delay.
 - A rejected event changes nothing.
 - A node doesn't reject a timeout, a valid value, or another voter's well-formed message that isn't for a later round or height. Once started, it adopts any decision for its height that has a quorum and a valid value.
@@ -111,13 +170,15 @@ For any one call, even with forged messages:
 
 ### Where the proofs stop
 - The proofs about a network assume that signatures can't be forged, that each `save` is written whole before anything is sent, and that nothing saved is lost. Your host has to see to those.
+- They also assume that all honest hosts give a height the same weights, at each start and restart. Hosts that go by the record alone will, since they've agreed on every height before, but that last step isn't part of the proof. A voter is either honest or faulty for a whole run.
 - They're all checked with Int as the value's type, and a validity test that accepts any chosen list of values. `stet add` says that some guards could panic, because it doesn't read the claims that rule those out. To prove that for your own type, put `claim never panics` on your function that calls the node, as test/importer.sh does.
 - Skipping ahead and starting a step's timer rest on sums of weight, which are proved right for the places that the node has noted for each voter. Noting those places, and acting on the sums, are only tested.
 - `stet prove` lists some loop invariants and steps as "Not proved, since this program doesn't build their code". That line is mistaken: the same run does prove them, and fails if any one of them is made false.
 
 ## What's only tested
-- That the voters go on deciding once messages get through. tests/network.tests runs whole networks through liars, partitions and crashes, some of them partway through a save that's written in order. No claim says that a node ever proposes or votes, or decides on votes that come one by one.
+- That the voters go on deciding once messages get through. tests/network.tests runs whole networks through changes of members, liars, partitions and crashes, some of them partway through a save that's written in order. It also replaces every member at once. No claim says that a node ever proposes or votes, or decides on votes that come one by one.
 - The proposers' exact order and their shares of the turns, when timers are set and how long they are, what a proposer offers, which messages are sent again, and the other limits on memory.
+- That early votes which are a quorum by the new weights are acted on at the start, that an early proposal counts toward a skip only if it's in turn, and that another voter's vote from outside the last height's list isn't held.
 - That a double vote is noticed, that a round's first proposal is kept, that the round is marked only once it has been reported, and that a vote counts the same in a decision as by itself.
 - That an Output needs no signatures but its event's, and those of messages that the node holds.
 - That a node rejects a proposal in its own name that it has no record of, and ignores a late `:value`.
