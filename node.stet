@@ -511,8 +511,7 @@ fn Node.hear(edit self, message: Message<V>, edit output: Output<V>) {
   }
 
   @note_progress(message)  // A stale message is how a voter that's behind gets noticed.
-  if @is_stale(message) { return }
-  if @voters_at(message.height()) is some(voters) and not voters.has(message.sender()) { return }
+  if @is_stale(message) or @is_from_before_joining(message) { return }
 
   found = match message {
     :proposal(proposal) => @add_proposal(proposal)
@@ -541,6 +540,12 @@ fn Node.is_stale(self, message: Message<V>) -> Bool {
   if message.height() >= @safety.height { return false }
   previous = @previous else return true
   message.height() < previous.height or message.round() > previous.round
+}
+
+// Its sender is known, but wasn't listed until this height.
+fn Node.is_from_before_joining(self, message: Message<V>) -> Bool {
+  voters = @replaced_voters else return false
+  message.height() < @safety.height and not voters.has(message.sender())
 }
 
 // It's in this voter's name, and the node would still hold it if it had sent it.
