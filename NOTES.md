@@ -1,8 +1,9 @@
 # Notes
 
 ## Open questions about the spec
-- A list can be both too short and other than the fixed weights. It's rejected as `:too_few_voters`. Is that the one that hosts want?
-- A newcomer isn't in its own list, but acts as a voter of weight 0. So it takes its own votes back, and rejects others in its name as `:not_sent_by_me`, and not as `:unknown_voter`. Is that right?
+- A voter's list leaves out what "would only fill in steps that it has already been through". Leaving out every message from those steps would break rule 7, so two kinds stay in. Is that what was meant?
+  - The preliminary votes of the newest quorum for a value, until the voter is heard to lock in that round or a later one, or at a later height. It needs them to give up an older lock, or to propose that value.
+  - The node's own furthest message, if the voter has been heard at a later height, or has used up its `max_early_messages` so that it can't be. The voter needs that to know which decisions to send.
 
 ## Rules that must always hold
 1. If the hosts work out the same weights from the same record, and under a third of each height's weight is faulty, honest voters never decide differently, through any changes and restarts.
@@ -19,17 +20,19 @@
 12. A voter that runs once, keeps its saves and restarts as README.md says is never told of a vote that it doesn't remember, whatever the others send.
 13. Every quorum, skip, turn and alarm goes by the weights of its own height, whenever its messages arrived.
 14. A node's memory doesn't grow with the number of changes.
+15. A voter's list of recent messages has only messages from the full list, in the same order, and none of that voter's own. Asking for one changes nothing.
 
 ## Other rules
 - Each height and each round passes the turn on. Over any run of as many turns as the total weight, each voter proposes exactly as often as its weight, and equal weights take strict turns, though not in the list's order. Changing this order would split a running network.
 - A voter may have weight 0. It follows along and decides, but never counts or proposes. No weight may be negative, and the total has to be positive and fit in an Int.
-- A height's weights are fixed when a node is made at it, or else by its first start. Weights are the same only if their lists are equal, so scaling or padding them is a change. A start with weights that `Voters.new` would refuse is rejected as `:bad_weights`, unless the list is too short or the weights are fixed.
+- A height's weights are fixed when a node is made at it, or else by its first start. Weights are the same only if their lists are equal, so scaling or padding them is a change. A list that's too short is rejected for that first. A start with weights that `Voters.new` would refuse is rejected as `:bad_weights`, unless the list is too short or the weights are fixed.
 - A voter is known once it's in the node's latest list. Any other's message is rejected as `:unknown_voter`, whatever its height.
-- Until a height's weights are fixed, a node holds each known voter's first proposal for a round, and a second is evidence. Such a proposal shows only which height its voter is at. At the start, the true proposer's counts toward skips and timers, and the others are dropped, and no longer count toward `max_early_messages`.
+- Until a height's weights are fixed, a node holds each known voter's first proposal for a round, and a second is evidence. Such a proposal shows only which height its voter is at, and so takes no round of that height out of the voter's list. At the start, the true proposer's counts toward skips and timers, and the others are dropped, and no longer count toward `max_early_messages`.
 - Before a height's start, `recent_messages()` has only those proposals that are in turn by the latest list.
+- For its list, a voter is heard through any message that the node accepts or restarts from, whoever passed it on. A rejected message doesn't count.
 - The last height is judged by its own weights. Another voter's vote there, if that height's list lacks the voter, shows how far it has got, and is neither held nor evidence.
 - A node doesn't know the weights of older heights, or those from before a restart. A proposal for such a height is never out of turn, and a decision for one is ignored, and doesn't show how far its voters have got.
-- A newcomer acts as a voter of weight 0 until it's listed, but leaves its own vote out of its decisions. `Node.newcomer` for a listed position makes an ordinary node.
+- A newcomer acts as a voter of weight 0 until it's listed, but leaves its own vote out of its decisions. It knows itself, so it takes its own votes back, and rejects others in its name as `:not_sent_by_me`. `Node.newcomer` for a listed position makes an ordinary node.
 - If a quorum gives its final votes to a value that fails a node's validity test, the node doesn't decide it, and says so in each Output for as long as that lasts.
 - A node skips to the latest round that more than a third of the weight has reached or passed. For that and for the timers, a voter that has been heard at a later height doesn't count.
 - A voting step's timer starts once more than two thirds of the weight has reached or passed that step. A round that decides nothing always ends by its timer or by a skip.
