@@ -230,6 +230,31 @@ test "a vote from outside the last height's list only shows how far its voter ha
   expect tell(edit node, proposal(4, 5, 0, each(0..4))) fails :not_the_proposer
 }
 
+test "a double vote at the last height is evidence straight after a change, even with no weight" {
+  var node = Node<Int>.new(Voters([1, 1, 1, 1, 0]), 1, 0, [])
+  feed(edit node, :start)
+  decided = decision(5, 0, 0, [0, 2, 3])
+  feed(edit node, :decision(decided))
+  start_with(edit node, [1, 1, 7, 1, 0])
+  expect tell(edit node, vote(3, :final, 6, 0, 0)).evidence
+    == [:double_vote(decided.votes[2], Vote { ..decided.votes[2], value: 6 })]
+
+  first = Vote<Int> { voter: 4, height: 0, round: 0, step: :preliminary, value: 5 }
+  second = Vote { ..first, value: 6 }
+  expect tell(edit node, :vote(first)) == Output {}
+  expect tell(edit node, :vote(second)).evidence == [:double_vote(first, second)]
+}
+
+test "an early vote from before a change is evidence with a second from after it" {
+  var node = between_heights()
+  (step, height) = (each(Step.all), each(1, 2))
+  tell(edit node, vote(3, step, 6, height, 0))
+  start_with(edit node, [1, 1, 7, each(0, 1)])
+  expect tell(edit node, vote(3, step, 7, height, 0)).evidence is [:double_vote(a, b)]
+    and a.value == 6
+    and b.value == 7
+}
+
 test "a double vote that was reported before a change isn't reported again" {
   var node = between_heights()
   tell(edit node, vote(3, :final, 6, 1, 0))
