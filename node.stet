@@ -314,6 +314,16 @@ pub fn Node.recent_messages(self) -> List<Message<V>> {
   messages
 }
 
+// The recent messages to send to one voter: all but its own, and those that would only fill in
+// steps that it has been through.
+pub fn Node.recent_messages_for(self, voter: Voter) -> List<Message<V>> {
+  var messages = @recent_messages()
+  messages.retain(
+    message => message.sender() != voter and not @progress.has_passed(voter, Place.of(message))
+  )
+  messages
+}
+
 fn Node.turn(self) -> Turn { Turn { height: @safety.height, round: @safety.round } }
 
 fn Node.proposer_slot(self) -> Slot {

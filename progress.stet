@@ -175,3 +175,8 @@ fn Progress.rounds_after(self, height: Height, round: Round) -> List<(Round, Int
 }
 
 pub fn Progress.height_of(self, voter: Voter) -> Height? { @furthest.get(voter)?.height }
+
+// Whether the voter has been heard beyond that place.
+internal fn Progress.has_passed(self, voter: Voter, place: Place) -> Bool {
+  @furthest.get(voter) is some(furthest) and place.is_before(furthest)
+}

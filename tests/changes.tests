@@ -1,44 +1,9 @@
 // The node is voter 1, and negative values are invalid. The proposer at height 1 in round 0 is
 // voter 3 under [1, 1, 1, 1], voter 4 under [1, 1, 1, 0, 1], and voter 2 under [1, 1, 7, 1].
 
-import rounds {
-  Decision, Event, Height, Message, Node, Options, Output, Proposal, Round, Step, Turn, Vote, Voter,
-  Voters,
-}
+import rounds { Event, Message, Node, Options, Output, Step, Turn, Vote, Voters }
 import ./helpers { four }
-
-fn feed(edit node: Node<Int>, event: Event<Int>) -> ignorable Output<Int> {
-  node.handle(event, value => value >= 0)
-}
-
-fn tell(edit node: Node<Int>, message: Message<Int>) -> ignorable Output<Int> {
-  feed(edit node, :message(message))
-}
-
-fn start_with(edit node: Node<Int>, weights: [Int]) -> ignorable Output<Int> {
-  feed(edit node, :start_with(copy weights))
-}
-
-fn decision(value: Int, height: Height, round: Round, voters: [Voter]) -> Decision<Int> {
-  votes = voters.map(voter => Vote<Int> { voter, height, round, step: :final, value })
-  Decision { height, round, value, votes }
-}
-
-fn proposal(voter: Voter, value: Int, height: Height, round: Round) -> Message<Int> {
-  :proposal(Proposal { voter, height, round, value })
-}
-
-fn vote(voter: Voter, step: Step, value: Int?, height: Height, round: Round) -> Message<Int> {
-  :vote(Vote { voter, height, round, step, value })
-}
-
-// It has decided height 0 among four equal voters, and hasn't started height 1.
-fn between_heights(options: Options = Options {}) -> Node<Int> {
-  var node = Node<Int>.new(four(), 1, 0, [], options)
-  feed(edit node, :start)
-  feed(edit node, :decision(decision(5, 0, 0, [0, 2, 3])))
-  node
-}
+import ./int_helpers { between_heights, decision, feed, proposal, start_with, tell, vote }
 
 test "early proposals are held until the start, which keeps the true proposer's" {
   var node = between_heights()

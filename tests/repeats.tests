@@ -1,0 +1,116 @@
+// Each voter's list of recent messages. The node is voter 1. Among four equal voters, rounds 0 to 3
+// of height 0 are proposed by voters 0, 3, 2 and 1.
+
+import rounds { Message, Node, Round, Stage, Step, Timer, Voter, Voters }
+import ./helpers { four }
+import ./int_helpers { between_heights, feed, proposal, start_with, tell, vote }
+
+fn votes(voters: [Voter], step: Step, value: Int?, round: Round) -> List<Message<Int>> {
+  voters.map(voter => vote(voter, step, value, 0, round))
+}
+
+fn tell_all(edit node: Node<Int>, messages: [Message<Int>]) {
+  for message in messages { tell(edit node, message) }
+}
+
+fn time_out(edit node: Node<Int>, stage: Stage) {
+  feed(edit node, :timeout(Timer { height: node.height(), round: node.round(), stage, delay: 0s }))
+}
+
+fn after_proposal() -> Node<Int> {
+  var node = Node<Int>.new(four(), 1, 0, [])
+  feed(edit node, :start)
+  tell(edit node, proposal(0, 5, 0, 0))
+  node
+}
+
+test "a voter that's unheard or unknown gets the full list, and a proposer doesn't get its own" {
+  node = after_proposal()
+  mine = vote(1, :preliminary, 5, 0, 0)
+  expect node.recent_messages_for(each(2, 9)) == [proposal(0, 5, 0, 0), mine]
+  expect node.recent_messages_for(0) == [mine]
+}
+
+test "a voter's list loses each step that it has been through" {
+  var node = after_proposal()
+  offer = proposal(0, 5, 0, 0)
+  mine = vote(1, :preliminary, 5, 0, 0)
+  (second, third) = (vote(2, :preliminary, none, 0, 0), vote(3, :preliminary, none, 0, 0))
+
+  // Voter 2 is past the proposal.
+  tell(edit node, second)
+  expect node.recent_messages_for(2) == [mine]
+  expect node.recent_messages_for(0) == [mine, second]
+  expect node.recent_messages_for(3) == [offer, mine, second]
+
+  // It's past the preliminary votes.
+  finals = votes([1, 2], :final, none, 0)
+  tell(edit node, third)
+  time_out(edit node, :preliminary)
+  tell(edit node, finals[1])
+  expect node.recent_messages().size == 6
+  expect node.recent_messages_for(2) == [finals[0]]
+  expect node.recent_messages_for(3) == [mine, second] + finals
+  expect node.recent_messages_for(0) == [mine, second, third] + finals
+
+  // It's in the next round.
+  next = votes([1, 2], :preliminary, none, 1)
+  tell(edit node, vote(3, :final, none, 0, 0))
+  time_out(edit node, :final)
+  time_out(edit node, :proposal)
+  tell(edit node, next[1])
+  for _ in 0..2 {
+    expect node.recent_messages().size == 9
+    expect node.recent_messages_for(2) == [next[0]]
+    expect node.recent_messages_for(3) == finals + next
+  }
+}
+
+test "a voter that's behind gets the full list, even if it has left" {
+  var node = between_heights()
+  start_with(edit node, [1, 1, 1, 0, 1])
+  offer = proposal(4, 7, 1, 0)
+  tell(edit node, offer)
+  mine = vote(1, :preliminary, 7, 1, 0)
+  expect node.recent_messages_for(each(2, 3)) == [offer, mine]
+  expect node.recent_messages_for(4) == [mine]
+}
+
+test "after two failed rounds, each of a hundred voters gets 99 messages in place of 400" {
+  var node = Node<Int>.new(Voters(List.filled(100, 1)), 1, 0, [])
+  feed(edit node, :start)
+  others: List<Voter> = [0] + List.filled_by(98, at => Voter(at + 2))
+  for round in 0..2 {
+    if round > 0 { time_out(edit node, :final) }
+    time_out(edit node, :proposal)
+    for step in Step.all { tell_all(edit node, votes(others, step, none, round)) }
+  }
+
+  expect node.round() == 1 and node.recent_messages().size == 400
+  expect node.recent_messages_for(2).size == 99
+  expect node.recent_messages_for(2) == votes([1, 0] + others[2..], :final, none, 1)
+}
+
+test "a voter that's ahead in the same height gets nothing, whatever it's heard to say later" {
+  var node = after_proposal()
+  tell(edit node, each(vote(3, :final, none, 0, 0), proposal(3, 6, 0, 1)))
+  tell(edit node, vote(3, :preliminary, none, 0, 0))
+  expect node.recent_messages_for(3).is_empty()
+}
+
+test "a rejected message takes nothing out of its voter's list" {
+  var node = after_proposal()
+  expect tell(edit node, proposal(2, 6, 0, 1)) fails :not_the_proposer
+  expect node.recent_messages_for(2) == node.recent_messages()
+}
+
+test "an early proposal takes a round out of its voter's list only once it's known to be in turn" {
+  var node = between_heights()
+  first = vote(0, :final, none, 1, 0)
+  voter = each(2, 3)
+  tell_all(edit node, [first, proposal(voter, 7, 1, 5)])
+  expect node.recent_messages_for(voter) == [first]
+
+  feed(edit node, :start)
+  expect node.recent_messages_for(voter).is_empty() == (voter == 2)
+}
