@@ -317,11 +317,28 @@ pub fn Node.recent_messages(self) -> List<Message<V>> {
 // The recent messages to send to one voter: all but its own, and those that would only fill in
 // steps that it has been through.
 pub fn Node.recent_messages_for(self, voter: Voter) -> List<Message<V>> {
+  quorum = @quorum_missed_by(voter)
   var messages = @recent_messages()
-  messages.retain(
-    message => message.sender() != voter and not @progress.has_passed(voter, Place.of(message))
-  )
+  messages.retain(message => {
+    if message.sender() == voter { return false }
+    if message is :vote(vote) and quorum == Choice.of(vote) { return true }
+    not @progress.has_passed(voter, Place.of(message))
+  })
+
   messages
+}
+
+// The newest quorum for a value, if the voter may have been through that step without seeing it. It
+// needs those votes to give up an older lock, or to propose a value that the locked voters can
+// back.
+fn Node.quorum_missed_by(self, voter: Voter) -> Choice<V>? {
+  height = @safety.height
+  backed = try @safety.tally.newest_quorum(height, :preliminary)
+  if @height_of(voter) != height { return none }
+
+  // A lock is saved with its quorum, so even a restart doesn't lose that.
+  if @safety.tally.has_lock_since(voter, height, backed.round) { return none }
+  Choice.behind(backed, height, :preliminary)
 }
 
 fn Node.turn(self) -> Turn { Turn { height: @safety.height, round: @safety.round } }

@@ -108,6 +108,17 @@ pub fn Tally.votes_since(self, height: Height, round: Round) -> List<Vote<V>> {
     .flat_map(choice => @votes_for(choice))
 }
 
+// Whether the voter has given a value its final vote, in that round of the height or a later one.
+pub fn Tally.has_lock_since(self, voter: Voter, height: Height, round: Round) -> Bool {
+  @backers.any(
+    (choice, group) => choice.height == height
+      and choice.round >= round
+      and choice.step == :final
+      and choice.value is not none
+      and group.members.has(voter)
+  )
+}
+
 // Counts a vote, and returns evidence the first time that its voter votes twice in that step.
 //
 // A double vote counts toward both values. Another voter may have locked on the strength of either

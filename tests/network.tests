@@ -4,8 +4,8 @@
 
 import random
 import rounds {
-  Decision, Event, Evidence, Message, Node, Options, Output, Proposal, Rejection, Step, Vote, Voter,
-  Voters,
+  Decision, Event, Evidence, Message, Node, Options, Output, Proposal, Rejection, Stage, Step,
+  Timer, Turn, Vote, Voter, Voters,
 }
 
 const tick = 100ms
@@ -71,6 +71,8 @@ type Network {
   now: Int = 0,
   is_stormy: Bool = true,
   liars_speak: Bool = true,
+  // Whether the hosts repeat the full list to everyone, in place of each voter's own.
+  sends_full_lists: Bool = true,
   // The most ticks that a message takes in the calm.
   calm_delay: Int = 2,
   // The honest voter that the others can't reach or hear for now.
@@ -227,10 +229,16 @@ fn Network.broadcast(edit self, me: Voter, message: Message<Int>) {
 fn Network.send_again(edit self, me: Voter) {
   for message in @hosts[me].node.recent_messages() {
     expect @hosts[me].can_pass_on(message)
-    @broadcast(me, message)
+    if @sends_full_lists { @broadcast(me, message) }
   }
 
   for peer in @hosts.keys() {
+    if peer != me and not @sends_full_lists {
+      for message in @hosts[me].node.recent_messages_for(peer) {
+        @transmit(me, peer, :message(message))
+      }
+    }
+
     height = @hosts[me].node.height_of(peer) else continue
     decision = @hosts[me].decisions.get(height) else continue
     @transmit(me, peer, :decision(decision))
@@ -511,4 +519,59 @@ test "a liar can't fill a host's memory with signatures" {
   }
 
   expect network.hosts[0].signatures.size == 2
+}
+
+// Four equal voters in the calm, whose liar says only what the test has it say.
+fn calm_network(faulty: [Voter]) -> Network {
+  var network = Network([1, 1, 1, 1], faulty, 0)
+  network.is_stormy = false
+  network.liars_speak = false
+  network.sends_full_lists = each(true, false)
+  for me in network.hosts.keys() { network.deliver(me, :start) }
+  network
+}
+
+fn Network.time_out(edit self, me: Voter, stage: Stage) {
+  (height, round) = (@hosts[me].node.height(), @hosts[me].node.round())
+  @deliver(me, :timeout(Timer { height, round, stage, delay: 0s }))
+}
+
+// Every host gets all that the others have cast at their heights.
+fn Network.exchange(edit self) {
+  for from in @hosts.keys() {
+    for message in @hosts[from].saved.filter(saved => saved.sender() == from) {
+      for to in @hosts.keys() { @deliver(to, :message(message)) }
+    }
+  }
+}
+
+// Two honest voters have backed the value. Voter 3 completes the quorum, but only for one of them.
+fn Network.end_round_with_one_lock(edit self, locker: Voter, round: Int, value: Int) {
+  lie = Message<Int>.vote(Vote { voter: 3, height: 0, round, step: :preliminary, value })
+  @cast.add(lie)
+  @deliver(locker, :message(lie))
+  for stage in Stage.all {
+    for me in @hosts.keys() { @time_out(me, stage) }
+    @exchange()
+  }
+}
+
+test "voters with different locks go on deciding, though only one saw the newer quorum" {
+  var network = calm_network([3])
+  network.deliver(0, :value(Turn { height: 0, round: 0 }, 5))
+  network.time_out(2, :proposal)
+  network.exchange()
+  network.end_round_with_one_lock(0, round: 0, value: 5)
+
+  for me in [1, 2] {
+    network.deliver(me, :message(:proposal(Proposal { voter: 3, height: 0, round: 1, value: 6 })))
+  }
+
+  network.end_round_with_one_lock(1, round: 1, value: 6)
+  expect network.hosts[0].node.lock()?.value == 5 and network.hosts[1].node.lock()?.value == 6
+  if each(false, true) {
+    for me in 0..3 { network.restart(me) }
+  }
+
+  network.recover_by(1000)
 }

@@ -114,3 +114,38 @@ test "an early proposal takes a round out of its voter's list only once it's kno
   feed(edit node, :start)
   expect node.recent_messages_for(voter).is_empty() == (voter == 2)
 }
+
+// It has locked onto 5 in round 0, with the backing of voters 0 and 3.
+fn after_quorum() -> Node<Int> {
+  var node = after_proposal()
+  tell(edit node, vote(2, :preliminary, none, 0, 0))
+  tell_all(edit node, votes([0, 3], :preliminary, 5, 0))
+  node
+}
+
+test "a voter that went past the newest quorum without locking gets it, and no more of that step" {
+  var node = after_quorum()
+  tell(edit node, vote(0, :final, none, 0, 0))
+  quorum = votes([1, 3], :preliminary, 5, 0)
+  expect node.recent_messages_for(0) == quorum + [vote(1, :final, 5, 0, 0)]
+
+  tell(edit node, vote(0, :preliminary, 5, 0, 1))
+  for _ in 0..each(0..3) { time_out(edit node, :final) }
+  expect node.recent_messages_for(0) == quorum
+}
+
+test "a voter that has locked in the newest quorum's round, or since, doesn't get it" {
+  var node = after_quorum()
+  round = each(0, 1)
+  tell(edit node, vote(0, :final, 5 + round, 0, round))
+  expect node.recent_messages_for(0) == if round == 0 { [vote(1, :final, 5, 0, 0)] } else { [] }
+}
+
+test "a voter with an older lock gets the newest quorum, and nobody gets the older one" {
+  var node = after_quorum()
+  tell(edit node, vote(0, :final, 5, 0, 0))
+  tell_all(edit node, votes([0, 2, 3], :preliminary, 6, 1))
+  (voter, other) = each((0, 2), (2, 0))
+  tell(edit node, vote(voter, :preliminary, none, 0, 2))
+  expect node.recent_messages_for(voter) == votes([other, 3], :preliminary, 6, 1)
+}
