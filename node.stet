@@ -319,8 +319,12 @@ pub fn Node.recent_messages(self) -> List<Message<V>> {
 pub fn Node.recent_messages_for(self, voter: Voter) -> List<Message<V>> {
   quorum = @quorum_missed_by(voter)
   var messages = @recent_messages()
+
+  // A voter that's ahead sends its decisions only once it hears which height this node is at.
+  reminder = if @may_be_behind(voter) { furthest_from(@safety.me, messages) } else { none }
   messages.retain(message => {
     if message.sender() == voter { return false }
+    if reminder == message { return true }
     if message is :vote(vote) and quorum == Choice.of(vote) { return true }
     not @progress.has_passed(voter, Place.of(message))
   })
@@ -329,8 +333,7 @@ pub fn Node.recent_messages_for(self, voter: Voter) -> List<Message<V>> {
 }
 
 // The newest quorum for a value, if the voter may have been through that step without seeing it. It
-// needs those votes to give up an older lock, or to propose a value that the locked voters can
-// back.
+// needs those votes to give up an older lock, or to propose what the locked voters can back.
 fn Node.quorum_missed_by(self, voter: Voter) -> Choice<V>? {
   height = @safety.height
   backed = try @safety.tally.newest_quorum(height, :preliminary)
@@ -339,6 +342,19 @@ fn Node.quorum_missed_by(self, voter: Voter) -> Choice<V>? {
   // A lock is saved with its quorum, so even a restart doesn't lose that.
   if @safety.tally.has_lock_since(voter, height, backed.round) { return none }
   Choice.behind(backed, height, :preliminary)
+}
+
+// A voter with no room for early messages may have reached a later height without being heard.
+fn Node.may_be_behind(self, voter: Voter) -> Bool {
+  if @height_of(voter) is some(height) and height > @safety.height { return true }
+  @early_places(voter).size >= @options.max_early_messages
+}
+
+// The messages are all from one height.
+fn furthest_from<V: Key + Copy + Owned>(voter: Voter, messages: [Message<V>]) -> Message<V>? {
+  messages
+    .filter(message => message.sender() == voter)
+    .max_by(message => (message.round(), Int(Place.of(message).stage)))
 }
 
 fn Node.turn(self) -> Turn { Turn { height: @safety.height, round: @safety.round } }
@@ -581,14 +597,19 @@ fn Node.is_unremembered(self, message: Message<V>) -> Bool {
 }
 
 fn Node.make_room_if_early(edit self, message: Message<V>) fails Rejection {
-  now = @turn()
   due = Place.of(message)
-  if not now.is_before(due) { return }
+  if not @turn().is_before(due) { return }
 
-  var waiting = (@early.get(message.sender()) else []).filter(place => now.is_before(place))
+  var waiting = @early_places(message.sender())
   if waiting.size >= @options.max_early_messages { fail :too_early }
   waiting.push(due)
   @early[message.sender()] = waiting
+}
+
+// When each of the voter's messages that's still early is due.
+fn Node.early_places(self, voter: Voter) -> List<Place> {
+  now = @turn()
+  (@early.get(voter) else []).filter(place => now.is_before(place))
 }
 
 fn Node.note_progress(edit self, message: Message<V>) {

@@ -575,3 +575,50 @@ test "voters with different locks go on deciding, though only one saw the newer 
 
   network.recover_by(1000)
 }
+
+// Voter 1 is cut off while the others decide height 0.
+fn Network.decide_without_voter_1(edit self) {
+  @stop(1)
+  while @hosts.any((_, host) => host.decisions.is_empty()) { @step() }
+  @join(1)
+  @deliver(1, :start)
+}
+
+test "a voter that's behind is noticed by restarted voters, though it has heard them move on" {
+  var network = calm_network([])
+  network.decide_without_voter_1()
+  for me in [0, 2, 3] {
+    network.deliver(me, :start)
+    network.time_out(me, :proposal)
+  }
+
+  network.exchange()
+  network.time_out(1, :proposal)
+  network.stop(3)
+  for me in [0, 2] {
+    network.restart(me)
+    expect network.hosts[1].node.height_of(me) == 1 and network.hosts[me].node.height_of(1) is none
+  }
+
+  network.recover_by(1000)
+}
+
+test "so is one that has no room to hear that they've moved on" {
+  var network = calm_network([])
+  network.lists.push(Voters([1, 1, 0, 0]))
+  network.stop(1)
+  for _ in 0..3 {
+    for stage in Stage.all {
+      for me in [0, 2, 3] { network.time_out(me, stage) }
+      network.exchange()
+    }
+  }
+
+  failed_rounds = copy network.hosts[0].saved
+  network.decide_without_voter_1()
+  for message in failed_rounds { network.deliver(1, :message(message)) }
+  network.time_out(1, :proposal)
+  for leaver in [2, 3] { network.stop(leaver) }
+  network.restart(0)
+  network.recover_by(1000)
+}

@@ -1,7 +1,7 @@
 // Each voter's list of recent messages. The node is voter 1. Among four equal voters, rounds 0 to 3
 // of height 0 are proposed by voters 0, 3, 2 and 1.
 
-import rounds { Message, Node, Round, Stage, Step, Timer, Voter, Voters }
+import rounds { Message, Node, Options, Round, Stage, Step, Timer, Voter, Voters }
 import ./helpers { four }
 import ./int_helpers { between_heights, feed, proposal, start_with, tell, vote }
 
@@ -148,4 +148,28 @@ test "a voter with an older lock gets the newest quorum, and nobody gets the old
   (voter, other) = each((0, 2), (2, 0))
   tell(edit node, vote(voter, :preliminary, none, 0, 2))
   expect node.recent_messages_for(voter) == votes([other, 3], :preliminary, 6, 1)
+}
+
+test "a voter at a later height gets only the node's furthest message" {
+  var node = after_quorum()
+  tell(edit node, each(vote(2, :preliminary, none, 1, 0), proposal(2, 7, 9, 0)))
+  expect node.recent_messages_for(2) == [vote(1, :final, 5, 0, 0)]
+
+  for _ in 0..2 { time_out(edit node, :final) }
+  time_out(edit node, :proposal)
+  expect node.recent_messages_for(2) == [vote(1, :preliminary, none, 0, 2)]
+}
+
+test "so does a voter in a later round, for as long as the node has no room to hear more from it" {
+  var node = between_heights(Options { max_early_messages: 2 })
+  feed(edit node, :start)
+  time_out(edit node, :proposal)
+  tell(edit node, vote(2, :final, none, 1, 1))
+  expect node.recent_messages_for(2).is_empty()
+
+  tell(edit node, vote(2, :final, none, 1, 2))
+  expect node.recent_messages_for(2) == [vote(1, :preliminary, none, 1, 0)]
+
+  time_out(edit node, :final)
+  expect node.recent_messages_for(2).is_empty()
 }
