@@ -72,7 +72,7 @@ type Network {
   is_stormy: Bool = true,
   liars_speak: Bool = true,
   // Whether the hosts repeat the full list to everyone, in place of each voter's own.
-  sends_full_lists: Bool = true,
+  sends_full_lists: Bool,
   // The most ticks that a message takes in the calm.
   calm_delay: Int = 2,
   // The honest voter that the others can't reach or hear for now.
@@ -83,8 +83,9 @@ type Network {
   rivals: List<Decision<Int>> = [],
 }
 
-fn Network.new(weights: [Int], faulty: [Voter], seed: Int) -> Network {
-  var network = Network { lists: [Voters(weights)], hosts: Map(), faulty, rng: random.new(seed) }
+fn Network.new(weights: [Int], faulty: [Voter], seed: Int, sends_full_lists: Bool) -> Network {
+  rng = random.new(seed)
+  var network = Network { lists: [Voters(weights)], hosts: Map(), faulty, rng, sends_full_lists }
   for me in 0..weights.size { network.join(me) }
   network
 }
@@ -363,7 +364,7 @@ fn Network.check_vote(self, vote: Vote<Int>, votes: [Vote<Int>]) {
 
 // In the calm the liars fall silent, so the honest voters have to manage without their weight.
 fn weather_the_storm(weights: [Int], faulty: [Voter], seed: Int) {
-  var network = Network(weights, faulty, seed)
+  var network = Network(weights, faulty, seed, sends_full_lists: each(true, false))
   for _ in 0..150 { network.step() }
 
   network.liars_speak = false
@@ -406,7 +407,7 @@ test "so do voters of any weights, on a slow network whose liars never stop" (se
     if 3 * (weight + faulty.sum(liar => weights[liar])) < weights.sum() { faulty.push(voter) }
   }
 
-  var network = Network(weights, faulty, seed)
+  var network = Network(weights, faulty, seed, sends_full_lists: each(true, false))
   for _ in 0..rng.below(150) { network.step() }
 
   network.calm_delay = 1 + rng.below(8)
@@ -427,7 +428,8 @@ test "so do voters whose weights change at every height, while newcomers join" (
   set_time_limit(120s)
   var rng = random.new(seed)
   faulty: List<Voter> = [1, 3]
-  var network = Network(random_weights(edit rng, 3, faulty), faulty, seed)
+  var network =
+    Network(random_weights(edit rng, 3, faulty), faulty, seed, sends_full_lists: each(true, false))
   for size in [3, 5, 5, 6, 7] + List.filled(20, 7) {
     network.lists.push(Voters(random_weights(edit rng, size, faulty)))
   }
@@ -443,7 +445,7 @@ test "so do voters whose weights change at every height, while newcomers join" (
 
 test "the voters go on deciding when every member is replaced at once" (seed: Int) {
   set_time_limit(120s)
-  var network = Network([1, 1, 1, 1], [], seed)
+  var network = Network([1, 1, 1, 1], [], seed, sends_full_lists: each(true, false))
   network.lists += [Voters([1, 1, 1, 1]), Voters([0, 0, 0, 0, 1, 1, 1, 1])]
   network.recover_by(100)
   expect network.hosts.all((_, host) => host.decisions.size == 2)
@@ -460,7 +462,7 @@ test "the voters go on deciding when every member is replaced at once" (seed: In
 // README.md says that this is long enough.
 test "the leavers can stop once they've decided the first height without them" (seed: Int) {
   set_time_limit(120s)
-  var network = Network([1, 1], [], seed)
+  var network = Network([1, 1], [], seed, sends_full_lists: each(true, false))
   network.lists.push(Voters([0, 0, 1, 1, 1, 1]))
   for newcomer in 2..5 { network.join(newcomer) }
 
@@ -481,9 +483,10 @@ test "the leavers can stop once they've decided the first height without them" (
 
 // This shows that the storm is harsh enough to matter.
 test "liars with half the weight can split the honest voters" {
+  sends_full_lists = each(true, false)
   var splits = 0
   for seed in 0..40 {
-    var network = Network([1, 1, 1, 1], [0, 3], seed)
+    var network = Network([1, 1, 1, 1], [0, 3], seed, sends_full_lists)
     while network.now < 150 and not network.is_split() { network.step() }
     if network.is_split() { splits += 1 }
   }
@@ -492,9 +495,10 @@ test "liars with half the weight can split the honest voters" {
 }
 
 test "once they have, each side's decision is a rival to the other, unless that has restarted" {
+  sends_full_lists = each(true, false)
   var told = 0
   for seed in 0..40 {
-    var network = Network([1, 1, 1, 1], [0, 3], seed)
+    var network = Network([1, 1, 1, 1], [0, 3], seed, sends_full_lists)
     while network.now < 150 and not network.is_split() { network.step() }
     for (me, peer) in [(1, 2), (2, 1)] {
       own = copy network.hosts[me].decisions.last() else continue
@@ -511,7 +515,7 @@ test "once they have, each side's decision is a rival to the other, unless that 
 }
 
 test "a liar can't fill a host's memory with signatures" {
-  var network = Network([1, 1, 1, 1], [3], 0)
+  var network = Network([1, 1, 1, 1], [3], 0, sends_full_lists: true)
   for value in 0..1000 {
     lie = Message<Int>.vote(Vote { voter: 3, height: 0, round: 0, step: :final, value })
     network.cast.add(lie)
@@ -523,10 +527,9 @@ test "a liar can't fill a host's memory with signatures" {
 
 // Four equal voters in the calm, whose liar says only what the test has it say.
 fn calm_network(faulty: [Voter]) -> Network {
-  var network = Network([1, 1, 1, 1], faulty, 0)
+  var network = Network([1, 1, 1, 1], faulty, 0, sends_full_lists: each(true, false))
   network.is_stormy = false
   network.liars_speak = false
-  network.sends_full_lists = each(true, false)
   for me in network.hosts.keys() { network.deliver(me, :start) }
   network
 }

@@ -1,7 +1,8 @@
 // Each voter's list of recent messages. The node is voter 1. Among four equal voters, rounds 0 to 3
 // of height 0 are proposed by voters 0, 3, 2 and 1.
 
-import rounds { Message, Node, Options, Round, Stage, Step, Timer, Voter, Voters }
+import random
+import rounds { Event, Message, Node, Options, Rejection, Round, Stage, Step, Timer, Voter, Voters }
 import ./helpers { four }
 import ./int_helpers { between_heights, feed, proposal, start_with, tell, vote }
 
@@ -172,4 +173,92 @@ test "so does a voter in a later round, for as long as the node has no room to h
 
   time_out(edit node, :final)
   expect node.recent_messages_for(2).is_empty()
+}
+
+// A slow model of the list, which goes by the messages that the node has accepted or sent.
+
+fn shows_it_was_through(said: Message<Int>, message: Message<Int>) -> Bool {
+  said_at = (said.height(), said.round())
+  sent_at = (message.height(), message.round())
+  if said_at != sent_at { return said_at > sent_at }
+  :vote(own) = said else return false
+  :vote(other) = message else return true
+  own.step == :final and other.step == :preliminary
+}
+
+fn newest_quorum(node: Node<Int>) -> List<Message<Int>> {
+  for round in reverse 0..4 {
+    for value in [5, 6] {
+      held = List
+        .filled_by(4, voter => vote(voter, :preliminary, value, node.height(), round))
+        .filter(message => node.holds(message))
+      if held.size >= 3 { return held }
+    }
+  }
+
+  []
+}
+
+const room = 4
+
+fn model_list(node: Node<Int>, heard: [Message<Int>], voter: Voter) -> List<Message<Int>> {
+  full = node.recent_messages()
+  said = heard.filter(message => message.sender() == voter)
+  if said.is_empty() { return full }
+
+  is_ahead = said.any(own => own.height() > node.height())
+  early = said.count(own => (own.height(), own.round()) > (node.height(), node.round()))
+  mine = full.filter(message => message.sender() == 1)
+  quorum = newest_quorum(node)
+  locks = said.filter(
+    own => own is :vote(cast)
+      and cast.height == node.height()
+      and cast.step == :final
+      and cast.value is not none
+  )
+
+  full.filter(message => {
+    is_news = not said.any(own => shows_it_was_through(own, message))
+    is_missed =
+      quorum.has(message) and not is_ahead and locks.all(lock => lock.round() < message.round())
+    is_my_last = mine.has(message) and not mine.any(own => shows_it_was_through(own, message))
+    message.sender() != voter
+      and (is_news or is_missed or (is_my_last and (is_ahead or early == room)))
+  })
+}
+
+test "each voter's list matches the model, whatever the node has heard" (seed: Int) {
+  var rng = random.new(seed), heard = List<Message<Int>>()
+  var node = Node<Int>.new(four(), 1, 0, [], Options { max_early_messages: room })
+  for _ in 0..80 {
+    heard += feed(edit node, :start).send
+    round = rng.below(4)
+    value = 5 + round % 2
+    event: Event<Int> = match rng.below(8) {
+      0 => :timeout(Timer {
+        height: node.height(),
+        round,
+        stage: Stage.all[rng.below(3)],
+        delay: 0s,
+      })
+      1 => :message(proposal(four().proposer(node.height(), round), value, node.height(), round))
+      else => {
+        height = node.height() + if rng.chance(0.02) { 1 } else { 0 }
+        step: Step = if rng.chance(0.7) { :preliminary } else { :final }
+        backed = if rng.chance(0.7) { some(value) } else { none }
+        :message(vote(rng.below(4), step, backed, height, round))
+      }
+    }
+
+    output = feed(edit node, event) catch Rejection(rejection) {
+      expect rejection is :too_early | :not_sent_by_me
+      continue
+    }
+
+    if event is :message(message) { heard.push_unique(message) }
+    heard += output.send
+    for voter in 0..5 {
+      expect node.recent_messages_for(voter) == model_list(node, heard, voter)
+    }
+  }
 }
