@@ -49,9 +49,23 @@ Pass each event to `node.handle(event, is_valid)`. It fails with a `Rejection` f
 
 - **The delays** are `proposal_timeout` or `vote_timeout`, plus `timeout_growth` for each round. `Node.new` fails with `:negative_duration(option)` if any of the three is negative. Zero is allowed, but with no growth, a network that's slower than the timeouts may never decide.
 - **To restart,** give `Node.new` the first height whose decision you haven't saved, that height's weights, and all that you saved from it.
-- **Every few seconds,** send the others `node.recent_messages()`. If `node.height_of(voter)` is below `node.height()`, send that voter your decisions from its height on. Without this, one lost message can stall a height for good. A voter may stay behind forever, so limit how many you send at a time, but to more than the network can decide between two sendings.
+- **Every few seconds,** send each other voter `node.recent_messages_for(voter)` (see [What's sent again](#whats-sent-again)). If `node.height_of(voter)` is below `node.height()`, send that voter your decisions from its height on. Without this, one lost message can stall a height for good. A voter may stay behind forever, so limit how many you send at a time, but to more than the network can decide between two sendings.
 - **Keep signatures,** since saves, decisions, evidence and recent messages all pass on other voters' votes. An event's own Output may need the signature of its message, or of each vote in its decision. Keep one for longer only if `node.holds(message)`, or a liar could fill your memory. Once you've acted on an Output with a decision, drop those that the node no longer holds. Save each message and decision with its signatures. Have signatures cover your network's name too, so that they can't be replayed in another.
 - **Someone who doesn't vote** can check a decision with `decision.is_supported(voters)`, by the weights of its height, and evidence with `evidence.is_conflict()`.
+
+### What's sent again
+`node.recent_messages()` is the full list, which you can still send to everyone. `node.recent_messages_for(voter)` is that list, in the same order, less the voter's own messages and those from steps that it has been through. Going by the furthest message that the node has heard from it, a voter has been through:
+
+- a round's proposal, once it has voted in that round;
+- a round's preliminary votes, once it has cast its final vote there;
+- a whole round, once it has been heard in a later round or height.
+
+A voter that the node hasn't heard, or doesn't know, gets the full list. Two kinds of message stay in even from those steps, since a height could stall for good without them:
+
+- **The newest quorum of preliminary votes for a value,** until the voter is heard to lock in that round or a later one, or is heard at a later height. It needs them to give up an older lock, or to propose that value.
+- **The node's own furthest message,** if the voter has been heard at a later height, or has used up its `max_early_messages` so that it can't be. That's how the voter learns which decisions to send.
+
+A voter isn't sent its own messages back, so these lists won't tell it that it has lost its saves. A double vote is also less likely to be noticed once the voters are past its step.
 
 ### Changing the members
 After applying a decision, start the next height with `:start_with(weights)`. **Work the weights out from the record alone,** so that every host gets the same ones. They last until the next change, and a plain `:start` keeps them. Positions are permanent: a newcomer goes at the end, and a leaver gets weight 0.

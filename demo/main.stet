@@ -157,9 +157,12 @@ fn World.handle(edit self, me: Voter, event: Event<Entry>) {
 
 // Makes up for lost messages, and helps whoever has fallen behind.
 fn World.repeat_messages(edit self, me: Voter) {
-  for message in @members[me].node.recent_messages() { @broadcast(me, :message(message)) }
-
   for peer in @members.keys() {
+    if peer == me { continue }
+    for message in @members[me].node.recent_messages_for(peer) {
+      @schedule(network_delay, peer, :handle(:message(message)))
+    }
+
     height = @members[me].node.height_of(peer) else continue
     if height >= @members[me].record.size { continue }
     for decision in copy @members[me].record[height..].first_items(catch_up_batch) {
