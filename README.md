@@ -168,6 +168,8 @@ For any one call, even with forged messages:
 - A node proposes, votes for and decides only values that pass the validity test that it's given, and an `invalid_decision`'s value fails it.
 - Neither a `decision` nor an `invalid_decision` lists a voter twice.
 - `holds` is true for each of the `recent_messages()`.
+- A voter's list has only messages from `recent_messages()`, in the same order, and none of that voter's own. Asking for one can't change the node.
+- Of the others' messages in the full list, it has every one from a step that the voter hasn't been through. From the other steps it has only the node's own, and votes of the newest quorum. It has that quorum's votes if the voter is at the node's height, and the node holds no lock of the voter's from that round on. If the voter is at a later height, it has one of the node's own whenever the full list does. All of this goes by the place and the quorum that the node has noted, and noting them is only tested.
 - It sends and decides nothing, and sets no timer, until its start.
 - Only a `:start_with` changes a node's weights. Below the largest height, it's accepted just when its list is the node's own, or else is good, no shorter, and for a height whose weights aren't fixed.
 - A listed voter's proposal is rejected as `:not_the_proposer` just when the node *knows* its height's weights, and it's out of turn by them. A node knows those of the height that it decided last, since it was made, and of its own once they're fixed. It holds no proposal that it knows to be out of turn, and fixing a height's weights drops no other message.
@@ -190,10 +192,11 @@ For any one call, even with forged messages:
 - `stet prove` lists some loop invariants and steps as "Not proved, since this program doesn't build their code". That line is mistaken: the same run does prove them, and fails if any one of them is made false.
 
 ## What's only tested
-- That the voters go on deciding once messages get through. tests/network.tests runs whole networks through changes of members, liars, partitions and crashes, some of them partway through a save that's written in order. It also replaces every member at once. No claim says that a node ever proposes or votes, or decides on votes that come one by one.
-- The proposers' exact order and their shares of the turns, when timers are set and how long they are, what a proposer offers, which messages are sent again, and the other limits on memory.
+- That the voters go on deciding once messages get through. tests/network.tests runs whole networks through changes of members, liars, partitions and crashes, some of them partway through a save that's written in order. It also replaces every member at once. The networks run with each voter's list, and again with the full list. No claim says that a node ever proposes or votes, or decides on votes that come one by one.
+- The proposers' exact order and their shares of the turns, when timers are set and how long they are, what a proposer offers, which messages are in the full list, and the other limits on memory.
+- That an unheard or unknown voter gets the whole of the full list, and that the newest quorum and the node's furthest message stay in a voter's list only when they're due.
 - That early votes which are a quorum by the new weights are acted on at the start, that an early proposal counts toward a skip only if it's in turn, and that another voter's vote from outside the last height's list isn't held.
-- That a double vote is noticed, that a round's first proposal is kept, that the round is marked only once it has been reported, and that a vote counts the same in a decision as by itself.
+- That a double vote is noticed, even across a change of weights, that a round's first proposal is kept, that the round is marked only once it has been reported, and that a vote counts the same in a decision as by itself.
 - That an Output needs no signatures but its event's, and those of messages that the node holds.
 - That a node rejects a proposal in its own name that it has no record of, and ignores a late `:value`.
 - That the validity test is only asked between a `:start` and the next decision.

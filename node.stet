@@ -1,6 +1,6 @@
 // One voter's side of the protocol. It does no input or output, and never reads the clock.
 
-import ./conduct { History, Schedule }
+import ./conduct { History, Schedule, locks }
 import ./messages { Decision, Evidence, Message, Proposal, Vote }
 import ./progress { Place, Progress, Stage }
 import ./safety { Safety }
@@ -284,7 +284,7 @@ pub fn Node.holds(self, message: Message<V>) -> Bool {
 
 // What to send to the others every so often, to make up for messages that were lost, or that a
 // faulty voter sent only to some. It has other voters' messages too, which go out with their own
-// signatures.
+// signatures. Most voters need only the shorter list from recent_messages_for.
 pub fn Node.recent_messages(self) -> List<Message<V>> {
   claim every message in result { @holds(message) }
 
@@ -317,6 +317,37 @@ pub fn Node.recent_messages(self) -> List<Message<V>> {
 // The recent messages to send to one voter: all but its own, and those that would only fill in
 // steps that it has been through.
 pub fn Node.recent_messages_for(self, voter: Voter) -> List<Message<V>> {
+  spec full = @recent_messages()
+  claim every message in result { full.has(message) and message.sender() != voter }
+  claim result == full.filter(message => result.has(message))
+  claim every message in full {
+    if message.sender() != voter and not @progress.has_been_through(voter, message) {
+      result.has(message)
+    }
+  }
+
+  claim every message in result {
+    if @progress.has_been_through(voter, message) {
+      message.sender() == @me() or @is_in_newest_quorum(message)
+    }
+  }
+
+  // No voter is left with an older lock for want of the newest quorum.
+  claim every message in full {
+    if message.sender() != voter
+        and @is_in_newest_quorum(message)
+        and @height_of(voter) == @height()
+        and not @holds_lock_since(voter, message.round()) {
+      result.has(message)
+    }
+  }
+
+  // The node never falls silent toward a voter whose decisions it needs.
+  claim if voter != @me() and @height_of(voter) is some(height) and height > @height() {
+    result.any(message => message.sender() == @me())
+      == full.any(message => message.sender() == @me())
+  }
+
   quorum = @quorum_missed_by(voter)
   var messages = @recent_messages()
 
@@ -1107,6 +1138,25 @@ spec fn Node.has_exposed(self, second: Proposal<V>, output: Output<V>) -> Bool {
       and offer.proposal != second
       and @has_room_for(second.height, second.round) {
     output.evidence.has(:double_proposal(offer.proposal, second))
+  }
+}
+
+spec fn Node.is_in_newest_quorum(self, message: Message<V>) -> Bool {
+  message is :vote(vote)
+    and @safety.tally.newest_quorum(@height(), :preliminary) is some(backed)
+    and vote.height == @height()
+    and vote.round == backed.round
+    and vote.step == :preliminary
+    and vote.value == some(backed.value)
+}
+
+spec fn Node.holds_lock_since(self, voter: Voter, round: Round) -> Bool {
+  any vote: Vote<V> {
+    @holds(:vote(vote))
+      and locks(vote)
+      and vote.voter == voter
+      and vote.height == @height()
+      and vote.round >= round
   }
 }
 

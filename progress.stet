@@ -180,3 +180,18 @@ pub fn Progress.height_of(self, voter: Voter) -> Height? { @furthest.get(voter)?
 internal fn Progress.has_passed(self, voter: Voter, place: Place) -> Bool {
   @furthest.get(voter) is some(furthest) and place.is_before(furthest)
 }
+
+// The voter's furthest message shows that it has been through this message's step.
+internal spec fn Progress.has_been_through<V: Key + Copy + Owned>(
+  self,
+  voter: Voter,
+  message: Message<V>,
+) -> Bool {
+  heard = @furthest.get(voter) else return false
+  if heard.height != message.height() { return heard.height > message.height() }
+  if heard.round != message.round() { return heard.round > message.round() }
+  match message {
+    :proposal(_) => heard.stage != :proposal
+    :vote(vote) => vote.step == :preliminary and heard.stage == :final
+  }
+}

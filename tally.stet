@@ -1,6 +1,6 @@
 // Counts the votes, and notices quorums and double votes.
 
-import ./conduct { History }
+import ./conduct { History, locks }
 import ./messages { Decision, Evidence, Step, Vote }
 import ./voters { Group, Height, Round, Voter, Voters, more_weight }
 
@@ -110,6 +110,15 @@ pub fn Tally.votes_since(self, height: Height, round: Round) -> List<Vote<V>> {
 
 // Whether the voter has given a value its final vote, in that round of the height or a later one.
 pub fn Tally.has_lock_since(self, voter: Voter, height: Height, round: Round) -> Bool {
+  claim result == any vote: Vote<V> {
+    @has(vote)
+      and locks(vote)
+      and vote.voter == voter
+      and vote.height == height
+      and vote.round >= round
+  }
+
+  prove every choice, group in @backers { group.members.has(voter) == @has(choice.cast_by(voter)) }
   @backers.any(
     (choice, group) => choice.height == height
       and choice.round >= round
@@ -187,6 +196,9 @@ fn Tally.count_all(edit self, choice: Choice<V>, group: Group) {
 pub fn Tally.reweigh(edit self, take voters: Voters) {
   claim identical(@voters, old voters)
   claim every vote: Vote<V> { @has(vote) == (old self).has(vote) }
+
+  // Without the first votes, a second would be no evidence.
+  claim identical(@ballots, old @ballots)
 
   var recount = Tally<V>.new(voters)
   for choice, group in @backers {
