@@ -25,7 +25,7 @@
 ## Other rules
 - Each height and each round passes the turn on. Over any run of as many turns as the total weight, each voter proposes exactly as often as its weight, and equal weights take strict turns, though not in the list's order. Changing this order would split a running network.
 - A voter may have weight 0. It follows along and decides, but never counts or proposes. No weight may be negative, and the total has to be positive and fit in an Int.
-- A height's weights are fixed when a node is made at it, or else by its first start. Weights are the same only if their lists are equal, so scaling or padding them is a change. A list that's too short is rejected for that first. A start with weights that `Voters.new` would refuse is rejected as `:bad_weights`, unless the list is too short or the weights are fixed.
+- A height's weights are fixed when a node is made at it, or else by its first start. Weights are the same only if their lists are equal, so scaling or padding them is a change. A list that's too short is rejected as `:too_few_voters`, even if the weights are fixed too. A start with weights that `Voters.new` would refuse is rejected as `:bad_weights`, unless the list is too short or the weights are fixed.
 - A voter is known once it's in the node's latest list. Any other's message is rejected as `:unknown_voter`, whatever its height.
 - Until a height's weights are fixed, a node holds each known voter's first proposal for a round, and a second is evidence. Such a proposal shows only which height its voter is at, and so takes no round of that height out of the voter's list. At the start, the true proposer's counts toward skips and timers, and the others are dropped, and no longer count toward `max_early_messages`.
 - Before a height's start, `recent_messages()` has only those proposals that are in turn by the latest list.

@@ -169,7 +169,7 @@ For any one call, even with forged messages:
 - Neither a `decision` nor an `invalid_decision` lists a voter twice.
 - `holds` is true for each of the `recent_messages()`.
 - A voter's list has only messages from `recent_messages()`, in the same order, and none of that voter's own. Asking for one can't change the node.
-- Of the others' messages in the full list, it has every one from a step that the voter hasn't been through. From the other steps it has only the node's own, and votes of the newest quorum. It has that quorum's votes if the voter is at the node's height, and the node holds no lock of the voter's from that round on. If the voter is at a later height, it has one of the node's own whenever the full list does. All of this goes by the place and the quorum that the node has noted, and noting them is only tested.
+- Apart from the voter's own, its list has every message of the full list from a step that the voter hasn't been through. From the other steps it has only the node's own, and votes of the newest quorum. It keeps that quorum's votes if the voter is at the node's height, and the node holds no lock of the voter's from that round on. If the voter is at a later height, it has one of the node's own whenever the full list does. All of this goes by the place and the quorum that the node has noted, and noting them is only tested.
 - It sends and decides nothing, and sets no timer, until its start.
 - Only a `:start_with` changes a node's weights. Below the largest height, it's accepted just when its list is the node's own, or else is good, no shorter, and for a height whose weights aren't fixed.
 - A listed voter's proposal is rejected as `:not_the_proposer` just when the node *knows* its height's weights, and it's out of turn by them. A node knows those of the height that it decided last, since it was made, and of its own once they're fixed. It holds no proposal that it knows to be out of turn, and fixing a height's weights drops no other message.
