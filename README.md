@@ -162,33 +162,46 @@ proved.stet runs real nodes on a network that loses, repeats and reorders messag
 - An honest voter is never told of an `unremembered_vote`, however many are faulty.
 - `recent_messages()` has only messages that were really signed, and `holds` is true only of a message that the voter has seen.
 
-For any one call, even with forged messages:
+The rules below hold for any one call, even with forged messages. In them, a node *knows* the weights of its own height once they're fixed, and those of the height that it decided last, unless it has restarted since.
 
+**Events and Outputs**
 - Nothing in the package panics, whatever the events, weights or saved messages. That leaves out running out of memory, and a panic in your validity test.
-- A node proposes, votes for and decides only values that pass the validity test that it's given, and an `invalid_decision`'s value fails it.
-- Neither a `decision` nor an `invalid_decision` lists a voter twice.
-- `holds` is true for each of the `recent_messages()`.
-- A voter's list has only messages from `recent_messages()`, in the same order, and none of that voter's own. Asking for one can't change the node.
-- Apart from the voter's own, its list has every message of the full list from a step that the voter hasn't been through. From the other steps it has only the node's own, and votes of the newest quorum. It keeps that quorum's votes if the voter is at the node's height, and the node holds no lock of the voter's from that round on. If the voter is at a later height, it has one of the node's own whenever the full list does. All of this goes by the place and the quorum that the node has noted, and noting them is only tested.
-- It sends and decides nothing, and sets no timer, until its start.
-- Only a `:start_with` changes a node's weights. Below the largest height, it's accepted just when its list is the node's own, or else is good, no shorter, and for a height whose weights aren't fixed.
-- A listed voter's proposal is rejected as `:not_the_proposer` just when the node *knows* its height's weights, and it's out of turn by them. A node knows those of the height that it decided last, since it was made, and of its own once they're fixed. It holds no proposal that it knows to be out of turn, and fixing a height's weights drops no other message.
-- A vote is rejected as `:not_sent_by_me` just when it's in the node's own name, the node doesn't hold it, and it isn't old enough to be ignored.
-- An Output has an `unremembered_vote` just when its event is a decision with a quorum by its height's weights, which the node knows, and with a vote that would have been rejected as `:not_sent_by_me` by itself. It's that vote.
-- An Output has a `rival_decision` just when its event is a decision with a quorum for another value at the height that the node decided last, since it was made, by that height's weights. It's that decision, with each voter listed once.
-- A node comes to hold no message for a height that's over, unless it's the height that it decided last, and a round no later than the one that it noted as that height's last. Noting the right round is only tested.
-- If a node accepts a proposal that differs in any way from the one that it has kept for that voter and round, it gives both as evidence, unless the round is too old, or it has marked the round as reported.
-- No timer has a negative delay.
 - A rejected event changes nothing.
-- A node doesn't reject a timeout, a valid value, or another voter's well-formed message that isn't for a later round or height. Once started, it adopts any decision for its height that has a quorum and a valid value.
-- `is_supported` and `is_conflict` are true for just the decisions and evidence that they should be.
+- A node never rejects a timeout or a valid value. Nor does it reject another listed voter's message, unless that's for a later round or height, or is a proposal that's out of turn or cites a quorum that isn't from an earlier round.
+- It sends and decides nothing, and sets no timer, until its start. Once started, it adopts any decision for its height that has a quorum and a valid value.
+- It proposes, votes for and decides only values that pass the validity test that it's given, and an `invalid_decision`'s value fails it.
+- Neither a `decision` nor an `invalid_decision` lists a voter twice.
+- No timer has a negative delay.
+
+**Weights and turns**
+- Only a `:start_with` changes a node's weights. Below the largest height, it's accepted just when its list is the one that the node has, or else `Voters.new` accepts the list, it's no shorter, and the height's weights aren't fixed yet.
 - A round's proposer is a voter with some weight.
+- A listed voter's proposal is rejected as `:not_the_proposer` just when the node knows its height's weights, and it's out of turn by them.
+- A node holds no proposal that it knows to be out of turn. Fixing a height's weights drops no other message.
+
+**Alarms and evidence**
+- A vote is rejected as `:not_sent_by_me` just when it's in the node's own name, the node doesn't hold it, and it isn't old enough to be ignored.
+- An Output has an `unremembered_vote` just when its event is a decision with such a vote, and with a quorum by weights that the node knows for that height. It's that vote.
+- An Output has a `rival_decision` just when its event is a decision with a quorum for another value at the height that the node decided last, and the node knows that height's weights. It's that decision, with each voter listed once.
+- If a node accepts a proposal that differs in any way from the one that it has kept for that voter and round, it gives both as evidence, unless the round is too old, or it has marked the round as reported.
+- `is_supported` is true just when all of a decision's votes are listed voters' final votes for its value, height and round, and come from more than two thirds of the weight. `is_conflict` is true just for two different votes by one voter in one step, or two different proposals by one voter in one round. Neither checks signatures.
+
+**What's kept and sent again**
+- Of the heights that are over, a node comes to hold messages only for the one that it decided last, up to the round that it noted as that height's last.
+- `holds` is true for each message of the full list, `recent_messages()`.
+- A voter's list has only messages from the full list, in the same order, and none of that voter's own. Asking for one can't change the node.
+- Apart from the voter's own, it has every message of the full list from a step that the voter hasn't been through.
+- From steps that the voter has been through, it has only the node's own messages, and votes of the newest quorum.
+- It keeps that quorum's votes from the full list, other than the voter's own, if the voter is at the node's height and the node holds no lock of the voter's from that round on.
+- If the voter is at a later height, its list has one of the node's own messages whenever the full list does.
 
 ### Where the proofs stop
-- The proofs about a network assume that signatures can't be forged, that each `save` is written whole before anything is sent, and that nothing saved is lost. Your host has to see to those.
-- They also assume that all honest hosts give a height the same weights, at each start and restart. Hosts that go by the record alone will, since they've agreed on every height before, but that last step isn't part of the proof. A voter is either honest or faulty for a whole run.
-- They're all checked with Int as the value's type, and a validity test that accepts any chosen list of values. `stet add` says that some guards could panic, because it doesn't read the claims that rule those out. To prove that for your own type, put `claim never panics` on your function that calls the node, as test/importer.sh does.
-- Skipping ahead and starting a step's timer rest on sums of weight, which are proved right for the places that the node has noted for each voter. Noting those places, and acting on the sums, are only tested.
+- **Nothing proves that the voters go on deciding, or that one that's behind catches up.** REVIEWS.md has cases in which they don't.
+- The proofs about a network assume that signatures can't be forged, that only one copy of each honest voter runs at a time, and that nothing saved is lost. Your host has to see to those.
+- They assume that each `save` is written all or none, before anything is sent. A crash partway through one that's written in order is only tested.
+- They assume that all honest hosts give a height the same weights, at each start and restart. Hosts that go by the record alone will, since they've agreed on every height before, but that last step isn't part of the proof. A voter is either honest or faulty for a whole run.
+- Several rules go by what the node has noted: how far each voter has got, which quorum is the newest, and the round in which the last height ended. That it notes those rightly is only tested, and so is the answer of `height_of`. The sums of weight behind a skip or a step's timer are proved right for what was noted, but acting on them is only tested.
+- The proofs use Int as the value's type, and a validity test that accepts just the values in a list, which may be any list. `stet add` says that some guards could panic, because it doesn't read the claims that rule those out. To rule them out for your own type, put `claim never panics` on your function that calls the node, as test/importer.sh does.
 - `stet prove` lists some loop invariants and steps as "Not proved, since this program doesn't build their code". That line is mistaken: the same run does prove them, and fails if any one of them is made false.
 
 ## What's only tested
