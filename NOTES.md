@@ -1,9 +1,7 @@
 # Notes
 
 ## Open questions about the spec
-- A voter's list leaves out what "would only fill in steps that it has already been through". Leaving out every message from those steps would break rule 7, so two kinds stay in. Is that what was meant?
-  - The preliminary votes of the newest quorum for a value, until the voter is heard to lock in that round or a later one, or at a later height. It needs them to give up an older lock, or to propose that value.
-  - The node's own furthest message, if the voter has been heard at a later height, or has used up its `max_early_messages` so that it can't be. The voter needs that to know which decisions to send.
+None.
 
 ## Rules that must always hold
 1. If the hosts work out the same weights from the same record, and under a third of each height's weight is faulty, honest voters never decide differently, through any changes and restarts.
