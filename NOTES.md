@@ -21,7 +21,7 @@ None.
 15. A voter's list of recent messages has only messages from the full list, in the same order, and none of that voter's own. Asking for one changes nothing.
 
 ## Other rules
-- Each height and each round passes the turn on. Over any run of as many turns as the total weight, each voter proposes exactly as often as its weight, and equal weights take strict turns, though not in the list's order. Changing this order would split a running network.
+- Each height and each round passes the turn on, and equal weights take strict turns, though not in the list's order. Changing the order would split a running network.
 - A voter may have weight 0. It follows along and decides, but never counts or proposes. No weight may be negative, and the total has to be positive and fit in an Int.
 - A height's weights are fixed when a node is made at it, or else by its first start. Weights are the same only if their lists are equal, so scaling or padding them is a change. A list that's too short is rejected as `:too_few_voters`, even if the weights are fixed too. A start with weights that `Voters.new` would refuse is rejected as `:bad_weights`, unless the list is too short or the weights are fixed.
 - A voter is known once it's in the node's latest list. Any other's message is rejected as `:unknown_voter`, whatever its height.

@@ -123,6 +123,13 @@ fn main() {
 - **A leaver keeps serving decisions** at least until it has decided the first height at which it has no weight. It starts that height with the new list, or it wouldn't know the newcomers. That decision shows that honest members of the new list have the record, and before it, the leavers may have the only copies. If those members may have begun from a later height, make sure that someone keeps the earlier decisions.
 - **A leaver's key still counts at the heights where it had weight.** Whoever gathers the keys of over two thirds of an old height's weight can forge another record from there on, which an outsider or a newcomer would accept. So a leaver has to guard its key or destroy it, and one that leaks counts as faulty at those heights.
 
+### Whose turn it is
+`voters.proposer(height, round)` depends on nothing but those and the weights. Equal weights take strict turns. Other fixed weights get shares that are a few turns from exact, or somewhat more among hundreds of voters, and even a voter with under a third of the weight may get a few turns in a row. The turns go on following the weights while those drift, since a change of a hundredth of the total weight can gain or lose a voter only about a hundredth of all the turns.
+
+**Whoever can make large changes, or add and drop voters, can still steer the turns.** That includes moving any weight to or from 0, however small it is. Your rule for the weights has to keep that power from any one member.
+
+**Hosts must upgrade to this version together, between heights.** Earlier ones gave unequal weights another order, and hosts that disagree on it reject each other's proposals. Have every host stop once it has saved the same decision, before it starts the next height. Messages saved under the old order may be refused as `:saved_under_other_weights`, but the decisions are as good as ever.
+
 ### Alarms
 Each of these two alarms is only in the Output of the `:decision` that causes it, and comes again if that event is repeated. The node carries on just as it would without it, so it's up to you to act.
 
@@ -206,7 +213,7 @@ The rules below hold for any one call, even with forged messages. In them, a nod
 
 ## What's only tested
 - That the voters go on deciding once messages get through. tests/network.tests runs whole networks through changes of members, liars, partitions and crashes, some of them partway through a save that's written in order. It also replaces every member at once. The networks run with each voter's list, and again with the full list. No claim says that a node ever proposes or votes, or decides on votes that come one by one.
-- The proposers' exact order and their shares of the turns, when timers are set and how long they are, what a proposer offers, which messages are in the full list, and the other limits on memory.
+- The proposers' exact order and their shares of the turns, whether the weights are fixed, drift or are nudged by an enemy. Also when timers are set and how long they are, what a proposer offers, which messages are in the full list, and the other limits on memory.
 - That an unheard or unknown voter gets the whole of the full list, and that the newest quorum and the node's furthest message stay in a voter's list only when they're due.
 - That early votes which are a quorum by the new weights are acted on at the start, that an early proposal counts toward a skip only if it's in turn, and that another voter's vote from outside the last height's list isn't held.
 - That a double vote is noticed, even across a change of weights, that a round's first proposal is kept, that the round is marked only once it has been reported, and that a vote counts the same in a decision as by itself.

@@ -38,7 +38,7 @@ pub fn Voters.new(weights: [Int]) -> Voters fails BadWeights {
   for weight in weights { total = total.checked_add(weight) else fail :total_too_large }
   if total == 0 { fail :no_weight }
 
-  Voters { weights: copy weights, total, rota: Rota.new(weights) }
+  Voters { weights: copy weights, total, rota: Rota.new(weights, total) }
 }
 
 pub fn Voters.has(self, voter: Voter) -> Bool { voter < @weights.size }
@@ -66,7 +66,7 @@ pub spec fn Voters.weight_where(self, passes: fn(Voter) -> Bool) -> Int {
 }
 
 // The turn passes on with each height and each round, and comes to each voter in proportion to its
-// weight.
+// weight, even while the weights drift.
 pub fn Voters.proposer(self, height: Height, round: Round) -> Voter {
   claim result < @weights.size and @weights[result] > 0
 
@@ -136,53 +136,67 @@ pub proof fn more_weight(voters: Voters, few: fn(Voter) -> Bool, many: fn(Voter)
   claim voters.weight_where(few) <= voters.weight_where(many)
 }
 
-// The voters own stretches of a circle, as long as their weights, and each turn moves a fixed
-// stride around it. That needs no history, so a voter that skips ahead finds the proposer at once.
-type Rota { stretch_ends: List<Int>, length: Int, stride: Int }
-  claim @length > 0 and @stride >= 0 and @stretch_ends.last() == @length
+// Each voter with any weight has a seat, and the turns go round the seats in an order that depends
+// only on how many there are. A voter of under the average weight spares some of its seat's turns,
+// and those go to the voters of over the average. So a small change of weights moves only a few
+// turns. None of this needs any history, so a voter that skips ahead finds the proposer at once.
+type Rota { seats: List<Seat>, stride: Int, seat_size: Int }
+  claim @seats.size > 0 and @stride >= 0 and @seat_size > 0
 
-// Each voter has a stretch, which is empty if it has no weight.
+// A seat's turns are spread over `seat_size` points, and its voter is due `share` points in all.
+// The points that are spared make one line, from which the heavy voters take a stretch each.
+data Seat { voter: Voter, share: Points, spared_before: Points, taken_before: Points }
+
+type Points = i128 where 0 <= it < 1 << 120
+
 spec fn Rota.is_for(self, weights: [Int]) -> Bool {
-  @stretch_ends.size == weights.size and every voter, weight in weights {
-    weight > 0 or @stretch_ends[voter] == if voter == 0 { 0 } else { @stretch_ends[voter - 1] }
-  }
+  every seat in @seats { seat.voter < weights.size and weights[seat.voter] > 0 }
 }
 
-fn Rota.new(weights: [Int]) -> Rota {
+fn Rota.new(weights: [Int], total: Int) -> Rota {
   proved require every weight in weights { weight >= 0 }
-  proved require 0 < weights.sum() <= Int.max_value()
+  proved require total == weights.sum() and total > 0
   claim result.is_for(weights)
 
-  // Without their common factor, equal weights of any size take strict turns.
-  var factor = 0
-  for at, weight in weights {
-    invariant every done in weights[..at] { done == 0 or 0 < factor <= done }
+  count = weights.count(weight => weight > 0)
+  var seats = List<Seat>(), spared = i128(0), taken = i128(0)
+  for voter, weight in weights {
+    invariant 0 <= spared <= voter * Int.max_value()
+    invariant 0 <= taken <= count * weights[..voter].sum()
+    invariant seats.size > 0 or weights[..voter].sum() == 0
 
-    factor = factor.gcd(weight)
+    if weight == 0 { continue }
+    share = i128(count) * i128(weight)
+    seats.push(Seat { voter, share, spared_before: spared, taken_before: taken })
+    if share < total { spared += total - share } else { taken += share - total }
   }
 
-  var stretch_ends = List<Int>(), length = 0
-  for at, weight in weights {
-    invariant 0 <= length <= weights[..at].sum() and (length == 0) == (weights[..at].sum() == 0)
-    invariant stretch_ends.size == at and (stretch_ends.last() else 0) == length
+  // A stride that shares no factor with the count visits every seat once in each lap.
+  var stride = Int(i128(count) * 618_033_988_749_894_848 / 1_000_000_000_000_000_000)
+  while stride < count - 1 and stride.gcd(count) != 1 { stride += 1 }  // count - 1 never does.
 
-    length += weight / factor
-    stretch_ends.push(length)
-  }
-
-  // The golden ratio spreads the turns evenly, so that a heavy voter doesn't get its own in one
-  // long run. A stride that shares no factor with the length visits every point once in each cycle.
-  var stride = Int(i128(length) * 618_033_988_749_894_848 / 1_000_000_000_000_000_000)
-  while stride < length - 1 and stride.gcd(length) != 1 { stride += 1 }  // length - 1 never does.
-
-  Rota { stretch_ends, length, stride }
+  Rota { seats, stride, seat_size: total }
 }
+
+// The fractional parts of the golden ratio and of the square root of 2, out of 2^64. Steps of such
+// a size spread out evenly, however few are taken.
+const lap_step: u64 = 0x9E37_79B9_7F4A_7C15
+const seat_step: u64 = 0x6A09_E667_F3BC_C908
 
 fn Rota.voter_at(self, turn: i128) -> Voter {
   require turn >= 0
-  claim result < @stretch_ends.size
-  claim @stretch_ends[result] > if result == 0 { 0 } else { @stretch_ends[result - 1] }
+  claim any seat in @seats { seat.voter == result }
 
-  point = Int(turn % i128(@length) * i128(@stride) % i128(@length))
-  @stretch_ends.partition_point(end => end <= point)
+  count = i128(@seats.size)
+  (lap, place) = (turn / count, turn % count)
+  seat = @seats[Int(place * i128(@stride) % count)]
+
+  // The fraction mustn't depend on the weights, or a small change could move any turn.
+  fraction = u64.wrap(lap) *% lap_step +% u64.wrap(place) *% seat_step
+  point = (i128(fraction) * i128(@seat_size)) >> 64
+  if point < seat.share { return seat.voter }
+
+  // It goes to the last seat whose stretch starts at or before it. The first one's starts at 0.
+  spared = seat.spared_before + point - seat.share
+  @seats[@seats[1..].partition_point(later => later.taken_before <= spared)].voter
 }

@@ -7,23 +7,19 @@ test "the demo expels the liar, and admits a newcomer, who catches up and propos
   expect stdout.out.utf8_lossy().lines() == [
     `50ms: Insurer voted twice`,
     `100ms: "shipment 1, entered by Bank" in round 0, backed by Bank, Port`,
-    `300ms: "expulsion of Insurer" in round 0, backed by Bank, Port`,
-    `400ms: "admission of Carrier" in round 0, backed by Bank, Port`,
-    `500ms: "shipment 4, entered by Bank" in round 0, backed by Bank, Port`,
-    `700ms: "shipment 5, entered by Customs" in round 0, backed by Bank, Port`,
-    `850ms: "shipment 6, entered by Port" in round 0, backed by Bank, Port`,
-    `950ms: "shipment 7, entered by Bank" in round 0, backed by Bank, Port`,
-    `5.25s: "shipment 8, entered by Port" in round 1, backed by Bank, Port`,
-    `5.35s: "shipment 9, entered by Port" in round 0, backed by Bank, Port`,
-    `5.45s: "shipment 10, entered by Bank" in round 0, backed by Bank, Port`,
-    `5.55s: "shipment 11, entered by Bank" in round 0, backed by Bank, Port`,
-    `5.75s: "shipment 12, entered by Customs" in round 0, backed by Bank, Port`,
-    `5.9s: "shipment 13, entered by Port" in round 0, backed by Bank, Port`,
-    `6s: "shipment 14, entered by Bank" in round 0, backed by Bank, Port`,
-    `6.2s: "shipment 15, entered by Customs" in round 0, backed by Bank, Port`,
-    `6.35s: "shipment 16, entered by Port" in round 0, backed by Bank, Port`,
-    `6.45s: "shipment 17, entered by Bank" in round 0, backed by Bank, Port`,
-    `6.65s: "shipment 18, entered by Carrier" in round 0, backed by Bank, Port`,
+    `200ms: "expulsion of Insurer" in round 0, backed by Bank, Port`,
+    `300ms: "admission of Carrier" in round 0, backed by Bank, Port`,
+    `500ms: "shipment 4, entered by Port" in round 0, backed by Bank, Port`,
+    `600ms: "shipment 5, entered by Bank" in round 0, backed by Bank, Port`,
+    `4.9s: "shipment 6, entered by Customs" in round 1, backed by Bank, Port`,
+    `5.05s: "shipment 7, entered by Customs" in round 0, backed by Bank, Port`,
+    `5.2s: "shipment 8, entered by Port" in round 0, backed by Bank, Port`,
+    `5.3s: "shipment 9, entered by Bank" in round 0, backed by Bank, Port`,
+    `5.4s: "shipment 10, entered by Bank" in round 0, backed by Bank, Port`,
+    `5.6s: "shipment 11, entered by Customs" in round 0, backed by Bank, Port`,
+    `5.75s: "shipment 12, entered by Port" in round 0, backed by Bank, Port`,
+    `5.85s: "shipment 13, entered by Bank" in round 0, backed by Bank, Port`,
+    `6.05s: "shipment 14, entered by Carrier" in round 0, backed by Bank, Port`,
   ]
 }
 
