@@ -3,8 +3,8 @@
 //
 // The enemy calls the methods below, as often and in whatever order it likes. So it loses, repeats
 // and reorders messages, fires any timer, picks the values and each answer of the validity test,
-// crashes nodes, and signs anything for the faulty voters. It can't forge an honest voter's
-// signature, or lose what has been saved.
+// crashes nodes, has hosts stop signing and start again, and signs anything for the faulty voters.
+// It can't forge an honest voter's signature, or lose what has been saved.
 //
 // The weights may change in any way from one height to the next. The hosts all work out the same
 // ones, which the schedule stands for.
@@ -25,6 +25,8 @@ data Host {
   // Its decisions, as they came, since it was last started anywhere but where it had left off.
   record: List<Decision<Int>> = [],
   first_height: Height = 0,
+  // It signs nothing while its node is below this height.
+  signs_from: Height = 0,
 }
 
 pub type Network {
@@ -182,6 +184,12 @@ pub fn Network.restart(edit self, me: Voter, height: Height) {
   host.node = rebooted
 }
 
+pub fn Network.sign_from(edit self, me: Voter, height: Height) {
+  if me >= @hosts.size or @faulty.has(me) { return }
+
+  @hosts[me].signs_from = height
+}
+
 pub fn Network.sign_for_faulty(edit self, message: Message<Int>) {
   if not @faulty.has(message.sender()) { return }
 
@@ -207,6 +215,7 @@ pub fn Network.deliver(edit self, me: Voter, event: Event<Int>, valid_values: [I
 
   var running = copy @hosts[me].node else return
   if not is_on_schedule(event, running, @schedule) { return }
+  is_signing = running.height() >= @hosts[me].signs_from
   output = running.handle(event, value => valid_values.has(value)) catch _ { return }
 
   spec later = before.then(output.send)
@@ -229,7 +238,7 @@ pub fn Network.deliver(edit self, me: Voter, event: Event<Int>, valid_values: [I
   prove is_complete(host.disk, later, me, 0)
   prove host.is_sound(later, me)
   @hosts[me] = host
-  @signed.extend(output.send)
+  if is_signing { @signed.extend(output.send) }
   @evidence.extend(output.evidence)
   if output.decision is some(decision) { @decisions.push(decision) }
   if output.rival_decision is some(rival) { @rivals.push(rival) }
