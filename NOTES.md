@@ -1,7 +1,7 @@
 # Notes
 
 ## Open questions about the spec
-None.
+- A voter that has lost its saves mustn't sign at a height where it may have voted. If the others aren't a quorum without it, as when it has a third of the weight, they never get past those heights. README.md keeps agreement and lets the network stall. Should operators be given a way out, at the risk of a double vote?
 
 ## Rules that must always hold
 1. If the hosts work out the same weights from the same record, and under a third of each height's weight is faulty, honest voters never decide differently, through any changes and restarts.
@@ -19,6 +19,8 @@ None.
 13. Every quorum, skip, turn and alarm goes by the weights of its own height, whenever its messages arrived.
 14. A node's memory doesn't grow with the number of changes.
 15. A voter's list of recent messages has only messages from the full list, in the same order, and none of that voter's own. Asking for one changes nothing.
+16. Over a long run, each voter's share of the turns is close to its share of the weight, whatever small changes are made between heights.
+17. Every decision that a host saves has a quorum of votes that were really signed, if the host follows README.md, and whether or not it signs.
 
 ## Other rules
 - Each height and each round passes the turn on, and equal weights take strict turns, though not in the list's order. Changing the order would split a running network.
@@ -45,5 +47,6 @@ None.
 - A decision may have a vote in the node's own name that would be rejected as `:not_sent_by_me` by itself. The node takes the decision, and doesn't adopt the vote. If the decision isn't rejected and its votes are a quorum, it hands the host that vote, even if the value is invalid or the height is the one that it decided last.
 - A decision is a rival if its votes are a quorum, it's for the height that the node decided last, and its value differs from the one decided. The node hands it to the host with each voter listed once, whatever its round or validity, and whether or not the next height has started. Votes that come one by one give only evidence.
 - Each of those two alarms is only in the Output of the `:decision` that causes it, and comes again if that's repeated. One decision can cause both. Neither changes what the node accepts, sends, saves or decides.
+- A node that isn't signing sets no timer for a proposal, ignores a `:value`, and acts on no timer but the one that ends a round. It keeps the messages that it cast or saved before, so they raise no alarm, and bind it if it signs at that height again. It still reports evidence and alarms. If it's told to sign at its present height, it takes part from its next event on.
 - A node refuses to start below the height of a message that it saved.
 - The last height that can be decided is one below the largest Int. A node at the largest rejects any start as `:out_of_heights`.

@@ -53,6 +53,13 @@ Pass each event to `node.handle(event, is_valid)`. It fails with a `Rejection` f
 - **Keep signatures,** since saves, decisions, evidence and recent messages all pass on other voters' votes. An event's own Output may need the signature of its message, or of each vote in its decision. Keep one for longer only if `node.holds(message)`, or a liar could fill your memory. Once you've acted on an Output with a decision, drop those that the node no longer holds. Save each message and decision with its signatures. Have signatures cover your network's name too, so that they can't be replayed in another.
 - **Someone who doesn't vote** can check a decision with `decision.is_supported(voters)`, by the weights of its height, and evidence with `evidence.is_conflict()`.
 
+### Coming back
+1. **Keep a height `signs_from` on your disk,** 0 at first. Call `node.sign_from(signs_from)` whenever you've saved a new one, and before each node's first start. Below that height the node neither proposes nor votes, and decides only on the others' votes or decisions. Run it just as usual.
+2. **Stop signing** by setting it to `Int.max_value()`. Do that on an `unremembered_vote` from `signs_from` or later, before you act on that Output. In the rare case that the Output has anything to `send`, act only on its alarms and evidence, and restart the node.
+3. **To sign again,** make sure that no other copy is running, and only then ask the other members for their heights. Set `signs_from` to **the highest answer plus 2**, since the lost copy may have been one height ahead of them all. You need answers from others who have kept their saves, and have over two thirds of the weight at that one height ahead. If the weights may change, wait until your record shows them. Any such answers will do, so you can leave out one that's absurdly high.
+
+Until it signs again, a voter counts as down. If the others aren't a quorum without it, the network stalls.
+
 ### What's sent again
 `node.recent_messages()` is the full list, which you can still send to everyone. `node.recent_messages_for(voter)` is that list, in the same order, less the voter's own messages and those from steps that it has been through. Going by the furthest message that the node has heard from it, a voter has been through:
 
@@ -135,9 +142,8 @@ Each of these two alarms is only in the Output of the `:decision` that causes it
 
 **`unremembered_vote`** is a vote in this voter's name that the node has no record of, and would reject as `:not_sent_by_me` if it came by itself. It was in a decision whose votes are a quorum by its height's weights. The node takes the decision and doesn't adopt the vote, but it may go on to vote twice, and be punished.
 
-- Sign nothing more, starting with this Output's `send`, and tell an operator. You can go on saving, applying decisions and passing in events, so that the node catches up.
+- [Stop signing](#coming-back), and tell an operator.
 - If a second copy is running, stop it. If neither that nor lost saves explains the vote, someone else has the key.
-- Sign again only once the node is past every height at which the lost or other copy may have voted. That can be well after this vote's.
 - Silence doesn't show that the saves are whole, since a decision needn't include this voter's vote.
 
 **`rival_decision`** has a quorum for another value at the height that this node decided last, in any round, and valid or not. It takes a third of the weight being faulty, so other voters may have a different record from that height on. There may be no `evidence` with it.
@@ -158,11 +164,11 @@ fn is_rival(decision: Decision<Text>, record: [Decision<Text>], voters: Voters) 
 ```
 
 ## What's proved
-proved.stet runs real nodes on a network that loses, repeats and reorders messages, fires any timer, crashes and restarts nodes, and lets the faulty voters say anything. Newcomers join it, and the weights may change at every height. For any weights and any such run:
+proved.stet runs real nodes on a network that loses, repeats and reorders messages, fires any timer, crashes and restarts nodes, has hosts stop signing and start again, and lets the faulty voters say anything. Newcomers join it, and the weights may change at every height. For any weights and any such run:
 
 - With under a third of a height's weight faulty, honest voters never decide that height differently, and none ever reports a `rival_decision` for it.
 - A voter's decisions come one for each height, in order and with no gap. That holds across a restart if you restart it at the height where it left off.
-- Each decision comes with final votes that were really cast for its value, in one round, by more than two thirds of its height's weight, and by nobody outside that height's list. So does each `invalid_decision`.
+- Each decision comes with final votes that were really signed for its value, in one round, by more than two thirds of its height's weight, and by nobody outside that height's list. So does each `invalid_decision`.
 - An honest voter never casts two different votes in one step of a round, or makes two different proposals in one round, even across restarts.
 - It gives a final vote only to a value for which it has seen a quorum of preliminary votes in that round. After that, it backs another value at that height only once it has seen a quorum for that one in a newer round. Both quorums go by that height's weights. It has *seen* the messages in the events that it accepted, and its own, including those from before a restart.
 - Evidence is two conflicting votes or proposals that were really signed, and so never accuses an honest voter, however many are faulty.
@@ -179,6 +185,7 @@ The rules below hold for any one call, even with forged messages. In them, a nod
 - It proposes, votes for and decides only values that pass the validity test that it's given, and an `invalid_decision`'s value fails it.
 - Neither a `decision` nor an `invalid_decision` lists a voter twice.
 - No timer has a negative delay.
+- Below the height given to `sign_from`, an Output has nothing to save or send, and wants no value. Its `decision` or `invalid_decision` has a vote of the node's own only if the event is a decision with that vote, and `recent_messages()` has none of its messages.
 
 **Weights and turns**
 - Only a `:start_with` changes a node's weights. Below the largest height, it's accepted just when its list is the one that the node has, or else `Voters.new` accepts the list, it's no shorter, and the height's weights aren't fixed yet.

@@ -130,6 +130,20 @@ internal fn Decision.without_repeats(self) -> Decision<V> {
   Decision { height: @height, round: @round, value: @value, votes: Set.of(@votes).keys() }
 }
 
+// The decision with only the other voters' votes, if they're still a quorum.
+internal fn Decision.without_voter(take self, voter: Voter, voters: Voters) -> Decision<V>? {
+  spec whole = old self
+  claim if result is some(rest) {
+    (rest.height, rest.round, rest.value) == (whole.height, whole.round, whole.value)
+      and rest.has_support(voters)
+      and (if whole.lists_voters_once() { rest.lists_voters_once() })
+      and every vote in rest.votes { whole.votes.has(vote) and vote.voter != voter }
+  }
+
+  @votes.retain(vote => vote.voter != voter)
+  if @is_supported(voters) { self } else { none }
+}
+
 pub spec fn Decision.has_support(self, voters: Voters) -> Bool {
   (every vote in @votes {
     vote.voter < voters.weights.size

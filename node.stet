@@ -154,6 +154,8 @@ pub type Node<V: Key + Copy + Owned> {
   previous: Ending<V>? = none,
   // That height's weights, if this one's start replaced them.
   replaced_voters: Voters? = none,
+  // Below this height, it only follows along.
+  signs_from: Height = 0,
 }
   claim @options.has_no_negative_duration()
   claim @progress.adds_up(@safety.tally.voters)
@@ -249,6 +251,20 @@ fn Node.restore(edit self, message: Message<V>) fails BadStart {
   }
 }
 
+// Tells the node that its host signs nothing below this height, which is Int.max_value() to stop
+// until further notice. There it neither proposes nor votes, and decides only on the others' votes
+// or decisions. A new node signs from 0, so after a restart, call this again before the :start.
+pub fn Node.sign_from(edit self, height: Height) {
+  claim identical(self, Node { ..old self, signs_from: height, timed: @timed })
+
+  // It ignored any timeouts that would have had it vote, so it needs those timers again.
+  if height <= @safety.height < @signs_from { @timed.clear() }
+  @signs_from = height
+}
+
+// Whether it proposes and votes at its present height.
+pub fn Node.is_signing(self) -> Bool { @safety.height >= @signs_from }
+
 // The latest weights that it was given.
 pub fn Node.voters(self) -> read Voters { @safety.tally.voters }
 
@@ -287,6 +303,7 @@ pub fn Node.holds(self, message: Message<V>) -> Bool {
 // signatures. Most voters need only the shorter list from recent_messages_for.
 pub fn Node.recent_messages(self) -> List<Message<V>> {
   claim every message in result { @holds(message) }
+  claim @signs_at(@height()) or every message in result { message.sender() != @me() }
 
   // Sending them again can't make up a message, in this voter's name or in another's.
   claim every history: History<V> {
@@ -311,6 +328,7 @@ pub fn Node.recent_messages(self) -> List<Message<V>> {
   }
 
   for vote in take votes { messages.push(:vote(vote)) }
+  if not @is_signing() { messages.retain(message => message.sender() != @safety.me) }
   messages
 }
 
@@ -447,6 +465,16 @@ pub fn Node.handle(edit self, event: Event<V>, is_valid: fn(V) -> Bool) -> Outpu
   // Until its :start, it only listens.
   claim if succeeds and not (old self).is_started and event is not (:start | :start_with(_)) {
     not @is_started and result.is_idle()
+  }
+
+  // Where its host doesn't sign, it needs no signature of its host's.
+  claim @signs_from == old @signs_from
+  claim if succeeds and not @signs_at((old self).height()) {
+    result.asks_for_no_signature() and every vote: Vote<V> {
+      if vote.voter == @me() and result.rests_on(vote) {
+        event is :decision(given) and given.votes.has(vote)
+      }
+    }
   }
 
   // Refusing or ignoring everything would keep those rules too.
@@ -746,6 +774,7 @@ fn Node.time_out(edit self, timer: Timer, edit output: Output<V>) {
   }
 
   if not @is_started or timer.height != @safety.height or timer.round != @safety.round { return }
+  if timer.stage != :final and not @is_signing() { return }
 
   match timer.stage {
     :proposal => if @safety.voted is none { @cast_preliminary(none, none, edit output) }
@@ -790,6 +819,8 @@ fn Node.take_part(edit self, is_valid: fn(V) -> Bool, edit output: Output<V>) {
     if (old self).is_faithful(history, old output) { @is_faithful(history, output) }
   }
 
+  if not @is_signing() { return }
+
   if not @timed.has(:proposal) { @open_round(is_valid, edit output) }
   if @safety.voted is none { @answer_proposal(is_valid, edit output) }
   if @safety.voted == :preliminary { @answer_quorum(is_valid, edit output) }
@@ -823,7 +854,7 @@ fn Node.open_round(edit self, is_valid: fn(V) -> Bool, edit output: Output<V>) {
 }
 
 fn Node.owes_proposal(self) -> Bool {
-  @is_started and @proposer == @safety.me and not @offers.has(@proposer_slot())
+  @is_started and @is_signing() and @proposer == @safety.me and not @offers.has(@proposer_slot())
 }
 
 fn Node.propose(edit self, value: V, quorum_round: Round?, edit output: Output<V>) {
@@ -946,7 +977,13 @@ fn Node.decide(edit self, is_valid: fn(V) -> Bool, edit output: Output<V>) {
     if (old self).is_faithful(history, old output) { @is_faithful(history, output) }
   }
 
-  decision = @safety.tally.decision(@safety.height) else return
+  var decision = @safety.tally.decision(@safety.height) else return
+
+  // It may have cast or saved a vote that its host never signed.
+  if not @is_signing() {
+    decision = decision.without_voter(@safety.me, @voters()) else return
+  }
+
   @conclude(decision, is_valid, edit output)
 }
 
@@ -1027,6 +1064,8 @@ spec fn Node.is_made_from(
       }
     }
 }
+
+internal spec fn Node.signs_at(self, height: Height) -> Bool { height >= @signs_from }
 
 // This voter has been honest so far, and remembers enough of the history to stay so.
 internal spec fn Node.fits(self, history: History<V>) -> Bool {
@@ -1267,6 +1306,15 @@ internal spec fn Output.passes(self, is_valid: fn(V) -> Bool) -> Bool {
       :vote(vote) => if vote.value is some(value) { is_valid(value) }
     }
   }
+}
+
+spec fn Output.asks_for_no_signature(self) -> Bool {
+  @save.is_empty() and @send.is_empty() and @value_wanted is none
+}
+
+spec fn Output.rests_on(self, vote: Vote<V>) -> Bool {
+  (@decision is some(decision) and decision.votes.has(vote))
+    or (@invalid_decision is some(invalid) and invalid.votes.has(vote))
 }
 
 spec fn Output.lists_voters_once(self) -> Bool {

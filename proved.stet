@@ -48,6 +48,7 @@ pub type Network {
     @faulty.has(voter) or host.goes_by_what_it_saw(@history(), voter)
   }
   claim every host in @hosts { host.is_in_sequence() }
+  claim every host in @hosts { host.has_told_its_node() }
   claim every decision in @decisions { @history().supports(decision) }
   claim every each in @evidence { @history().shows(each) }
   claim every host in @hosts {
@@ -83,6 +84,12 @@ spec fn Host.goes_by_what_it_saw(self, history: History<Int>, me: Voter) -> Bool
 spec fn Host.is_in_sequence(self) -> Bool {
   (every at, decision in @record { decision.height == @first_height + at })
     and if @node is some(running) { running.height() == @first_height + @record.size }
+}
+
+spec fn Host.has_told_its_node(self) -> Bool {
+  every height: Height {
+    if @node is some(running) { running.signs_at(height) == (height >= @signs_from) }
+  }
 }
 
 spec fn contradicts(rival: Decision<Int>, decisions: [Decision<Int>]) -> Bool {
@@ -167,7 +174,7 @@ pub fn Network.restart(edit self, me: Voter, height: Height) {
   prove @hosts[me].goes_by_what_it_saw(@history(), me)
   prove is_complete(saved, @hosts[me].view(@schedule), me, height)
   voters = @schedule.at(height)
-  rebooted = (if voters.has(me) {
+  var rebooted = (if voters.has(me) {
     Node.new(voters, me, height, saved)
   } else {
     Node.newcomer(voters, me, height, saved)
@@ -181,13 +188,16 @@ pub fn Network.restart(edit self, me: Voter, height: Height) {
     host.first_height = height
   }
 
+  rebooted.sign_from(host.signs_from)
   host.node = rebooted
 }
 
 pub fn Network.sign_from(edit self, me: Voter, height: Height) {
   if me >= @hosts.size or @faulty.has(me) { return }
 
-  @hosts[me].signs_from = height
+  edit host = @hosts[me]
+  host.signs_from = height
+  if edit host.node is some(running) { running.sign_from(height) }
 }
 
 pub fn Network.sign_for_faulty(edit self, message: Message<Int>) {

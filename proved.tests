@@ -64,3 +64,20 @@ test "the proof's network lets a newcomer take over, and only with the scheduled
   network.deliver(1, :value(node.Turn { height: 1, round: 0 }, 8), [8])
   expect network.decisions.map(decision => decision.value) == [7, 7, 8]
 }
+
+test "a host of the proof's network decides without signing, and then signs again" {
+  var network = Network(unchanging([3, 1]), [])
+  network.sign_from(1, 1)
+  for me in 0..2 {
+    network.restart(me, 0)
+    network.deliver(me, :start, [7])
+  }
+
+  network.deliver(0, :value(node.Turn { height: 0, round: 0 }, 7), [7])
+  for message in copy network.signed { network.deliver(1, :message(message), [7]) }
+  expect network.decisions.size == 2
+
+  network.deliver(1, :start, [7])
+  network.deliver(1, :timeout(node.Timer { height: 1, round: 0, stage: :proposal, delay: 0s }), [7])
+  expect network.signed.filter(message => message.sender() == 1).map(own => own.height()) == [1]
+}

@@ -29,14 +29,16 @@ fn Entry.describe(self) -> Text {
   }
 }
 
-// One honest organization. A real one keeps `saved` and `record` on its disk, and restarts from
-// `saved`, the record's size and `weights`.
+// One honest organization. A real one keeps `saved`, `record` and `signs_from` on its disk, and
+// restarts from `saved`, the record's size, `weights` and `signs_from`.
 data Member {
   node: Node<Entry>,
   saved: List<Message<Entry>> = [],
   record: List<Decision<Entry>> = [],
   // The weights that the record leads to. The node has older ones until its next start.
   weights: List<Int> = first_weights,
+  // It signs nothing below this height.
+  signs_from: Height = 0,
   evidence: Evidence<Entry>? = none,
 }
 
@@ -76,6 +78,11 @@ fn Member.apply(edit self, entry: Entry) {
   }
 }
 
+fn Member.sign_from(edit self, height: Height) {
+  @signs_from = height
+  @node.sign_from(height)
+}
+
 fn Member.next_entry(self, height: Height) -> Entry {
   if @evidence is some(evidence) and is_valid(:expulsion(evidence), @weights) {
     return :expulsion(evidence)
@@ -86,17 +93,23 @@ fn Member.next_entry(self, height: Height) -> Entry {
 }
 
 // A newcomer begins where the others did, with a list that it isn't in.
-fn World.add_member(edit self, me: Voter) {
-  voters = Voters(first_weights)
-  node: Node<Entry> = if me == newcomer {
-    Node.newcomer(voters, me, height: 0, saved: [])
-  } else {
-    Node.new(voters, me, height: 0, saved: [])
-  }
+fn make_node(me: Voter, weights: [Int], height: Height, saved: [Message<Entry>]) -> Node<Entry> {
+  voters = Voters(weights)
+  if voters.has(me) { return Node.new(voters, me, height, saved) }
+  Node.newcomer(voters, me, height, saved)
+}
 
-  @members[me] = Member { node }
+fn World.add_member(edit self, me: Voter) {
+  @members[me] = Member { node: make_node(me, first_weights, 0, []) }
   @schedule(0s, me, :handle(:start))
   @schedule(repeat_interval, me, :repeat_messages)
+}
+
+fn World.restart(edit self, me: Voter) {
+  edit member = @members[me]
+  member.node = make_node(me, member.weights, member.record.size, member.saved)
+  member.node.sign_from(member.signs_from)
+  @schedule(0s, me, :handle(:start))
 }
 
 fn World.step(edit self) {
@@ -118,6 +131,28 @@ fn World.handle(edit self, me: Voter, event: Event<Entry>) {
     return
   }
 
+  for evidence in output.evidence { @members[me].evidence = evidence }
+
+  if output.invalid_decision is some(decision) {
+    Log.line("a quorum chose an invalid entry at height {decision.height}")
+  }
+
+  // README.md says what a real member does about this.
+  if output.rival_decision is some(rival) {
+    Log.line("the record has split at height {rival.height}")
+  }
+
+  if output.unremembered_vote is some(vote) and vote.height >= @members[me].signs_from {
+    Log.line("{names[me]} doesn't remember its vote at height {vote.height}, and stops signing")
+    @members[me].sign_from(Int.max_value())
+
+    // The rest of the output may count on votes that will now never be signed.
+    if not output.send.is_empty() {
+      @restart(me)
+      return
+    }
+  }
+
   // This has to reach the disk before anything is sent.
   @members[me].saved.extend(output.save)
   for message in output.send { @broadcast(me, :message(message)) }
@@ -125,21 +160,6 @@ fn World.handle(edit self, me: Voter, event: Event<Entry>) {
 
   if output.value_wanted is some(turn) {
     @schedule(0s, me, :handle(:value(turn, @members[me].next_entry(turn.height))))
-  }
-
-  for evidence in output.evidence { @members[me].evidence = evidence }
-
-  if output.invalid_decision is some(decision) {
-    Log.line("a quorum chose an invalid entry at height {decision.height}")
-  }
-
-  // README.md says what a real member does about these two.
-  if output.unremembered_vote is some(vote) {
-    Log.line("{names[me]} doesn't remember its vote at height {vote.height}")
-  }
-
-  if output.rival_decision is some(rival) {
-    Log.line("the record has split at height {rival.height}")
   }
 
   if me == 0 { @report(output) }
