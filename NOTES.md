@@ -21,6 +21,7 @@
 15. A voter's list of recent messages has only messages from the full list, in the same order, and none of that voter's own. Asking for one changes nothing.
 16. Over a long run, each voter's share of the turns is close to its share of the weight, whatever small changes are made between heights.
 17. Every decision that a host saves has a quorum of votes that were really signed, if the host follows README.md, and whether or not it signs.
+18. An honest voter that's behind catches up, however it fell behind and whether or not it signs, once hosts that have the record and follow README.md can exchange messages with it.
 
 ## Other rules
 - Each height and each round passes the turn on, and equal weights take strict turns, though not in the list's order. Changing the order would split a running network.

@@ -44,21 +44,29 @@ Pass each event to `node.handle(event, is_valid)`. It fails with a `Rejection` f
 | `decision` | Save it, apply it, and `:start`. You can then drop that height's saved messages |
 | `evidence` | Report or punish a voter that voted or proposed twice |
 | `invalid_decision` | Raise an alarm: a quorum chose a value that fails your validity test |
-| `unremembered_vote` | Raise an alarm, and stop signing: this voter has lost its saves, or is running twice. See [Alarms](#alarms) |
+| `unremembered_vote` | Raise an alarm, and [stop signing](#coming-back): this voter has lost its saves, or is running twice. See [Alarms](#alarms) |
 | `rival_decision` | Raise an alarm, and stop relying on the record: it has split. See [Alarms](#alarms) |
 
 - **The delays** are `proposal_timeout` or `vote_timeout`, plus `timeout_growth` for each round. `Node.new` fails with `:negative_duration(option)` if any of the three is negative. Zero is allowed, but with no growth, a network that's slower than the timeouts may never decide.
-- **To restart,** give `Node.new` the first height whose decision you haven't saved, that height's weights, and all that you saved from it.
-- **Every few seconds,** send each other voter `node.recent_messages_for(voter)` (see [What's sent again](#whats-sent-again)). If `node.height_of(voter)` is below `node.height()`, send that voter your decisions from its height on. Without this, one lost message can stall a height for good. A voter may stay behind forever, so limit how many you send at a time, but to more than the network can decide between two sendings.
+- **To restart,** give `Node.new` the first height whose decision you haven't saved, that height's weights, and all that you saved from it. Then call `sign_from`.
+- **Every few seconds,** send each other voter `node.recent_messages_for(voter)` (see [What's sent again](#whats-sent-again)). Without this *repeat*, one lost message can stall a height for good. Every host also has to follow [Coming back](#coming-back).
 - **Keep signatures,** since saves, decisions, evidence and recent messages all pass on other voters' votes. An event's own Output may need the signature of its message, or of each vote in its decision. Keep one for longer only if `node.holds(message)`, or a liar could fill your memory. Once you've acted on an Output with a decision, drop those that the node no longer holds. Save each message and decision with its signatures. Have signatures cover your network's name too, so that they can't be replayed in another.
 - **Someone who doesn't vote** can check a decision with `decision.is_supported(voters)`, by the weights of its height, and evidence with `evidence.is_conflict()`.
 
 ### Coming back
-1. **Keep a height `signs_from` on your disk,** 0 at first. Call `node.sign_from(signs_from)` whenever you've saved a new one, and before each node's first start. Below that height the node neither proposes nor votes, and decides only on the others' votes or decisions. Run it just as usual.
-2. **Stop signing** by setting it to `Int.max_value()`. Do that on an `unremembered_vote` from `signs_from` or later, before you act on that Output. In the rare case that the Output has anything to `send`, act only on its alarms and evidence, and restart the node.
-3. **To sign again,** make sure that no other copy is running, and only then ask the other members for their heights. Set `signs_from` to **the highest answer plus 2**, since the lost copy may have been one height ahead of them all. You need answers from others who have kept their saves, and have over two thirds of the weight at that one height ahead. If the weights may change, wait until your record shows them. Any such answers will do, so you can leave out one that's absurdly high.
+These steps bring back a voter that has been away, lost its saves or stopped signing.
+
+1. **At each repeat, tell the others your `node.height()`,** whether or not you sign. Tell everyone in your latest list, and any other host that has told you a greater height since your last repeat, since the members may have been replaced. A height isn't a vote and doesn't go to the node, but use a channel on which nobody can tell one in another's name.
+2. **When a host tells you a lower height, answer at once,** though only once between two repeats. Send your decisions from that height on, in order, and then `recent_messages_for` it. Limit the decisions in one answer, but to **more than the network can decide, at its fastest, in two repeats plus the time to ask for, receive and apply them.** Allow several times that if answers get lost. When you get an answer, start after each decision before you pass in the next.
+3. **Keep a height `signs_from` on your disk,** 0 at first. Call `node.sign_from(signs_from)` before each node's first start, and whenever you've saved a new one. Below that height the node neither proposes nor votes, and decides only on the others' votes or decisions. Run it just as usual.
+4. **If saves may have been lost, stop signing** by setting it to `Int.max_value()`. An operator who restores a backup or replaces a disk does that **before starting the host,** since no alarm may come in time. The host does it on an `unremembered_vote` whose height is `signs_from` or more, before it acts on that Output. In the rare case that this Output has anything to `send`, act only on its alarms and evidence, and restart the node.
+5. **To sign again,** the operator makes sure that no other copy is running, and only then asks the other members for their heights. Set `signs_from` to **the highest answer plus 2**, since the lost copy may have been one height ahead of them all.
+
+The answers in step 5 have to come from others who have kept their saves, and have over two thirds of the weight at the height after the highest answer. If the weights may change, wait until a record shows them. Any such answers will do, so you can leave out one that's absurdly high.
 
 Until it signs again, a voter counts as down. If the others aren't a quorum without it, the network stalls.
+
+`node.height_of(voter)` is no substitute for steps 1 and 2. It goes by the furthest vote or proposal that the node has heard, so it's wrong about a voter that has gone back or doesn't sign.
 
 ### What's sent again
 `node.recent_messages()` is the full list, which you can still send to everyone. `node.recent_messages_for(voter)` is that list, in the same order, less the voter's own messages and those from steps that it has been through. Going by the furthest message that the node has heard from it, a voter has been through:
@@ -70,7 +78,7 @@ Until it signs again, a voter counts as down. If the others aren't a quorum with
 A voter that the node hasn't heard, or doesn't know, gets the full list. Two kinds of message stay in even from those steps, since a height could stall for good without them:
 
 - **The newest quorum of preliminary votes for a value,** until the voter is heard to lock in that round or a later one, or is heard at a later height. It needs them to give up an older lock, or to propose that value.
-- **The node's own furthest message,** if the voter has been heard at a later height, or has used up its `max_early_messages` so that it can't be. That's how the voter learns which decisions to send.
+- **The node's own furthest message,** if the voter has been heard at a later height, or has used up its `max_early_messages` so that it can't be. That's how a host that goes by `height_of` learns which decisions to send.
 
 A voter isn't sent its own messages back, so these lists won't tell it that it has lost its saves. A double vote is also less likely to be noticed once the voters are past its step.
 
@@ -126,7 +134,7 @@ fn main() {
 
 - **A height's weights are fixed** when a node is made at it, or else by its first start. The same weights again are a plain start. A start is rejected as `:too_few_voters` if its list is shorter than the last, or else as `:weights_already_fixed`, or as `:bad_weights(problem)` if `Voters.new` would refuse it. Have your validity test refuse a value that would lead to such a list.
 - **A start can vote and decide at once,** on messages that came early. So keep the weights with the rest of your own state, for `is_valid` and for the next change. `node.voters()` has the old ones until that start.
-- **A newcomer catches up** with `Node.newcomer`, which takes what `Node.new` does, and restarts it too. Make it at height 0 with the first weights, or check a copy of the record as an outsider does, and make it at the next height with that height's weights. Then run it as any other node, changing the weights as the record says. Until it's listed, it acts as a voter of weight 0. The others reject its votes as `:unknown_voter` until they start with a list that has it. From then on they see that it's behind, and send it their decisions. So send to everyone in your latest list, whatever their weight, and have a newcomer send to the present members, who may not be in its own list yet. A height stalls while a third of its weight is still catching up.
+- **A newcomer catches up** with `Node.newcomer`, which takes what `Node.new` does, and restarts it too. Make it at height 0 with the first weights, or check a copy of the record as an outsider does, and make it at the next height with that height's weights. Then run it as any other node, changing the weights as the record says. Until it's listed, it acts as a voter of weight 0. The others reject its votes as `:unknown_voter` until they start with a list that has it. From then on they tell it their heights, and it catches up as any other voter does. So send to everyone in your latest list, whatever their weight. To catch up sooner, a newcomer tells its height to the present members, who may not be in its own list yet. A height stalls while a third of its weight is still catching up.
 - **A leaver keeps serving decisions** at least until it has decided the first height at which it has no weight. It starts that height with the new list, or it wouldn't know the newcomers. That decision shows that honest members of the new list have the record, and before it, the leavers may have the only copies. If those members may have begun from a later height, make sure that someone keeps the earlier decisions.
 - **A leaver's key still counts at the heights where it had weight.** Whoever gathers the keys of over two thirds of an old height's weight can forge another record from there on, which an outsider or a newcomer would accept. So a leaver has to guard its key or destroy it, and one that leaks counts as faulty at those heights.
 
@@ -142,7 +150,7 @@ Each of these two alarms is only in the Output of the `:decision` that causes it
 
 **`unremembered_vote`** is a vote in this voter's name that the node has no record of, and would reject as `:not_sent_by_me` if it came by itself. It was in a decision whose votes are a quorum by its height's weights. The node takes the decision and doesn't adopt the vote, but it may go on to vote twice, and be punished.
 
-- [Stop signing](#coming-back), and tell an operator.
+- Stop signing as [Coming back](#coming-back) says, and tell an operator. While the node catches up, expect the alarm again for each lost vote below `signs_from`.
 - If a second copy is running, stop it. If neither that nor lost saves explains the vote, someone else has the key.
 - Silence doesn't show that the saves are whole, since a decision needn't include this voter's vote.
 
@@ -210,7 +218,7 @@ The rules below hold for any one call, even with forged messages. In them, a nod
 - If the voter is at a later height, its list has one of the node's own messages whenever the full list does.
 
 ### Where the proofs stop
-- **Nothing proves that the voters go on deciding, or that one that's behind catches up.** REVIEWS.md has cases in which they don't.
+- **Nothing proves that the voters go on deciding, or that one that's behind catches up.**
 - The proofs about a network assume that signatures can't be forged, that only one copy of each honest voter runs at a time, and that nothing saved is lost. Your host has to see to those.
 - They assume that each `save` is written all or none, before anything is sent. A crash partway through one that's written in order is only tested.
 - They assume that all honest hosts give a height the same weights, at each start and restart. Hosts that go by the record alone will, since they've agreed on every height before, but that last step isn't part of the proof. A voter is either honest or faulty for a whole run.
@@ -220,6 +228,7 @@ The rules below hold for any one call, even with forged messages. In them, a nod
 
 ## What's only tested
 - That the voters go on deciding once messages get through. tests/network.tests runs whole networks through changes of members, liars, partitions and crashes, some of them partway through a save that's written in order. It also replaces every member at once. The networks run with each voter's list, and again with the full list. No claim says that a node ever proposes or votes, or decides on votes that come one by one.
+- That the steps of [Coming back](#coming-back) work. The hosts in tests/coming_back.tests follow them through absences, replaced members, backups and lost disks, at the least limit that step 2 allows, on networks that lose nothing. The voter catches up, saves only decisions that were really signed, and signs again only past all its lost votes.
 - The proposers' exact order and their shares of the turns, whether the weights are fixed, drift or are nudged by an enemy. Also when timers are set and how long they are, what a proposer offers, which messages are in the full list, and the other limits on memory.
 - That an unheard or unknown voter gets the whole of the full list, and that the newest quorum and the node's furthest message stay in a voter's list only when they're due.
 - That early votes which are a quorum by the new weights are acted on at the start, that an early proposal counts toward a skip only if it's in turn, and that another voter's vote from outside the last height's list isn't held.

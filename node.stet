@@ -276,8 +276,8 @@ pub fn Node.round(self) -> Round { @safety.round }
 
 pub fn Node.lock(self) -> Backed<V>? { @safety.lock }
 
-// The latest height at which that voter has been heard. If it's below this node's, send that voter
-// the decisions from there on.
+// The latest height at which that voter has been heard. It may be further on without signing, or
+// have gone back to a backup, so send it decisions by the height that its host tells you.
 pub fn Node.height_of(self, voter: Voter) -> Height? { @progress.height_of(voter) }
 
 // Whether the node has kept the message, and so may pass it on later. Only those messages'
@@ -369,7 +369,7 @@ pub fn Node.recent_messages_for(self, voter: Voter) -> List<Message<V>> {
   quorum = @quorum_missed_by(voter)
   var messages = @recent_messages()
 
-  // A voter that's ahead sends its decisions only once it hears which height this node is at.
+  // A host that goes by height_of sends its decisions only once it hears from this node.
   reminder = if @may_be_behind(voter) { furthest_from(@safety.me, messages) } else { none }
   messages.retain(message => {
     if message.sender() == voter { return false }

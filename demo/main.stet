@@ -11,8 +11,8 @@ const newcomer = 4
 const network_delay = 50ms
 const repeat_interval = 2s
 
-// The most decisions to send a member in one repeat. It has to be more than the network can decide
-// in that time. With no limit, a member that stays behind would be sent the whole record each time.
+// The most decisions to send a member at a time. It has to be more than the network can decide in
+// two repeats and a round trip. With no limit, one that stays behind would get the whole record.
 const catch_up_batch = 1000
 
 type Entry =
@@ -40,9 +40,13 @@ data Member {
   // It signs nothing below this height.
   signs_from: Height = 0,
   evidence: Evidence<Entry>? = none,
+  // Since its last repeat, the hosts that have told it a greater height, and those that it has sent
+  // decisions.
+  ahead: Set<Voter> = Set(),
+  helped: Set<Voter> = Set(),
 }
 
-type Task = handle(Event<Entry>) | repeat_messages
+type Task = handle(Event<Entry>) | repeat_messages | hear_height(Voter, Height)
 
 data Appointment { time: Duration, voter: Voter, task: Task }
 
@@ -76,6 +80,11 @@ fn Member.apply(edit self, entry: Entry) {
     :expulsion(evidence) => @weights[culprit(evidence)] = 0
     :admission(_) => @weights.push(1)
   }
+}
+
+// The others in its latest list.
+fn Member.peers(self) -> List<Voter> {
+  List.filled_by(@weights.size, peer => Voter(peer)).filter(peer => peer != @node.me())
 }
 
 fn Member.sign_from(edit self, height: Height) {
@@ -116,9 +125,12 @@ fn World.step(edit self) {
   soonest = @diary.find_min_by(each => each.time) else panic("the repeats never end")
   Appointment { time, voter, task } = @diary.remove(soonest)
   @now = time
+  if not @members.has(voter) { return }
+
   match task {
     :handle(event) => @handle(voter, event)
     :repeat_messages => @repeat_messages(voter)
+    :hear_height(peer, height) => @hear_height(voter, peer, height)
   }
 }
 
@@ -155,7 +167,7 @@ fn World.handle(edit self, me: Voter, event: Event<Entry>) {
 
   // This has to reach the disk before anything is sent.
   @members[me].saved.extend(output.save)
-  for message in output.send { @broadcast(me, :message(message)) }
+  for message in output.send { @send(@members[me].peers(), message) }
   for timer in output.timers { @schedule(timer.delay, me, :handle(:timeout(timer))) }
 
   if output.value_wanted is some(turn) {
@@ -175,28 +187,42 @@ fn World.handle(edit self, me: Voter, event: Event<Entry>) {
   }
 }
 
-// Makes up for lost messages, and helps whoever has fallen behind.
+// Makes up for lost messages, and asks for any decisions that it has missed.
 fn World.repeat_messages(edit self, me: Voter) {
-  for peer in @members.keys() {
-    if peer == me { continue }
-    for message in @members[me].node.recent_messages_for(peer) {
-      @schedule(network_delay, peer, :handle(:message(message)))
-    }
+  peers = @members[me].peers()
+  for peer in peers { @send_recent_messages(me, peer) }
 
-    height = @members[me].node.height_of(peer) else continue
-    if height >= @members[me].record.size { continue }
-    for decision in copy @members[me].record[height..].first_items(catch_up_batch) {
-      @schedule(network_delay, peer, :handle(:decision(decision)))
-    }
+  // A host that's ahead may have joined since, and so not be in its list.
+  for peer in Set.of(peers).union(@members[me].ahead) {
+    @schedule(network_delay, peer, :hear_height(me, @members[me].node.height()))
   }
 
+  @members[me].ahead.clear()
+  @members[me].helped.clear()
   @schedule(repeat_interval, me, :repeat_messages)
 }
 
-fn World.broadcast(edit self, from: Voter, event: Event<Entry>) {
-  for peer in @members.keys() {
-    if peer != from { @schedule(network_delay, peer, :handle(event)) }
+fn World.hear_height(edit self, me: Voter, peer: Voter, height: Height) {
+  edit member = @members[me]
+  if height > member.record.size { member.ahead.add(peer) }
+  if height >= member.record.size or not member.helped.add(peer) { return }
+
+  for decision in copy member.record[height..].first_items(catch_up_batch) {
+    @schedule(network_delay, peer, :handle(:decision(decision)))
   }
+
+  // While it was behind, it may have had no room for these.
+  @send_recent_messages(me, peer)
+}
+
+fn World.send_recent_messages(edit self, me: Voter, peer: Voter) {
+  for message in @members[me].node.recent_messages_for(peer) {
+    @schedule(network_delay, peer, :handle(:message(message)))
+  }
+}
+
+fn World.send(edit self, peers: [Voter], message: Message<Entry>) {
+  for peer in peers { @schedule(network_delay, peer, :handle(:message(message))) }
 }
 
 fn World.schedule(edit self, delay: Duration, voter: Voter, take task: Task) {
@@ -230,7 +256,7 @@ fn main() {
 
   for value in [Entry.shipment(1, liar), Entry.shipment(2, liar)] {
     lie = Vote<Entry> { voter: liar, height: 0, round: 0, step: :preliminary, value }
-    world.broadcast(liar, :message(:vote(lie)))
+    world.send(world.members.keys(), :vote(lie))
   }
 
   world.run_until(entry => entry is :admission(_))

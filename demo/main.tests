@@ -11,15 +11,7 @@ test "the demo expels the liar, and admits a newcomer, who catches up and propos
     `300ms: "admission of Carrier" in round 0, backed by Bank, Port`,
     `500ms: "shipment 4, entered by Port" in round 0, backed by Bank, Port`,
     `600ms: "shipment 5, entered by Bank" in round 0, backed by Bank, Port`,
-    `4.9s: "shipment 6, entered by Customs" in round 1, backed by Bank, Port`,
-    `5.05s: "shipment 7, entered by Customs" in round 0, backed by Bank, Port`,
-    `5.2s: "shipment 8, entered by Port" in round 0, backed by Bank, Port`,
-    `5.3s: "shipment 9, entered by Bank" in round 0, backed by Bank, Port`,
-    `5.4s: "shipment 10, entered by Bank" in round 0, backed by Bank, Port`,
-    `5.6s: "shipment 11, entered by Customs" in round 0, backed by Bank, Port`,
-    `5.75s: "shipment 12, entered by Port" in round 0, backed by Bank, Port`,
-    `5.85s: "shipment 13, entered by Bank" in round 0, backed by Bank, Port`,
-    `6.05s: "shipment 14, entered by Carrier" in round 0, backed by Bank, Port`,
+    `2.6s: "shipment 6, entered by Carrier" in round 0, backed by Bank, Port`,
   ]
 }
 

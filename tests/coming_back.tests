@@ -60,6 +60,32 @@ test "a host that's far behind catches up and keeps up, though it has stopped si
   expect world.signed.count(message => message.sender() == 1) == signatures
 }
 
+test "a voter signs again only past its lost height, even if it was ahead of all the others" {
+  var world = World([[5, 3, 1, 1]])
+  for voter in 0..4 { world.boot(voter) }
+  world.expect_within(1m, now => [0, 2, 3].all(other => now.height_of(other) < now.height_of(1)))
+
+  lost = world.stop(1)
+  world.boot(1, Disk { signs_from: Int.max_value() })
+  world.sign_again(1)
+  expect world.hosts[1].disk.signs_from == lost.record.size + 1
+  world.expect_to_go_on_deciding()
+}
+
+// Between two repeats, the others send more than it has room to hold.
+test "a voter rejoins a very fast network, and doesn't just trail it" {
+  var world = World([[0, 1, 1, 1]], delay: 5ms)
+  for voter in 1..4 { world.boot(voter) }
+  world.run_for(1s + each(2ms, 7ms, 12ms))
+
+  world.boot(0)
+  world.expect_within(10s, now => now.has_caught_up(0))
+  for _ in 0..10 {
+    world.run_for(300ms)
+    expect world.has_caught_up(0)
+  }
+}
+
 // The least that README.md allows. A height takes three delays, and a round trip takes two.
 fn least_limit(delay: Duration) -> Size {
   (2 * repeat_interval + 2 * delay).ms() / (3 * delay).ms() + 1

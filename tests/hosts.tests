@@ -11,9 +11,16 @@ pub data Disk {
   signs_from: Height = 0,
 }
 
-pub data Host { node: Node<Int>, disk: Disk }
+pub data Host {
+  node: Node<Int>,
+  disk: Disk,
+  // Since its last repeat, the hosts that have told it a greater height, and those that it has sent
+  // decisions.
+  ahead: Set<Voter> = Set(),
+  helped: Set<Voter> = Set(),
+}
 
-type Task = handle(Event<Int>) | repeat
+type Task = handle(Event<Int>) | repeat | hear_height(Voter, Height)
 
 // Those for the same time are kept in the order in which they were made.
 data Appointment { time: Duration, number: Int, voter: Voter, task: Task }
@@ -114,6 +121,7 @@ fn World.step(edit self) {
   match next.task {
     :handle(event) => @handle(next.voter, event)
     :repeat => @repeat(next.voter)
+    :hear_height(peer, height) => @hear_height(next.voter, peer, height)
   }
 }
 
@@ -178,19 +186,25 @@ fn World.send_recent_messages(edit self, me: Voter, peer: Voter) {
   for message in @hosts[me].node.recent_messages_for(peer) { @send(me, peer, message) }
 }
 
-fn World.send_decisions(edit self, me: Voter, peer: Voter, height: Height) {
+fn World.repeat(edit self, me: Voter) {
+  peers = @peers_of(me)
+  for peer in peers { @send_recent_messages(me, peer) }
+  for peer in Set.of(peers).union(@hosts[me].ahead) {
+    @schedule(@delay, peer, :hear_height(me, @height_of(me)))
+  }
+
+  @hosts[me].ahead.clear()
+  @hosts[me].helped.clear()
+  @schedule(repeat_interval, me, :repeat)
+}
+
+fn World.hear_height(edit self, me: Voter, peer: Voter, height: Height) {
+  if height > @height_of(me) { @hosts[me].ahead.add(peer) }
+  if height >= @height_of(me) or not @hosts[me].helped.add(peer) { return }
+
   for decision in copy @hosts[me].disk.record[height..].first_items(@limit) {
     @schedule(@delay, peer, :handle(:decision(decision)))
   }
-}
 
-fn World.repeat(edit self, me: Voter) {
-  for peer in @peers_of(me) {
-    @send_recent_messages(me, peer)
-    if @hosts[me].node.height_of(peer) is some(height) and height < @height_of(me) {
-      @send_decisions(me, peer, height)
-    }
-  }
-
-  @schedule(repeat_interval, me, :repeat)
+  @send_recent_messages(me, peer)
 }
