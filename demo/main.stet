@@ -1,11 +1,13 @@
 // Four organizations agree on the entries of a shared record. The smallest one lies: it proposes
-// nothing, and votes both ways. The others expel it, and admit a newcomer in its place. The
-// network, the disks and the clock are simulated, and nothing is signed.
+// nothing, and votes both ways. The others expel it, and admit a newcomer in its place. Then one of
+// them is restored from a backup. The network, the disks and the clock are simulated, and nothing
+// is signed.
 
 import rounds { Decision, Event, Evidence, Height, Message, Node, Output, Vote, Voter, Voters }
 
 const names: List<Text> = ["Bank", "Port", "Customs", "Insurer", "Carrier"]
 const first_weights: List<Int> = [4, 3, 2, 1]
+const restored = 2
 const liar = 3
 const newcomer = 4
 const network_delay = 50ms
@@ -118,7 +120,22 @@ fn World.restart(edit self, me: Voter) {
   edit member = @members[me]
   member.node = make_node(me, member.weights, member.record.size, member.saved)
   member.node.sign_from(member.signs_from)
+  @diary.retain(appointment => appointment.voter != me)
   @schedule(0s, me, :handle(:start))
+  @schedule(repeat_interval, me, :repeat_messages)
+}
+
+// The operator does this once the lost copy has stopped, which may have been a height ahead of all
+// the others.
+fn World.sign_again(edit self, me: Voter) {
+  answers = @members[me].peers().filter_map(peer => @members.get(peer)?.record.size)
+  @members[me].sign_from((answers.max() else panic("the others are running")) + 2)
+}
+
+// The member may have voted since the backup, so it mustn't sign when it starts.
+fn World.restore(edit self, me: Voter, take backup: Member) {
+  @members[me] = Member { ..backup, signs_from: Int.max_value() }
+  @restart(me)
 }
 
 fn World.step(edit self) {
@@ -260,6 +277,15 @@ fn main() {
   }
 
   world.run_until(entry => entry is :admission(_))
+  backup = copy world.members[restored]
   world.add_member(newcomer)
   world.run_until(entry => entry is :shipment(_, voter) and voter == newcomer)
+
+  lost_at = world.members[restored].record.size
+  Console.print("{world.now}: {names[restored]} is restored from a backup")
+  world.restore(restored, backup)
+  world.sign_again(restored)
+  world.run_until(
+    entry => entry is :shipment(number, voter) and voter == restored and number > lost_at + 1
+  )
 }

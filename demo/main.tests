@@ -1,6 +1,6 @@
 import system { FakeLog, FakeStdout }
 
-test "the demo expels the liar, and admits a newcomer, who catches up and proposes" {
+test "the demo expels the liar, and a newcomer and a restored member catch up and propose" {
   var stdout = FakeStdout.new()
   code = with Console = edit stdout, Log = FakeLog.new() { main() }
   expect code == 0
@@ -12,6 +12,12 @@ test "the demo expels the liar, and admits a newcomer, who catches up and propos
     `500ms: "shipment 4, entered by Port" in round 0, backed by Bank, Port`,
     `600ms: "shipment 5, entered by Bank" in round 0, backed by Bank, Port`,
     `2.6s: "shipment 6, entered by Carrier" in round 0, backed by Bank, Port`,
+    `2.6s: Customs is restored from a backup`,
+    `6.85s: "shipment 7, entered by Port" in round 1, backed by Bank, Port`,
+    `6.95s: "shipment 8, entered by Port" in round 0, backed by Bank, Port`,
+    `7.05s: "shipment 9, entered by Bank" in round 0, backed by Bank, Port`,
+    `7.15s: "shipment 10, entered by Bank" in round 0, backed by Bank, Port`,
+    `7.35s: "shipment 11, entered by Customs" in round 0, backed by Bank, Port`,
   ]
 }
 
@@ -50,4 +56,20 @@ test "a member that has missed 300 entries catches up" { expect lag_after_missin
 
 test "so does one that has missed any other number of them" (entries: u8) {
   expect lag_after_missing(entries) <= 1
+}
+
+test "a member that loses its disk unawares stops signing, catches up, and can sign again" {
+  var world = World {}
+  with Console = FakeStdout.new(), Log = FakeLog.new() {
+    for voter in [0, 2, 3] { world.add_member(voter) }
+    world.run_until(entry => entry is :shipment(3, _))
+    world.add_member(1)
+    world.members[2] = Member { node: make_node(2, first_weights, 0, []) }
+    world.restart(2)
+
+    world.run_until(entry => entry is :shipment(10, _))
+    expect not world.members[2].node.is_signing()
+    world.sign_again(2)
+    world.run_until(entry => entry is :shipment(number, 2) and number > 10)
+  }
 }
