@@ -60,7 +60,7 @@ These steps bring back a voter that has been away, lost its saves or stopped sig
 2. **When a host tells you a lower height, answer at once,** though only once between two repeats. Send your decisions from that height on, in order, and then `recent_messages_for` it. Limit the decisions in one answer, but to **more than the network can decide, at its fastest, in two repeats plus the time to ask for, receive and apply them.** Allow several times that if answers get lost. When you get an answer, start after each decision before you pass in the next.
 3. **Keep a height `signs_from` on your disk,** 0 at first. Call `node.sign_from(signs_from)` before each node's first start, and whenever you've saved a new one. Below that height the node neither proposes nor votes, and decides only on the others' votes or decisions. Run it just as usual.
 4. **If saves may have been lost, stop signing** by setting it to `Int.max_value()`. An operator who restores a backup or replaces a disk does that **before starting the host,** since no alarm may come in time. The host does it on an `unremembered_vote` whose height is `signs_from` or more, before it acts on that Output. In the rare case that this Output has anything to `send`, act only on its alarms and evidence, and restart the node.
-5. **To sign again,** the operator makes sure that no other copy is running, and only then asks the other members for their heights. Set `signs_from` to **the highest answer plus 2**, since the lost copy may have been one height ahead of them all.
+5. **To sign again,** the operator makes sure that no other copy is running, and only then asks the other members for their heights. Set `signs_from` to **the highest answer plus 2**, since the lost copy may have been one height ahead of them all. Then repeat the node's start, since it acts only on an event.
 
 The answers in step 5 have to come from others who have kept their saves, and have over two thirds of the weight at the height after the highest answer. If the weights may change, wait until a record shows them. Any such answers will do, so you can leave out one that's absurdly high.
 
@@ -139,7 +139,7 @@ fn main() {
 - **A leaver's key still counts at the heights where it had weight.** Whoever gathers the keys of over two thirds of an old height's weight can forge another record from there on, which an outsider or a newcomer would accept. So a leaver has to guard its key or destroy it, and one that leaks counts as faulty at those heights.
 
 ### Whose turn it is
-`voters.proposer(height, round)` depends on nothing but those and the weights. Equal weights take strict turns. Other fixed weights get shares that are a few turns from exact, or somewhat more among hundreds of voters, and even a voter with under a third of the weight may get a few turns in a row. The turns go on following the weights while those drift, since a change of a hundredth of the total weight can gain or lose a voter only about a hundredth of all the turns.
+`voters.proposer(height, round)` depends on nothing but those and the weights. Equal weights take strict turns. Other fixed weights get shares that are a few turns from exact, or at times a few dozen among a hundred voters or more, and even a voter with under a third of the weight may get a few turns in a row. The turns go on following the weights while those drift, since a change of a hundredth of the total weight can gain or lose a voter only about a hundredth of all the turns.
 
 **Whoever can make large changes, or add and drop voters, can still steer the turns.** That includes moving any weight to or from 0, however small it is. Your rule for the weights has to keep that power from any one member.
 
@@ -227,9 +227,10 @@ The rules below hold for any one call, even with forged messages. In them, a nod
 - `stet prove` lists some loop invariants and steps as "Not proved, since this program doesn't build their code". That line is mistaken: the same run does prove them, and fails if any one of them is made false.
 
 ## What's only tested
-- That the voters go on deciding once messages get through. tests/network.tests runs whole networks through changes of members, liars, partitions and crashes, some of them partway through a save that's written in order. It also replaces every member at once. The networks run with each voter's list, and again with the full list. No claim says that a node ever proposes or votes, or decides on votes that come one by one.
+- That the voters go on deciding once messages get through. tests/network.tests runs whole networks through changes of members, liars, partitions, pauses in signing and crashes, some of them partway through a save that's written in order. It also replaces every member at once. The networks run with each voter's list, and again with the full list. No claim says that a node ever proposes or votes, or decides on votes that come one by one.
 - That the steps of [Coming back](#coming-back) work. The hosts in tests/coming_back.tests follow them through absences, replaced members, backups and lost disks, at the least limit that step 2 allows, on networks that lose nothing. The voter catches up, saves only decisions that were really signed, and signs again only past all its lost votes.
-- The proposers' exact order and their shares of the turns, whether the weights are fixed, drift or are nudged by an enemy. Also when timers are set and how long they are, what a proposer offers, which messages are in the full list, and the other limits on memory.
+- The proposers' exact order and their shares of the turns, whether the weights are fixed, drift or are nudged by an enemy.
+- When timers are set and how long they are, what a proposer offers, which messages are in the full list, and the other limits on memory.
 - That an unheard or unknown voter gets the whole of the full list, and that the newest quorum and the node's furthest message stay in a voter's list only when they're due.
 - That early votes which are a quorum by the new weights are acted on at the start, that an early proposal counts toward a skip only if it's in turn, and that another voter's vote from outside the last height's list isn't held.
 - That a double vote is noticed, even across a change of weights, that a round's first proposal is kept, that the round is marked only once it has been reported, and that a vote counts the same in a decision as by itself.

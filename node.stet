@@ -254,6 +254,7 @@ fn Node.restore(edit self, message: Message<V>) fails BadStart {
 // Tells the node that its host signs nothing below this height, which is Int.max_value() to stop
 // until further notice. There it neither proposes nor votes, and decides only on the others' votes
 // or decisions. A new node signs from 0, so after a restart, call this again before the :start.
+// A node acts only on events, so after lowering the height, repeat its start.
 pub fn Node.sign_from(edit self, height: Height) {
   claim identical(self, Node { ..old self, signs_from: height, timed: @timed })
 

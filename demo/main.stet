@@ -130,6 +130,7 @@ fn World.restart(edit self, me: Voter) {
 fn World.sign_again(edit self, me: Voter) {
   answers = @members[me].peers().filter_map(peer => @members.get(peer)?.record.size)
   @members[me].sign_from((answers.max() else panic("the others are running")) + 2)
+  @schedule(0s, me, :handle(:start))
 }
 
 // The member may have voted since the backup, so it mustn't sign when it starts.

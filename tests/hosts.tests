@@ -79,6 +79,7 @@ pub fn World.sign_again(edit self, me: Voter) {
   height = (answers.max() else panic("there's nobody to ask")) + 2
   expect @signed.all(message => message.sender() != me or message.height() < height)
   @sign_from(me, height)
+  @handle(me, :start)
 }
 
 pub fn World.height_of(self, me: Voter) -> Height { @hosts[me].node.height() }

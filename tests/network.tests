@@ -443,6 +443,33 @@ test "so do voters whose weights change at every height, while newcomers join" (
   network.recover_by(2000)
 }
 
+fn sign_on_and_off(seed: Int) {
+  var network = Network([1, 1, 1, 1], [3], seed, sends_full_lists: each(true, false))
+  for _ in 0..150 {
+    me = network.rng.below(3)
+    height = network.hosts[me].node.height() + if network.rng.chance(0.25) { 1 } else { 0 }
+    network.hosts[me].node.sign_from(height)
+    network.step()
+  }
+
+  for me in 0..3 {
+    network.hosts[me].node.sign_from(0)
+    network.deliver(me, :start)
+  }
+
+  network.liars_speak = false
+  network.recover_by(1000)
+}
+
+test "so do voters that stop signing and start again, at any point in a round" (seed: Int) {
+  set_time_limit(120s)
+  sign_on_and_off(seed)
+}
+
+test "so do three that all ignored their first timers, and have nothing to repeat" {
+  sign_on_and_off(-148_908)
+}
+
 test "the voters go on deciding when every member is replaced at once" (seed: Int) {
   set_time_limit(120s)
   var network = Network([1, 1, 1, 1], [], seed, sends_full_lists: each(true, false))
