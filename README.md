@@ -56,7 +56,7 @@ Pass each event to `node.handle(event, is_valid)`. It fails with a `Rejection` f
 ### Coming back
 These steps bring back a voter that has been away, lost its saves or stopped signing.
 
-1. **At each repeat, tell the others your `node.height()`,** whether or not you sign. Tell everyone in your latest list, and any other host that has told you a greater height since your last repeat, since the members may have been replaced. A height isn't a vote and doesn't go to the node, but use a channel on which nobody can tell one in another's name.
+1. **At each repeat, tell the others your `node.height()`,** whether or not you sign. Tell everyone in your latest list, and any other host that has told you a greater height since your last repeat, even a stranger: the members may have been replaced. A height isn't a vote and doesn't go to the node, but use a channel on which nobody can tell one in a member's name.
 2. **When a host tells you a lower height, answer at once,** though only once between two repeats. Send your decisions from that height on, in order, and then `recent_messages_for` it. Limit the decisions in one answer, but to **more than the network can decide, at its fastest, in two repeats plus the time to ask for, receive and apply them.** Allow several times that if answers get lost. When you get an answer, start after each decision before you pass in the next.
 3. **Keep a height `signs_from` on your disk,** 0 at first. Call `node.sign_from(signs_from)` before each node's first start, and whenever you've saved a new one. Below that height the node neither proposes nor votes, and decides only on the others' votes or decisions. Run it just as usual.
 4. **If saves may have been lost, stop signing** by setting it to `Int.max_value()`. An operator who restores a backup or replaces a disk does that **before starting the host,** since no alarm may come in time. The host does it on an `unremembered_vote` whose height is `signs_from` or more, before it acts on that Output. In the rare case that this Output has anything to `send`, act only on its alarms and evidence, and restart the node.
@@ -139,7 +139,7 @@ fn main() {
 - **A leaver's key still counts at the heights where it had weight.** Whoever gathers the keys of over two thirds of an old height's weight can forge another record from there on, which an outsider or a newcomer would accept. So a leaver has to guard its key or destroy it, and one that leaks counts as faulty at those heights.
 
 ### Whose turn it is
-`voters.proposer(height, round)` depends on nothing but those and the weights. Equal weights take strict turns. Other fixed weights get shares that are a few turns from exact, or at times a few dozen among a hundred voters or more, and even a voter with under a third of the weight may get a few turns in a row. The turns go on following the weights while those drift, since a change of a hundredth of the total weight can gain or lose a voter only about a hundredth of all the turns.
+`voters.proposer(height, round)` depends on nothing but those and the weights. Equal weights take strict turns. Other fixed weights get shares that are a few turns from exact, or at times a few dozen among a hundred voters or more, and even a voter with under a third of the weight may get a few turns in a row. The turns go on following the weights while those drift, since changes that add up to a hundredth of the total weight can gain or lose a voter only about a hundredth of all the turns.
 
 **Whoever can make large changes, or add and drop voters, can still steer the turns.** That includes moving any weight to or from 0, however small it is. Your rule for the weights has to keep that power from any one member.
 

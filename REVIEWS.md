@@ -1,5 +1,7 @@
 # Reviews
 
+These are as they were written. Since then, bugs 1 and 2 of the first review and its question about a backup have been dealt with, and so have bugs 1 to 3 of the second. The question about a voter's list is settled as built.
+
 ## 2027-01-08, of 4342309
 
 ### What I tried
