@@ -864,7 +864,9 @@ fn Node.propose(edit self, value: V, quorum_round: Round?, edit output: Output<V
     if (old self).is_faithful(history, old output) { @is_faithful(history, output) }
   } by {
     if (old self).is_faithful(history, old output) {
-      @safety.still_fits(history.then((old output).send), history.then(output.send))
+      (old @safety).still_fits(history.then((old output).send), history.then(output.send))
+      prove @offers_fit(history.then(output.send))
+      prove @owns_its_votes(history.then(output.send))
     }
   }
 
