@@ -1,8 +1,5 @@
 # Notes
 
-## Open questions about the spec
-- A voter that has lost its saves mustn't sign at a height where it may have voted. If the others aren't a quorum without it, as when it has a third of the weight, they never get past those heights. README.md keeps agreement and lets the network stall. Should operators be given a way out, at the risk of a double vote?
-
 ## Rules that must always hold
 1. If the hosts work out the same weights from the same record, and under a third of each height's weight is faulty, honest voters never decide differently, through any changes and restarts.
 2. A decision needs final votes from more than two thirds of its height's weight in one round, and comes with those votes, each listed once, and none from outside that height's list.
@@ -34,7 +31,7 @@
 - The last height is judged by its own weights. Another voter's vote there, if that height's list lacks the voter, shows how far it has got, and is neither held nor evidence.
 - A node doesn't know the weights of older heights, or those from before a restart. A proposal for such a height is never out of turn, and a decision for one is ignored, and doesn't show how far its voters have got.
 - A newcomer acts as a voter of weight 0 until it's listed, but leaves its own vote out of its decisions. It knows itself, so it takes its own votes back, and rejects others in its name as `:not_sent_by_me`. `Node.newcomer` for a listed position makes an ordinary node.
-- If a quorum gives its final votes to a value that fails a node's validity test, the node doesn't decide it, and says so in each Output for as long as that lasts.
+- If a quorum gives its final votes to a value that fails a node's validity test, the node doesn't decide it, and says so in each Output for as long as that lasts. The exception is a quorum that came in a decision and needs a liar's vote: the liar's two earlier votes in that step can keep the alarm out of later Outputs until the decision is sent again.
 - A node skips to the latest round that more than a third of the weight has reached or passed. For that and for the timers, a voter that has been heard at a later height doesn't count.
 - A voting step's timer starts once more than two thirds of the weight has reached or passed that step. A round that decides nothing always ends by its timer or by a skip.
 - A proposer offers the value with the newest quorum of preliminary votes again, if it has seen one that passes its validity test. Otherwise it asks for a value, and an answer that comes after the round has ended is ignored.
@@ -51,3 +48,4 @@
 - A node that isn't signing sets no timer for a proposal, ignores a `:value`, and acts on no timer but the one that ends a round. It keeps the messages that it cast or saved before, so they raise no alarm, and bind it if it signs at that height again. It still reports evidence and alarms. If it's told to sign at its present height, it takes part from its next event on.
 - A node refuses to start below the height of a message that it saved.
 - The last height that can be decided is one below the largest Int. A node at the largest rejects any start as `:out_of_heights`.
+- If the others aren't a quorum without a voter that has lost its saves, the network stalls, and the package offers no way out.
