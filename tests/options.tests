@@ -19,7 +19,7 @@ test "a negative duration is refused, and the failure names its option" {
 test "all three durations may be zero" {
   options = Options { proposal_timeout: 0s, vote_timeout: 0s, timeout_growth: 0s }
   var node = Node<Text>.new(four(), 1, 0, [], options)
-  hear(edit node, [0, 2, 3], 10, :final, none)
+  hear(edit node, by: [0, 2, 3], :final, none, round: 10)
 
   timers = feed(edit node, :start).timers + time_out(edit node, :proposal).timers
   expect timers.map(timer => timer.delay) == [0s, 0s, 0s]

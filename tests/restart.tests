@@ -1,30 +1,30 @@
 import rounds { Backed, Message, Node, Output, Turn }
-import ./helpers { feed, four, hear, proposal, started, time_out, vote }
+import ./helpers { feed, four, hear, proposal, started, tell, time_out, vote }
 
 // Voter 1 locks onto tea in round 0, and then casts a preliminary vote for nothing in round 1.
 fn saved_by_locked_voter() -> List<Message<Text>> {
-  var node = started(1)
-  var saved = feed(edit node, :message(proposal(0, "tea"))).save
-  saved += hear(edit node, [0, 2], 0, :preliminary, "tea").save
+  var node = started<Text>(me: 1)
+  var saved = tell(edit node, proposal(by: 0, "tea")).save
+  saved += hear(edit node, by: [0, 2], :preliminary, "tea").save
   time_out(edit node, :final)
   saved + time_out(edit node, :proposal).save
 }
 
 test "a voter saves its own votes, and the quorum behind a lock before the lock" {
   expect saved_by_locked_voter() == [
-    vote(1, 0, :preliminary, "tea"),
-    vote(0, 0, :preliminary, "tea"),
-    vote(2, 0, :preliminary, "tea"),
-    vote(1, 0, :final, "tea"),
-    vote(1, 1, :preliminary, none),
+    vote(by: 1, :preliminary, "tea"),
+    vote(by: 0, :preliminary, "tea"),
+    vote(by: 2, :preliminary, "tea"),
+    vote(by: 1, :final, "tea"),
+    vote(by: 1, :preliminary, none, round: 1),
   ]
 }
 
 // Without that quorum it would back only its own value, which nobody would ever propose.
 test "wherever a crash cuts a save short, a voter that restarts locked can show the quorum" {
-  var before = started(1)
-  hear(edit before, [0, 2], 0, :preliminary, "tea")
-  save = feed(edit before, :message(proposal(0, "tea"))).save
+  var before = started<Text>(me: 1)
+  hear(edit before, by: [0, 2], :preliminary, "tea")
+  save = tell(edit before, proposal(by: 0, "tea")).save
 
   written = each(0..=save.size)
   node = Node<Text>.new(four(), 1, 0, save[..written])
@@ -32,24 +32,28 @@ test "wherever a crash cuts a save short, a voter that restarts locked can show 
   if node.lock() is none { return }
 
   for voter in 0..3 {
-    expect node.recent_messages().has(vote(voter, 0, :preliminary, "tea"))
+    expect node.recent_messages().has(vote(by: voter, :preliminary, "tea"))
   }
 }
 
 test "a final vote for nothing is saved without the quorum behind it" {
-  var node = started(1)
+  var node = started<Text>(me: 1)
   time_out(edit node, :proposal)
-  expect hear(edit node, [0, 2], 0, :preliminary, none).save == [vote(1, 0, :final, none)]
+  expect hear(edit node, by: [0, 2], :preliminary, none).save == [vote(by: 1, :final, none)]
 }
 
 test "a voter that crashed before its lock was saved isn't bound by the others' votes" {
-  var node = Node<Text>.new(four(), 1, 0, [vote(each(0, 2), 0, :preliminary, "tea")])
+  var node = Node<Text>.new(four(), 1, 0, [vote(by: each(0, 2), :preliminary, "tea")])
   feed(edit node, :start)
-  expect time_out(edit node, :proposal).send == [vote(1, 0, :preliminary, none)]
+  expect time_out(edit node, :proposal).send == [vote(by: 1, :preliminary, none)]
 }
 
 test "a restarted voter has its newest lock and its latest round, whichever was read last" {
-  saved = [vote(1, 0, :final, "tea"), vote(1, 2, :final, "coffee"), vote(1, 4, :preliminary, none)]
+  saved = [
+    vote(by: 1, :final, "tea"),
+    vote(by: 1, :final, "coffee", round: 2),
+    vote<Text>(by: 1, :preliminary, none, round: 4),
+  ]
   node = Node<Text>.new(four(), 1, 0, each(copy saved[..], saved.reversed()))
   expect node.round() == 4 and node.lock() == Backed<Text> { round: 2, value: "coffee" }
 }
@@ -59,16 +63,18 @@ test "a restarted voter keeps its lock and doesn't vote again, however its messa
   var node = Node<Text>.new(four(), 1, 0, each(copy saved, saved.reversed(), saved + saved))
   expect node.round() == 1 and node.lock() == Backed<Text> { round: 0, value: "tea" }
   expect feed(edit node, :start).send.is_empty()
-  expect feed(edit node, :message(proposal(1, "tea"))).send.is_empty()
+  expect tell(edit node, proposal(by: 3, "tea", round: 1)).send.is_empty()
 
   time_out(edit node, :final)
-  expect feed(edit node, :message(proposal(2, "coffee"))).send == [vote(1, 2, :preliminary, none)]
-  expect time_out(edit node, :final).send.first() == proposal(3, "tea", 0)
+  expect tell(edit node, proposal(by: 2, "coffee", round: 2)).send
+    == [vote(by: 1, :preliminary, none, round: 2)]
+  expect time_out(edit node, :final).send.first()
+    == proposal(by: 1, "tea", round: 3, quorum_round: 0)
 }
 
 test "a restarted proposer doesn't propose again, even if only its proposal was saved" {
   turn = Turn { height: 0, round: 0 }
-  var before = started(0)
+  var before = started<Text>(me: 0)
   saved = feed(edit before, :value(turn, "tea")).save
 
   var node = Node<Text>.new(four(), 0, 0, saved[..each(1, 2)])
@@ -80,9 +86,9 @@ test "saved messages of earlier heights are skipped, and those that don't fit ar
   node = Node<Text>.new(four(), 1, 1, saved_by_locked_voter())
   expect node.round() == 0 and node.lock() is none
   expect Node<Text>.new(four(), 1, 0, [
-    vote(1, 0, :final, none, height: 1),
+    vote(by: 1, :final, none, height: 1),
   ]) fails :saved_at_later_height(1)
   expect Node<Text>.new(four(), 1, 0, [
-    vote(4, 0, :preliminary, "tea"),
+    vote(by: 4, :preliminary, "tea"),
   ]) fails :saved_under_other_weights
 }

@@ -1,5 +1,5 @@
 import rounds { Node, Options, Output, Proposal, Stage, Timer, Turn, Voters }
-import ./helpers { feed, four, hear, locked_on_tea, proposal, started, time_out, vote }
+import ./helpers { feed, four, hear, locked_on_tea, proposal, started, tell, time_out, vote }
 
 test "a good round goes from a proposal through two votes to a decision" {
   var node = Node<Text>.new(four(), 0, 0, [])
@@ -10,12 +10,12 @@ test "a good round goes from a proposal through two votes to a decision" {
   }
 
   expect feed(edit node, :value(turn, "tea")).send
-    == [proposal(0, "tea"), vote(0, 0, :preliminary, "tea")]
-  expect hear(edit node, [1], 0, :preliminary, "tea") == Output {}
-  expect hear(edit node, [2], 0, :preliminary, "tea").send == [vote(0, 0, :final, "tea")]
-  expect hear(edit node, [1], 0, :final, "tea") == Output {}
+    == [proposal(by: 0, "tea"), vote(by: 0, :preliminary, "tea")]
+  expect hear(edit node, by: [1], :preliminary, "tea") == Output {}
+  expect hear(edit node, by: [2], :preliminary, "tea").send == [vote(by: 0, :final, "tea")]
+  expect hear(edit node, by: [1], :final, "tea") == Output {}
 
-  decision = hear(edit node, [3], 0, :final, "tea").decision else panic("no decision")
+  decision = hear(edit node, by: [3], :final, "tea").decision else panic("no decision")
   expect decision.value == "tea" and decision.votes.map(each => each.voter) == [0, 1, 3]
   expect decision.is_supported(four()) and node.height() == 1 and node.lock() is none
 }
@@ -29,10 +29,10 @@ test "a voter that's a quorum by itself decides one height for each start" {
 }
 
 test "a round without a proposal times out, and the next one waits longer" {
-  var node = started(1)
-  expect time_out(edit node, :proposal).send == [vote(1, 0, :preliminary, none)]
-  expect hear(edit node, [2, 3], 0, :preliminary, none).send == [vote(1, 0, :final, none)]
-  expect hear(edit node, [2, 3], 0, :final, none).timers
+  var node = started<Text>(me: 1)
+  expect time_out(edit node, :proposal).send == [vote(by: 1, :preliminary, none)]
+  expect hear(edit node, by: [2, 3], :preliminary, none).send == [vote(by: 1, :final, none)]
+  expect hear(edit node, by: [2, 3], :final, none).timers
     == [Timer { height: 0, round: 0, stage: :final, delay: 1s }]
   expect time_out(edit node, :final).timers
     == [Timer { height: 0, round: 1, stage: :proposal, delay: 3.5s }]
@@ -41,7 +41,7 @@ test "a round without a proposal times out, and the next one waits longer" {
 test "each of a round's three timers grows with the round" {
   options = Options { proposal_timeout: 7s, vote_timeout: 2s, timeout_growth: 100ms }
   var node = Node<Text>.new(four(), 1, 0, [], options)
-  hear(edit node, [0, 2, 3], 4, :final, none)
+  hear(edit node, by: [0, 2, 3], :final, none, round: 4)
 
   timers = feed(edit node, :start).timers + time_out(edit node, :proposal).timers
   expect timers.map(timer => timer.stage) == [:proposal, :final, :preliminary]
@@ -49,10 +49,10 @@ test "each of a round's three timers grows with the round" {
 }
 
 test "split votes time out, and a timer that's out of date does nothing" {
-  var node = started(1)
-  feed(edit node, :message(proposal(0, "tea")))
-  [timer] = hear(edit node, [2, 3], 0, :preliminary, none).timers else panic("no timer")
-  expect feed(edit node, :timeout(timer)).send == [vote(1, 0, :final, none)]
+  var node = started<Text>(me: 1)
+  tell(edit node, proposal(by: 0, "tea"))
+  [timer] = hear(edit node, by: [2, 3], :preliminary, none).timers else panic("no timer")
+  expect feed(edit node, :timeout(timer)).send == [vote(by: 1, :final, none)]
   expect feed(edit node, :timeout(timer)) == Output {}
     and time_out(edit node, :proposal) == Output {}
 
@@ -63,54 +63,52 @@ test "split votes time out, and a timer that's out of date does nothing" {
 
 // A timer that's set too soon does nothing when it fires, and wouldn't be set again.
 test "a step's timer waits for this voter's own vote, and is set once" {
-  var node = started(1)
+  var node = started<Text>(me: 1)
   for (voter, value) in [(0, "tea"), (2, "coffee"), (3, "coffee")] {
-    expect hear(edit node, [voter], 0, :preliminary, value).timers.is_empty()
+    expect hear(edit node, by: [voter], :preliminary, value).timers.is_empty()
   }
 
   expect time_out(edit node, :proposal).timers.map(timer => timer.stage) == [:preliminary]
-  expect hear(edit node, [0], 0, :final, none).timers.is_empty()
+  expect hear(edit node, by: [0], :final, none).timers.is_empty()
 }
 
 test "the next height's timers wait for its start, however far the others have got" {
-  var node = started(1)
-  for voter in [0, 2, 3] {
-    feed(edit node, :message(vote(voter, 0, :final, none, height: 1)))
-  }
+  var node = started<Text>(me: 1)
+  for voter in [0, 2, 3] { tell(edit node, vote(by: voter, :final, none, height: 1)) }
 
-  for voter in [0, 2] { feed(edit node, :message(vote(voter, 0, :final, "tea"))) }
-  feed(edit node, :message(proposal(0, "tea")))
+  for voter in [0, 2] { tell(edit node, vote(by: voter, :final, "tea")) }
+  tell(edit node, proposal(by: 0, "tea"))
 
   // The last final vote is another voter's, or this one's own.
-  output = hear(edit node, [0, 3], 0, each(:final, :preliminary), "tea")
+  output = hear(edit node, by: [0, 3], each(:final, :preliminary), "tea")
   expect output.decision is not none and output.timers.is_empty()
   expect feed(edit node, :start).timers.map(timer => timer.stage) == [:proposal, :final]
 }
 
 test "a timer for a later round or height does nothing" {
-  var node = started(1)
+  var node = started<Text>(me: 1)
   (height, round) = each((0, 1), (1, 0))
   timer = Timer { height, round, stage: each(Stage.all), delay: 0s }
   expect feed(edit node, :timeout(timer)) == Output {} and node.round() == 0
 }
 
 test "an invalid value gets no vote and isn't decided, whoever backs it" {
-  var node = started(1)
-  expect feed(edit node, :message(proposal(0, "bad"))).send == [vote(1, 0, :preliminary, none)]
-  expect hear(edit node, [0, 2, 3], 0, :preliminary, "bad").send == [vote(1, 0, :final, none)]
-  output = hear(edit node, [0, 2, 3], 0, :final, "bad")
+  var node = started<Text>(me: 1)
+  expect tell(edit node, proposal(by: 0, "bad")).send == [vote(by: 1, :preliminary, none)]
+  expect hear(edit node, by: [0, 2, 3], :preliminary, "bad").send == [vote(by: 1, :final, none)]
+  output = hear(edit node, by: [0, 2, 3], :final, "bad")
   expect output.decision is none and output.invalid_decision?.value == "bad" and node.height() == 0
 }
 
 test "a proposer offers one valid value, and only in its turn" {
-  var node = started(0)
+  var node = started<Text>(me: 0)
   turn = Turn { height: 0, round: 0 }
   expect feed(edit node, :value(turn, "bad")) fails :invalid_value
   expect feed(edit node, :value(Turn { ..turn, round: 4 }, "tea")) == Output {}
   expect feed(edit node, :value(turn, "tea")).send.size == 2
   expect feed(edit node, :value(turn, "coffee")) == Output {}
 
-  var other = started(1)
+  var other = started<Text>(me: 1)
   expect feed(edit other, :value(turn, "tea")) == Output {}
 }
 
@@ -138,33 +136,33 @@ test "a locked voter backs its own value again, and no fresh one" {
   var node = locked_on_tea()
   time_out(edit node, :final)
   (value, backed) = each(("tea", some("tea")), ("coffee", none))
-  expect feed(edit node, :message(proposal(1, value))).send
-    == [vote(1, 1, :preliminary, backed.map(text => copy text))]
+  expect tell(edit node, proposal(by: 3, value, round: 1)).send
+    == [vote(by: 1, :preliminary, backed.map(text => copy text), round: 1)]
 }
 
 test "a locked voter waits to see the newer quorum that a proposal cites" {
   var node = locked_on_tea()
   for _ in 0..2 { time_out(edit node, :final) }
-  expect feed(edit node, :message(proposal(2, "coffee", 1))).send.is_empty()
-  expect hear(edit node, [0, 2, 3], 1, :preliminary, "coffee").send
-    == [vote(1, 2, :preliminary, "coffee")]
+  expect tell(edit node, proposal(by: 2, "coffee", round: 2, quorum_round: 1)).send.is_empty()
+  expect hear(edit node, by: [0, 2, 3], :preliminary, "coffee", round: 1).send
+    == [vote(by: 1, :preliminary, "coffee", round: 2)]
 }
 
 test "a locked voter doesn't wait for a quorum that's no newer than its lock" {
-  var node = started(1)
+  var node = started<Text>(me: 1)
   time_out(edit node, :final)
-  feed(edit node, :message(proposal(1, "tea")))
-  hear(edit node, [0, 2], 1, :preliminary, "tea")
+  tell(edit node, proposal(by: 3, "tea", round: 1))
+  hear(edit node, by: [0, 2], :preliminary, "tea", round: 1)
   time_out(edit node, :final)
-  expect feed(edit node, :message(proposal(2, "coffee", each(0, 1)))).send
-    == [vote(1, 2, :preliminary, none)]
+  expect tell(edit node, proposal(by: 2, "coffee", round: 2, quorum_round: each(0, 1))).send
+    == [vote(by: 1, :preliminary, none, round: 2)]
 }
 
 test "a proposer cites no quorum that's invalid, or from its own round" {
   var node = Node<Text>.new(four(), 1, 0, [])
   (round, value) = each((2, "bad"), (3, "tea"))
-  hear(edit node, [0, 2, 3], round, :preliminary, value)
-  hear(edit node, [0, 2], 3, :final, none)
+  hear(edit node, by: [0, 2, 3], :preliminary, value, round)
+  hear(edit node, by: [0, 2], :final, none, round: 3)
   output = feed(edit node, :start)
   expect output.value_wanted == Turn { height: 0, round: 3 } and output.send.is_empty()
 }
@@ -172,59 +170,62 @@ test "a proposer cites no quorum that's invalid, or from its own round" {
 test "a proposer offers the value with the newest quorum again" {
   var node = locked_on_tea()
   for _ in 0..2 { time_out(edit node, :final) }
-  hear(edit node, [0, 2, 3], 1, :preliminary, "coffee")
+  hear(edit node, by: [0, 2, 3], :preliminary, "coffee", round: 1)
   output = time_out(edit node, :final)
   expect output.value_wanted is none
-  expect output.send == [proposal(3, "coffee", 1), vote(1, 3, :preliminary, "coffee")]
+  expect output.send == [
+    proposal(by: 1, "coffee", round: 3, quorum_round: 1),
+    vote(by: 1, :preliminary, "coffee", round: 3),
+  ]
 }
 
 test "final votes from an earlier round decide, and those from different rounds don't add up" {
-  var node = started(1)
+  var node = started<Text>(me: 1)
   time_out(edit node, :final)
-  hear(edit node, [0, 2], 0, :final, "tea")
-  expect hear(edit node, [3], 1, :final, "tea").decision is none
-  expect hear(edit node, [3], 0, :final, "tea").decision?.round == 0
+  hear(edit node, by: [0, 2], :final, "tea")
+  expect hear(edit node, by: [3], :final, "tea", round: 1).decision is none
+  expect hear(edit node, by: [3], :final, "tea").decision?.round == 0
 }
 
 test "messages for the next height wait until it starts" {
   var node = locked_on_tea()
-  expect feed(edit node, :message(proposal(0, "scone", height: 1))) == Output {}
-  hear(edit node, [0, 2], 0, :final, "tea")
+  expect tell(edit node, proposal(by: 3, "scone", height: 1)) == Output {}
+  hear(edit node, by: [0, 2], :final, "tea")
   expect time_out(edit node, :proposal) == Output {}
-  expect feed(edit node, :start).send == [vote(1, 0, :preliminary, "scone", height: 1)]
+  expect feed(edit node, :start).send == [vote(by: 1, :preliminary, "scone", height: 1)]
 }
 
 test "malformed messages are rejected" {
-  var node = started(1)
+  var node = started<Text>(me: 1)
   expect Node<Text>.new(four(), 4, 0, []) fails :unknown_voter(4)
-  expect hear(edit node, [4], 0, :final, "tea") fails :unknown_voter(4)
-  expect feed(edit node, :message(proposal(0, "tea", 0))) fails :quorum_round_not_earlier
+  expect hear(edit node, by: [4], :final, "tea") fails :unknown_voter(4)
+  expect tell(edit node, proposal(by: 0, "tea", quorum_round: 0)) fails :quorum_round_not_earlier
   stolen = Proposal<Text> { voter: 2, height: 0, round: each(0, 1), value: "tea" }
-  expect feed(edit node, :message(:proposal(stolen))) fails :not_the_proposer
+  expect tell(edit node, :proposal(stolen)) fails :not_the_proposer
 }
 
 test "a voter's own vote may come back to it, but not one that it never cast" {
   var node = locked_on_tea()
-  expect hear(edit node, [1], 0, :final, "tea") == Output {}
-  expect hear(edit node, [1], 0, :final, "coffee") fails :not_sent_by_me
+  expect hear(edit node, by: [1], :final, "tea") == Output {}
+  expect hear(edit node, by: [1], :final, "coffee") fails :not_sent_by_me
 }
 
 test "a voter's own proposal may come back to it, but not one that it never made" {
-  var node = started(0)
-  expect feed(edit node, :message(proposal(each(0, 4), "tea"))) fails :not_sent_by_me
+  var node = started<Text>(me: 0)
+  expect tell(edit node, proposal(by: 0, "tea", round: each(0, 4))) fails :not_sent_by_me
 
   feed(edit node, :value(Turn { height: 0, round: 0 }, "tea"))
-  expect feed(edit node, :message(proposal(0, "tea"))) == Output {}
-  expect feed(edit node, :message(proposal(0, "coffee"))) fails :not_sent_by_me
+  expect tell(edit node, proposal(by: 0, "tea")) == Output {}
+  expect tell(edit node, proposal(by: 0, "coffee")) fails :not_sent_by_me
 }
 
 test "double votes and proposals are reported once, even just after the decision" {
   var node = locked_on_tea()
-  if each(false, true) { hear(edit node, [0, 2], 0, :final, "tea") }
+  if each(false, true) { hear(edit node, by: [0, 2], :final, "tea") }
 
-  for lie in [vote(2, 0, :preliminary, none), proposal(0, "coffee")] {
-    expect feed(edit node, :message(lie)).evidence is [evidence] and evidence.is_conflict()
-    expect feed(edit node, :message(lie)) == Output {}
+  for lie in [vote<Text>(by: 2, :preliminary, none), proposal(by: 0, "coffee")] {
+    expect tell(edit node, lie).evidence is [evidence] and evidence.is_conflict()
+    expect tell(edit node, lie) == Output {}
   }
 }
 
