@@ -1,8 +1,8 @@
 // Makes messages, and drives one node with them. A height or a round that's left out is 0.
 
 import rounds {
-  Decision, Event, Height, Message, Node, Output, Proposal, Round, Stage, Step, Timer, Vote, Voter,
-  Voters,
+  Decision, Event, Height, Message, Node, Options, Output, Proposal, Round, Stage, Step, Timer,
+  Vote, Voter, Voters,
 }
 
 // What the tests agree on, with its validity test.
@@ -10,6 +10,10 @@ pub trait Value: Key + Copy + Owned { is_valid(self) -> Bool }
 
 pub Text is Value {
   fn is_valid(self) -> Bool { self != "bad" }
+}
+
+pub Int is Value {
+  fn is_valid(self) -> Bool { self >= 0 }
 }
 
 // At height 0, rounds 0 to 3 are proposed by voters 0, 3, 2 and 1. Each later height begins one
@@ -38,18 +42,27 @@ pub fn vote<V: Value>(
   :vote(Vote { voter: by, height, round, step, value })
 }
 
+// A bare vote, as a decision, an alarm or evidence has it.
+pub fn final_vote<V: Value>(by: Voter, value: V, height: Height = 0, round: Round = 0) -> Vote<V> {
+  Vote { voter: by, height, round, step: :final, value: some(value) }
+}
+
 pub fn decision<V: Value>(
   by: [Voter],
   value: V,
   height: Height = 0,
   round: Round = 0,
 ) -> Decision<V> {
-  votes = by.map(voter => Vote<V> { voter, height, round, step: :final, value: some(value) })
+  votes = by.map(voter => final_vote(voter, value, height, round))
   Decision { height, round, value, votes }
 }
 
 pub fn feed<V: Value>(edit node: Node<V>, event: Event<V>) -> ignorable Output<V> {
   node.handle(event, value => value.is_valid())
+}
+
+pub fn start_with<V: Value>(edit node: Node<V>, weights: [Int]) -> ignorable Output<V> {
+  feed(edit node, :start_with(copy weights))
 }
 
 pub fn tell<V: Value>(edit node: Node<V>, message: Message<V>) -> ignorable Output<V> {
@@ -82,8 +95,13 @@ pub fn time_out<V: Value>(edit node: Node<V>, stage: Stage) -> ignorable Output<
 }
 
 // One of four equal voters, just after its first start.
-pub fn started<V: Value>(me: Voter) -> Node<V> {
-  var node = Node<V>.new(four(), me, 0, [])
+pub fn started<V: Value>(
+  me: Voter,
+  height: Height = 0,
+  saved: [Message<V>] = [],
+  options: Options = Options {},
+) -> Node<V> {
+  var node = Node<V>.new(four(), me, height, saved, options)
   feed(edit node, :start)
   node
 }
@@ -93,5 +111,12 @@ pub fn locked_on_tea() -> Node<Text> {
   var node = started<Text>(me: 1)
   tell(edit node, proposal(by: 0, "tea"))
   hear(edit node, by: [0, 2], :preliminary, "tea")
+  node
+}
+
+// Voter 1, who has decided 5 at height 0, and hasn't started height 1.
+pub fn between_heights(options: Options = Options {}) -> Node<Int> {
+  var node = started<Int>(me: 1, options: options)
+  expect show(edit node, decision(by: [0, 2, 3], value: 5)).decision?.value == 5
   node
 }

@@ -3,40 +3,33 @@
 
 import random
 import rounds { Event, Message, Node, Options, Rejection, Round, Stage, Step, Timer, Voter, Voters }
-import ./helpers { four }
-import ./int_helpers { between_heights, feed, proposal, start_with, tell, vote }
-
-fn votes(voters: [Voter], step: Step, value: Int?, round: Round) -> List<Message<Int>> {
-  voters.map(voter => vote(voter, step, value, 0, round))
+import ./helpers {
+  between_heights, feed, four, hear, proposal, start_with, started, tell, time_out, vote,
 }
 
-fn tell_all(edit node: Node<Int>, messages: [Message<Int>]) {
-  for message in messages { tell(edit node, message) }
-}
-
-fn time_out(edit node: Node<Int>, stage: Stage) {
-  feed(edit node, :timeout(Timer { height: node.height(), round: node.round(), stage, delay: 0s }))
+fn votes(by: [Voter], step: Step, value: Int?, round: Round = 0) -> List<Message<Int>> {
+  by.map(voter => vote(by: voter, step, value, round: round))
 }
 
 fn after_proposal() -> Node<Int> {
-  var node = Node<Int>.new(four(), 1, 0, [])
-  feed(edit node, :start)
-  tell(edit node, proposal(0, 5, 0, 0))
+  var node = started<Int>(me: 1)
+  tell(edit node, proposal(by: 0, value: 5))
   node
 }
 
 test "a voter that's unheard or unknown gets the full list, and a proposer doesn't get its own" {
   node = after_proposal()
-  mine = vote(1, :preliminary, 5, 0, 0)
-  expect node.recent_messages_for(each(2, 9)) == [proposal(0, 5, 0, 0), mine]
+  mine = vote(by: 1, :preliminary, value: 5)
+  expect node.recent_messages_for(each(2, 9)) == [proposal(by: 0, value: 5), mine]
   expect node.recent_messages_for(0) == [mine]
 }
 
 test "a voter's list loses each step that it has been through" {
   var node = after_proposal()
-  offer = proposal(0, 5, 0, 0)
-  mine = vote(1, :preliminary, 5, 0, 0)
-  (second, third) = (vote(2, :preliminary, none, 0, 0), vote(3, :preliminary, none, 0, 0))
+  offer = proposal(by: 0, value: 5)
+  mine = vote(by: 1, :preliminary, value: 5)
+  second = vote<Int>(by: 2, :preliminary, none)
+  third = vote<Int>(by: 3, :preliminary, none)
 
   // Voter 2 is past the proposal.
   tell(edit node, second)
@@ -45,7 +38,7 @@ test "a voter's list loses each step that it has been through" {
   expect node.recent_messages_for(3) == [offer, mine, second]
 
   // It's past the preliminary votes.
-  finals = votes([1, 2], :final, none, 0)
+  finals = votes(by: [1, 2], :final, none)
   tell(edit node, third)
   time_out(edit node, :preliminary)
   tell(edit node, finals[1])
@@ -55,8 +48,8 @@ test "a voter's list loses each step that it has been through" {
   expect node.recent_messages_for(0) == [mine, second, third] + finals
 
   // It's in the next round.
-  next = votes([1, 2], :preliminary, none, 1)
-  tell(edit node, vote(3, :final, none, 0, 0))
+  next = votes(by: [1, 2], :preliminary, none, round: 1)
+  tell(edit node, vote(by: 3, :final, none))
   time_out(edit node, :final)
   time_out(edit node, :proposal)
   tell(edit node, next[1])
@@ -70,9 +63,9 @@ test "a voter's list loses each step that it has been through" {
 test "a voter that's behind gets the full list, even if it has left" {
   var node = between_heights()
   start_with(edit node, [1, 1, 1, 0, 1])
-  offer = proposal(4, 7, 1, 0)
+  offer = proposal(by: 4, value: 7, height: 1)
   tell(edit node, offer)
-  mine = vote(1, :preliminary, 7, 1, 0)
+  mine = vote(by: 1, :preliminary, value: 7, height: 1)
   expect node.recent_messages_for(each(2, 3)) == [offer, mine]
   expect node.recent_messages_for(4) == [mine]
 }
@@ -84,32 +77,33 @@ test "after two failed rounds, each of a hundred voters gets 99 messages in plac
   for round in 0..2 {
     if round > 0 { time_out(edit node, :final) }
     time_out(edit node, :proposal)
-    for step in Step.all { tell_all(edit node, votes(others, step, none, round)) }
+    for step in Step.all { hear(edit node, by: others, step, none, round) }
   }
 
   expect node.round() == 1 and node.recent_messages().size == 400
   expect node.recent_messages_for(2).size == 99
-  expect node.recent_messages_for(2) == votes([1, 0] + others[2..], :final, none, 1)
+  expect node.recent_messages_for(2) == votes(by: [1, 0] + others[2..], :final, none, round: 1)
 }
 
 test "a voter that's ahead in the same height gets nothing, whatever it's heard to say later" {
   var node = after_proposal()
-  tell(edit node, each(vote(3, :final, none, 0, 0), proposal(3, 6, 0, 1)))
-  tell(edit node, vote(3, :preliminary, none, 0, 0))
+  tell(edit node, each(vote(by: 3, :final, none), proposal(by: 3, value: 6, round: 1)))
+  tell(edit node, vote(by: 3, :preliminary, none))
   expect node.recent_messages_for(3).is_empty()
 }
 
 test "a rejected message takes nothing out of its voter's list" {
   var node = after_proposal()
-  expect tell(edit node, proposal(2, 6, 0, 1)) fails :not_the_proposer
+  expect tell(edit node, proposal(by: 2, value: 6, round: 1)) fails :not_the_proposer
   expect node.recent_messages_for(2) == node.recent_messages()
 }
 
 test "an early proposal takes a round out of its voter's list only once it's known to be in turn" {
   var node = between_heights()
-  first = vote(0, :final, none, 1, 0)
+  first = vote<Int>(by: 0, :final, none, height: 1)
   voter = each(2, 3)
-  tell_all(edit node, [first, proposal(voter, 7, 1, 5)])
+  tell(edit node, first)
+  tell(edit node, proposal(by: voter, value: 7, height: 1, round: 5))
   expect node.recent_messages_for(voter) == [first]
 
   feed(edit node, :start)
@@ -119,18 +113,18 @@ test "an early proposal takes a round out of its voter's list only once it's kno
 // It has locked onto 5 in round 0, with the backing of voters 0 and 3.
 fn after_quorum() -> Node<Int> {
   var node = after_proposal()
-  tell(edit node, vote(2, :preliminary, none, 0, 0))
-  tell_all(edit node, votes([0, 3], :preliminary, 5, 0))
+  tell(edit node, vote(by: 2, :preliminary, none))
+  hear(edit node, by: [0, 3], :preliminary, value: 5)
   node
 }
 
 test "a voter that went past the newest quorum without locking gets it, and no more of that step" {
   var node = after_quorum()
-  tell(edit node, vote(0, :final, none, 0, 0))
-  quorum = votes([1, 3], :preliminary, 5, 0)
-  expect node.recent_messages_for(0) == quorum + [vote(1, :final, 5, 0, 0)]
+  tell(edit node, vote(by: 0, :final, none))
+  quorum = votes(by: [1, 3], :preliminary, value: 5)
+  expect node.recent_messages_for(0) == quorum + [vote(by: 1, :final, value: 5)]
 
-  tell(edit node, vote(0, :preliminary, 5, 0, 1))
+  tell(edit node, vote(by: 0, :preliminary, value: 5, round: 1))
   for _ in 0..each(0..3) { time_out(edit node, :final) }
   expect node.recent_messages_for(0) == quorum
 }
@@ -138,38 +132,42 @@ test "a voter that went past the newest quorum without locking gets it, and no m
 test "a voter that has locked in the newest quorum's round, or since, doesn't get it" {
   var node = after_quorum()
   round = each(0, 1)
-  tell(edit node, vote(0, :final, 5 + round, 0, round))
-  expect node.recent_messages_for(0) == if round == 0 { [vote(1, :final, 5, 0, 0)] } else { [] }
+  tell(edit node, vote(by: 0, :final, value: 5 + round, round: round))
+  expect node.recent_messages_for(0)
+    == if round == 0 { [vote(by: 1, :final, value: 5)] } else { [] }
 }
 
 test "a voter with an older lock gets the newest quorum, and nobody gets the older one" {
   var node = after_quorum()
-  tell(edit node, vote(0, :final, 5, 0, 0))
-  tell_all(edit node, votes([0, 2, 3], :preliminary, 6, 1))
+  tell(edit node, vote(by: 0, :final, value: 5))
+  hear(edit node, by: [0, 2, 3], :preliminary, value: 6, round: 1)
   (voter, other) = each((0, 2), (2, 0))
-  tell(edit node, vote(voter, :preliminary, none, 0, 2))
-  expect node.recent_messages_for(voter) == votes([other, 3], :preliminary, 6, 1)
+  tell(edit node, vote(by: voter, :preliminary, none, round: 2))
+  expect node.recent_messages_for(voter) == votes(by: [other, 3], :preliminary, value: 6, round: 1)
 }
 
 test "a voter at a later height gets only the node's furthest message" {
   var node = after_quorum()
-  tell(edit node, each(vote(2, :preliminary, none, 1, 0), proposal(2, 7, 9, 0)))
-  expect node.recent_messages_for(2) == [vote(1, :final, 5, 0, 0)]
+  tell(
+    edit node,
+    each(vote(by: 2, :preliminary, none, height: 1), proposal(by: 2, value: 7, height: 9)),
+  )
+  expect node.recent_messages_for(2) == [vote(by: 1, :final, value: 5)]
 
   for _ in 0..2 { time_out(edit node, :final) }
   time_out(edit node, :proposal)
-  expect node.recent_messages_for(2) == [vote(1, :preliminary, none, 0, 2)]
+  expect node.recent_messages_for(2) == [vote(by: 1, :preliminary, none, round: 2)]
 }
 
 test "so does a voter in a later round, for as long as the node has no room to hear more from it" {
   var node = between_heights(Options { max_early_messages: 2 })
   feed(edit node, :start)
   time_out(edit node, :proposal)
-  tell(edit node, vote(2, :final, none, 1, 1))
+  tell(edit node, vote(by: 2, :final, none, height: 1, round: 1))
   expect node.recent_messages_for(2).is_empty()
 
-  tell(edit node, vote(2, :final, none, 1, 2))
-  expect node.recent_messages_for(2) == [vote(1, :preliminary, none, 1, 0)]
+  tell(edit node, vote(by: 2, :final, none, height: 1, round: 2))
+  expect node.recent_messages_for(2) == [vote(by: 1, :preliminary, none, height: 1)]
 
   time_out(edit node, :final)
   expect node.recent_messages_for(2).is_empty()
@@ -190,7 +188,7 @@ fn newest_quorum(node: Node<Int>) -> List<Message<Int>> {
   for round in reverse 0..4 {
     for value in [5, 6] {
       held = List
-        .filled_by(4, voter => vote(voter, :preliminary, value, node.height(), round))
+        .filled_by(4, voter => vote(by: voter, :preliminary, value, height: node.height(), round))
         .filter(message => node.holds(message))
       if held.size >= 3 { return held }
     }
@@ -241,12 +239,14 @@ test "each voter's list matches the model, whatever the node has heard" (seed: I
         stage: Stage.all[rng.below(3)],
         delay: 0s,
       })
-      1 => :message(proposal(four().proposer(node.height(), round), value, node.height(), round))
+      1 => :message(
+        proposal(by: four().proposer(node.height(), round), value, height: node.height(), round)
+      )
       else => {
         height = node.height() + if rng.chance(0.02) { 1 } else { 0 }
         step: Step = if rng.chance(0.7) { :preliminary } else { :final }
         backed = if rng.chance(0.7) { some(value) } else { none }
-        :message(vote(rng.below(4), step, backed, height, round))
+        :message(vote(by: rng.below(4), step, backed, height, round))
       }
     }
 
