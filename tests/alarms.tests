@@ -39,6 +39,18 @@ test "an unremembered vote for an invalid value is reported with its decision, a
   expect next.invalid_decision is not none and not has_alarm(next)
 }
 
+test "a liar's two earlier votes keep an invalid decision out of later outputs, until it's resent" {
+  var node = started<Int>(me: 1)
+  for value in [7, 8] { tell(edit node, vote(by: 0, :final, value)) }
+
+  invalid = decision(by: [0, 2, 3], value: -1)
+  expect show(edit node, invalid).invalid_decision == invalid
+  expect feed(edit node, :start).invalid_decision is none
+
+  expect show(edit node, invalid).invalid_decision?.value == -1
+  expect feed(edit node, :start).invalid_decision?.value == -1
+}
+
 // The node may have cast a final vote for 5 in round 0, and may have decided a height or two.
 test "a vote is handed over just when it has a quorum with it, and would be refused by itself" {
   var node = started<Int>(me: 1, saved: [vote(by: 1, :final, value: 5)][..each(0, 1)])

@@ -261,6 +261,19 @@ test "weights that Voters.new would refuse are rejected, and leave the height op
   expect start_with(edit node, [1, 1, 7, 1]) succeeds
 }
 
+test "a start with two things wrong always gets the same one of the two rejections" {
+  var node = between_heights()
+  expect start_with(edit node, [1, -1, 1]) fails :too_few_voters
+
+  feed(edit node, :start)
+  expect start_with(edit node, [1, -1, 1, 1]) fails :weights_already_fixed
+  expect start_with(edit node, [2, 2, 2, 2]) fails :weights_already_fixed
+
+  var last = Node<Int>.new(four(), me: 1, height: Int.max_value(), saved: [])
+  expect start_with(edit last, [1, 1, 1, 1]) fails :out_of_heights
+  expect start_with(edit last, [1, 1, 1]) fails :out_of_heights
+}
+
 test "a host can still print an event" {
   expect "{Event<Int>.start_with([1, 7])}".contains("[1, 7]")
 }

@@ -1,7 +1,9 @@
 // The node is voter 1, and its host has stopped signing. Negative values are invalid.
 
-import rounds { Node, Output, Stage, Step, Turn, Voters }
-import ./helpers { decision, feed, four, proposal, show, started, tell, time_out, vote }
+import rounds { Node, Output, Stage, Step, Timer, Turn, Vote, Voters }
+import ./helpers {
+  decision, feed, final_vote, four, hear, proposal, show, started, tell, time_out, vote,
+}
 
 test "after the alarm, a decision waits for a quorum of votes that were signed" {
   var node = started<Int>(me: 1)
@@ -92,4 +94,62 @@ test "the Output with the alarm can have votes to send, and a decision that rest
   expect output.unremembered_vote is not none
     and output.send.has(vote(by: 1, :final, value: 7, round: 2))
   expect output.decision == decision(by: [2, 1], value: 7, round: 2)
+}
+
+fn sign_again(edit node: Node<Int>) -> Output<Int> {
+  node.sign_from(0)
+  feed(edit node, :start)
+}
+
+test "a lock outlasts a pause in signing" {
+  var node = started<Int>(me: 1)
+  tell(edit node, proposal(by: 0, value: 5))
+  expect hear(edit node, by: [0, 2], :preliminary, value: 5).send == [vote(by: 1, :final, value: 5)]
+
+  node.sign_from(Int.max_value())
+  expect time_out(edit node, :final) == Output {}
+  expect tell(edit node, proposal(by: 3, value: 6, round: 1)) == Output {}
+
+  refusal = vote<Int>(by: 1, :preliminary, none, round: 1)
+  expect sign_again(edit node) == Output<Int> {
+    save: [refusal],
+    send: [refusal],
+    timers: [Timer { height: 0, round: 1, stage: :proposal, delay: 3.5s }],
+  }
+}
+
+fn started_without_signing() -> Node<Int> {
+  var node = Node<Int>.new(four(), 1, 0, [])
+  node.sign_from(Int.max_value())
+  expect feed(edit node, :start) == Output {}
+  node
+}
+
+test "a node that isn't signing still skips, and times its round" {
+  var node = started_without_signing()
+  expect tell(edit node, vote(by: 0, :final, none, round: 3)) == Output {} and node.round() == 0
+  expect tell(edit node, vote(by: 2, :final, none, round: 3)) == Output {} and node.round() == 3
+
+  final_timer = Timer { height: 0, round: 3, stage: :final, delay: 2.5s }
+  expect tell(edit node, vote(by: 3, :final, none, round: 3))
+    == Output<Int> { timers: [final_timer] }
+  expect sign_again(edit node) == Output<Int> {
+    value_wanted: Turn { height: 0, round: 3 },
+    timers: [Timer { height: 0, round: 3, stage: :proposal, delay: 4.5s }, final_timer],
+  }
+}
+
+test "a node that isn't signing still reports evidence and alarms" {
+  var node = started_without_signing()
+  first = Vote<Int> { voter: 0, height: 0, round: 0, step: :preliminary, value: 5 }
+  second = Vote { ..first, value: 6 }
+  expect tell(edit node, :vote(first)) == Output {}
+  expect tell(edit node, :vote(second)) == Output<Int> { evidence: [:double_vote(first, second)] }
+
+  decided = decision(by: [0, 1, 2], value: 5)
+  expect show(edit node, decided)
+    == Output<Int> { decision: decided, unremembered_vote: final_vote(by: 1, value: 5) }
+
+  rival = decision(by: [0, 2, 3], value: 6, round: 1)
+  expect show(edit node, rival) == Output<Int> { rival_decision: rival }
 }

@@ -92,3 +92,19 @@ test "saved messages of earlier heights are skipped, and those that don't fit ar
     vote(by: 4, :preliminary, "tea"),
   ]) fails :saved_under_other_weights
 }
+
+test "a saved proposal that's out of turn is refused at its height, and skipped at the next" {
+  saved = [proposal(by: 1, value: 5)]
+  expect Node<Int>.new(four(), me: 1, height: 0, saved) fails :saved_under_other_weights
+  expect Node<Int>.new(four(), me: 1, height: 1, saved) succeeds
+}
+
+test "a voter locks on a quorum that it wasn't part of, and saves all of it first" {
+  var node = started<Int>(me: 1)
+  expect tell(edit node, proposal(by: 0, value: 5)).send == [vote(by: 1, :preliminary, value: 5)]
+
+  output = hear(edit node, by: [0, 2, 3], :preliminary, value: 6)
+  lock = vote(by: 1, :final, value: 6)
+  expect output.save == [0, 2, 3].map(voter => vote(by: voter, :preliminary, value: 6)) + [lock]
+  expect output.send == [lock]
+}
