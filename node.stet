@@ -1,6 +1,6 @@
 // One voter's side of the protocol. It does no input or output, and never reads the clock.
 
-part node/types, node/terms
+part node/types, node/restarting, node/repeats, node/terms
 
 import ./conduct { History, Schedule, locks }
 import ./messages { Decision, Evidence, Message, Proposal, Vote }
@@ -55,89 +55,6 @@ pub type Node<V: Key + Copy + Owned> {
   claim every slot, offer in @offers { Slot.of(offer.proposal) == slot }
   claim every slot, _ in @offers { not @knows_is_out_of_turn(slot) }
 
-// Makes the node of voter `me`, whose next value to decide is the one at `height`. `voters` has
-// that height's weights.
-//
-// `saved` is all that its Outputs ever said to save, in any order, and so is empty only the first
-// time. Messages from heights whose decisions have been saved may be left out.
-pub fn Node.new(
-  take voters: Voters,
-  me: Voter,
-  height: Height,
-  saved: [Message<V>],
-  options: Options = Options {},
-) -> Node<V> fails BadStart {
-  claim if saved.is_empty() and me < (old voters).weights.size {
-    succeeds == options.has_no_negative_duration()
-  }
-
-  claim if me >= (old voters).weights.size { fails :unknown_voter(_) }
-  claim if succeeds { result.is_made_from(old voters, me, height, saved) }
-
-  if not voters.has(me) { fail :unknown_voter(me) }
-  Node.newcomer(voters, me, height, saved, options)
-}
-
-// The same, for a position that needn't be in the list yet. Until it is, the node acts as a voter
-// of weight 0 does.
-pub fn Node.newcomer(
-  take voters: Voters,
-  me: Voter,
-  height: Height,
-  saved: [Message<V>],
-  options: Options = Options {},
-) -> Node<V> fails BadStart {
-  claim if saved.is_empty() { succeeds == options.has_no_negative_duration() }
-  claim if succeeds { result.is_made_from(old voters, me, height, saved) }
-
-  if options.proposal_timeout < 0s { fail :negative_duration(:proposal_timeout) }
-  if options.vote_timeout < 0s { fail :negative_duration(:vote_timeout) }
-  if options.timeout_growth < 0s { fail :negative_duration(:timeout_growth) }
-
-  var node = Node<V> { safety: Safety.new(voters, me, height), options }
-  for at, message in saved {
-    invariant every history: History<V> {
-      if is_complete(saved, history, me, height) {
-        node.safety.knows_only(history) and node.offers_are_within(history)
-      }
-    }
-
-    invariant every proposal: Proposal<V> {
-      if saved[..at].has(:proposal(proposal)) and proposal.height >= height {
-        node.offers.has(Slot.of(proposal)) and proposal.height == height
-      }
-    }
-
-    invariant every vote: Vote<V> {
-      if saved[..at].has(:vote(vote)) and vote.voter == me { node.safety.is_bound_by(vote) }
-    }
-
-    invariant every history: History<V> {
-      if is_complete(saved, history, me, height) and history.votes_once(me) {
-        node.owns_its_votes(History { ..history, messages: saved[..at] })
-      }
-    }
-
-    // Going on would have it vote at that height again, with no memory of the first time.
-    if message.height() > height { fail :saved_at_later_height(message.height()) }
-    if message.height() == height { node.restore(message) }
-  }
-
-  node
-}
-
-fn Node.restore(edit self, message: Message<V>) fails BadStart {
-  proved require message.height() == @safety.height and not @is_started
-
-  if @malformed(message) is not none { fail :saved_under_other_weights }
-
-  @note_progress(message)
-  match message {
-    :proposal(proposal) => _ = @add_proposal(proposal)
-    :vote(vote) => @safety.restore(vote)
-  }
-}
-
 // Tells the node that its host signs nothing below this height, which is Int.max_value() to stop
 // until further notice. There it neither proposes nor votes, and decides only on the others' votes
 // or decisions. A new node signs from 0, so after a restart, call this again before the :start.
@@ -184,114 +101,6 @@ pub fn Node.holds(self, message: Message<V>) -> Bool {
       @offers.get(Slot.of(proposal)) is some(offer) and offer.proposal == proposal
     :vote(vote) => @safety.tally.has(vote)
   }
-}
-
-// What to send to the others every so often, to make up for messages that were lost, or that a
-// faulty voter sent only to some. It has other voters' messages too, which go out with their own
-// signatures. Most voters need only the shorter list from recent_messages_for.
-pub fn Node.recent_messages(self) -> List<Message<V>> {
-  claim every message in result { @holds(message) }
-  claim @signs_at(@height()) or every message in result { message.sender() != @me() }
-
-  // Sending them again can't make up a message, in this voter's name or in another's.
-  claim every history: History<V> {
-    if @fits(history) {
-      every message in result { history.messages.has(message) }
-    }
-  }
-
-  height = @safety.height
-  first_round = max(@safety.round - 1, 0)
-  var votes = @safety.tally.votes_since(height, first_round)
-  if @safety.tally.newest_quorum(height, :preliminary) is some(backed)
-      and backed.round < first_round {
-    votes += @safety.tally.votes_for(Choice.behind(backed, height, :preliminary))
-  }
-
-  var messages = List<Message<V>>()
-  for slot, offer in @offers {
-    if slot.height == height and slot.round >= first_round and slot.is_in_turn(@voters()) {
-      messages.push(:proposal(offer.proposal))
-    }
-  }
-
-  for vote in take votes { messages.push(:vote(vote)) }
-  if not @is_signing() { messages.retain(message => message.sender() != @safety.me) }
-  messages
-}
-
-// The recent messages to send to one voter: all but its own, and those that would only fill in
-// steps that it has been through.
-pub fn Node.recent_messages_for(self, voter: Voter) -> List<Message<V>> {
-  spec full = @recent_messages()
-  claim every message in result { full.has(message) and message.sender() != voter }
-  claim result == full.filter(message => result.has(message))
-  claim every message in full {
-    if message.sender() != voter and not @progress.has_been_through(voter, message) {
-      result.has(message)
-    }
-  }
-
-  claim every message in result {
-    if @progress.has_been_through(voter, message) {
-      message.sender() == @me() or @is_in_newest_quorum(message)
-    }
-  }
-
-  // No voter is left with an older lock for want of the newest quorum.
-  claim every message in full {
-    if message.sender() != voter
-        and @is_in_newest_quorum(message)
-        and @height_of(voter) == @height()
-        and not @holds_lock_since(voter, message.round()) {
-      result.has(message)
-    }
-  }
-
-  // The node never falls silent toward a voter whose decisions it needs.
-  claim if voter != @me() and @height_of(voter) is some(height) and height > @height() {
-    result.any(message => message.sender() == @me())
-      == full.any(message => message.sender() == @me())
-  }
-
-  quorum = @quorum_missed_by(voter)
-  var messages = @recent_messages()
-
-  // A host that goes by height_of sends its decisions only once it hears from this node.
-  reminder = if @may_be_behind(voter) { furthest_from(@safety.me, messages) } else { none }
-  messages.retain(message => {
-    if message.sender() == voter { return false }
-    if reminder == message { return true }
-    if message is :vote(vote) and quorum == Choice.of(vote) { return true }
-    not @progress.has_passed(voter, Place.of(message))
-  })
-
-  messages
-}
-
-// The newest quorum for a value, if the voter may have been through that step without seeing it. It
-// needs those votes to give up an older lock, or to propose what the locked voters can back.
-fn Node.quorum_missed_by(self, voter: Voter) -> Choice<V>? {
-  height = @safety.height
-  backed = try @safety.tally.newest_quorum(height, :preliminary)
-  if @height_of(voter) != height { return none }
-
-  // A lock is saved with its quorum, so even a restart doesn't lose that.
-  if @safety.tally.has_lock_since(voter, height, backed.round) { return none }
-  Choice.behind(backed, height, :preliminary)
-}
-
-// A voter with no room for early messages may have reached a later height without being heard.
-fn Node.may_be_behind(self, voter: Voter) -> Bool {
-  if @height_of(voter) is some(height) and height > @safety.height { return true }
-  @early_places(voter).size >= @options.max_early_messages
-}
-
-// The messages are all from one height.
-fn furthest_from<V: Key + Copy + Owned>(voter: Voter, messages: [Message<V>]) -> Message<V>? {
-  messages
-    .filter(message => message.sender() == voter)
-    .max_by(message => (message.round(), Int(Place.of(message).stage)))
 }
 
 fn Node.turn(self) -> Turn { Turn { height: @safety.height, round: @safety.round } }
