@@ -22,7 +22,14 @@ fn Slot.is_in_turn(self, voters: Voters) -> Bool { @voter == voters.proposer(@he
 data Offer<V: Key + Copy + Owned> { proposal: Proposal<V>, is_exposed: Bool = false }
 
 // How a height ended: the last round that the node knew it to reach, and the value decided.
-data Ending<V: Key + Copy + Owned> { height: Height, round: Round, value: V }
+data Ending<V: Key + Copy + Owned> {
+  height: Height,
+  round: Round,
+  value: V,
+  // Its weights, once the next height's start has replaced them. Until then they're the node's own,
+  // which saves a copy at each decision.
+  old_voters: Voters? = none,
+}
 
 pub type Node<V: Key + Copy + Owned> {
   safety: Safety<V>,
@@ -39,15 +46,13 @@ pub type Node<V: Key + Copy + Owned> {
   timed: Set<Stage> = Set(),
   // The height before this one, if this node decided that.
   previous: Ending<V>? = none,
-  // That height's weights, if this one's start replaced them.
-  replaced_voters: Voters? = none,
   // Below this height, it only follows along.
   signs_from: Height = 0,
 }
   claim @options.has_no_negative_duration()
   claim @progress.adds_up(@safety.tally.voters)
   claim if @previous is some(ended) { ended.height == @safety.height - 1 }
-  claim if @replaced_voters is some(voters) {
+  claim if @previous?.old_voters is some(voters) {
     @is_started and voters.weights.size <= @safety.tally.voters.weights.size
   }
   claim not @is_started or @safety.height < Int.max_value()

@@ -57,7 +57,7 @@ test "a node keeps only the last height and its weights, however often they chan
   var node = Node<Int>.new(Voters([0, 9, 1]), 0, 0, [])
   for height in 0..300 {
     node.feed(:start_with([0, 9 + height, 1]))
-    expect height == 0 or node.replaced_voters?.weights == [0, 8 + height, 1]
+    expect height == 0 or node.previous?.old_voters?.weights == [0, 8 + height, 1]
 
     for voter in 1..3 {
       node.feed(:message(:proposal(Proposal { voter, height: height + 1, round: 0, value: 5 })))

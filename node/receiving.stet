@@ -65,7 +65,7 @@ fn Node.is_stale(self, message: Message<V>) -> Bool {
 
 // Its sender is known, but wasn't listed until this height.
 fn Node.is_from_before_joining(self, message: Message<V>) -> Bool {
-  voters = @replaced_voters else return false
+  voters = @previous?.old_voters else return false
   message.height() < @safety.height and not voters.has(message.sender())
 }
 

@@ -234,7 +234,6 @@ fn Node.conclude(
 
   height = @safety.height
   @previous = Ending { height, round: max(@safety.round, decision.round), value: decision.value }
-  @replaced_voters = none
   @safety.enter_next_height()
   @offers.retain((turn, _) => turn.height >= height)
   @timed.clear()

@@ -40,7 +40,7 @@ internal spec fn Node.fits(self, history: History<V>) -> Bool {
 spec fn Node.goes_by(self, schedule: Schedule) -> Bool {
   (if @knows_weights_at(@height()) { @voters().weights == schedule.at(@height()).weights })
     and if @previous is some(ended) {
-      (@replaced_voters else @voters()).weights == schedule.at(ended.height).weights
+      (ended.old_voters else @voters()).weights == schedule.at(ended.height).weights
     }
 }
 
@@ -102,8 +102,13 @@ internal spec fn Node.recalls_only(self, decisions: [Decision<V>]) -> Bool {
 spec fn Node.has_noted_ending(self, before: Ending<V>?, output: Output<V>) -> Bool {
   match output.decision {
     some(decision) => @decided_last(decision.height, decision.value)
-    none => identical(@previous, before)
+    none => @has_same_ending_as(before)
   }
+}
+
+spec fn Node.has_same_ending_as(self, before: Ending<V>?) -> Bool {
+  ended = before else return @previous is none
+  @previous is some(kept) and identical(kept, Ending { ..ended, old_voters: kept.old_voters })
 }
 
 spec fn Node.decided_last(self, height: Height, value: V) -> Bool {
@@ -167,7 +172,7 @@ spec fn Node.knows_weights_at(self, height: Height) -> Bool {
 
 spec fn Node.knows_is_out_of_turn(self, slot: Slot) -> Bool {
   if not @knows_weights_at(slot.height) { return false }
-  if slot.height < @height() and @replaced_voters is some(voters) {
+  if slot.height < @height() and @previous?.old_voters is some(voters) {
     return slot.voter != voters.proposer(slot.height, slot.round)
   }
 
@@ -176,7 +181,7 @@ spec fn Node.knows_is_out_of_turn(self, slot: Slot) -> Bool {
 
 spec fn Node.sees_support_for(self, decision: Decision<V>) -> Bool {
   if not @knows_weights_at(decision.height) { return false }
-  if decision.height < @height() and @replaced_voters is some(voters) {
+  if decision.height < @height() and @previous?.old_voters is some(voters) {
     return decision.has_support(voters)
   }
 

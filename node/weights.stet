@@ -8,8 +8,9 @@ fn Node.has_fixed_weights(self) -> Bool { @is_started or @previous is none }
 // It knows the weights of the height that it decided last, and of its own once they're fixed.
 fn Node.voters_at(self, height: Height) -> read Voters? {
   if height == @safety.height and @has_fixed_weights() { return @voters() }
-  if @previous?.height != height { return none }
-  @replaced_voters else @voters()
+  ended = try @previous
+  if ended.height != height { return none }
+  ended.old_voters else @voters()
 }
 
 // The voters for a start with these weights, or none if that changes nothing.
@@ -28,6 +29,7 @@ fn Node.start(edit self, change: Voters?) {
   }
 
   claim @is_started and identical(@voters(), change else (old self).voters())
+  claim @has_same_ending_as(old @previous)
 
   // It drops the proposals that turn out to be out of turn, and nothing else.
   claim every message: Message<V> {
@@ -40,7 +42,7 @@ fn Node.start(edit self, change: Voters?) {
   }
 
   if change is some(changed) {
-    @replaced_voters = @safety.tally.voters
+    if edit @previous is some(ended) { ended.old_voters = @safety.tally.voters }
     @safety.reweigh(changed)
     @progress = @progress.reweighed(changed)
   }
