@@ -1,4 +1,6 @@
 // One voter's side of the protocol. It does no input or output, and never reads the clock.
+//
+// This file has the node's state, and `handle`, which hands each event to one of the parts.
 
 part node/types, node/restarting, node/weights, node/receiving, node/round, node/repeats, node/terms
 
@@ -31,6 +33,14 @@ data Ending<V: Key + Copy + Owned> {
   old_voters: Voters? = none,
 }
 
+// What a node does once in each round.
+data Checklist {
+  // It has set the proposal's timer, and proposed or asked for a value if it owed a proposal.
+  has_opened_round: Bool = false,
+  has_preliminary_timer: Bool = false,
+  has_final_timer: Bool = false,
+}
+
 pub type Node<V: Key + Copy + Owned> {
   safety: Safety<V>,
   options: Options,
@@ -42,8 +52,7 @@ pub type Node<V: Key + Copy + Owned> {
   is_started: Bool = false,
   // Whose turn this round is, once the height has started.
   proposer: Voter = 0,
-  // The stages of this round whose timers have been set.
-  timed: Set<Stage> = Set(),
+  checklist: Checklist = Checklist {},
   // The height before this one, if this node decided that.
   previous: Ending<V>? = none,
   // Below this height, it only follows along.
@@ -65,10 +74,10 @@ pub type Node<V: Key + Copy + Owned> {
 // or decisions. A new node signs from 0, so after a restart, call this again before the :start.
 // A node acts only on events, so after lowering the height, repeat its start.
 pub fn Node.sign_from(edit self, height: Height) {
-  claim identical(self, Node { ..old self, signs_from: height, timed: @timed })
+  claim identical(self, Node { ..old self, signs_from: height, checklist: @checklist })
 
-  // It ignored any timeouts that would have had it vote, so it needs those timers again.
-  if height <= @safety.height < @signs_from { @timed.clear() }
+  // It ignored any timeout or value that would have had it sign, so it has to ask for those again.
+  if height <= @safety.height < @signs_from { @checklist = Checklist {} }
   @signs_from = height
 }
 

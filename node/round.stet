@@ -41,7 +41,7 @@ fn Node.take_part(edit self, is_valid: fn(V) -> Bool, edit output: Output<V>) {
 
   if not @is_signing() { return }
 
-  if not @timed.has(:proposal) { @open_round(is_valid, edit output) }
+  if not @checklist.has_opened_round { @open_round(is_valid, edit output) }
   if @safety.voted is none { @answer_proposal(is_valid, edit output) }
   if @safety.voted == :preliminary { @answer_quorum(is_valid, edit output) }
 }
@@ -51,7 +51,7 @@ fn Node.enter_round(edit self, round: Round) {
 
   @safety.enter_round(round)
   @proposer = @safety.tally.voters.proposer(@safety.height, round)
-  @timed.clear()
+  @checklist = Checklist {}
 }
 
 fn Node.open_round(edit self, is_valid: fn(V) -> Bool, edit output: Output<V>) {
@@ -61,6 +61,7 @@ fn Node.open_round(edit self, is_valid: fn(V) -> Bool, edit output: Output<V>) {
     if (old self).is_faithful(history, old output) { @is_faithful(history, output) }
   }
 
+  @checklist.has_opened_round = true
   @set_timer(:proposal, edit output)
   if not @owes_proposal() { return }
 
@@ -236,7 +237,7 @@ fn Node.conclude(
   @previous = Ending { height, round: max(@safety.round, decision.round), value: decision.value }
   @safety.enter_next_height()
   @offers.retain((turn, _) => turn.height >= height)
-  @timed.clear()
+  @checklist = Checklist {}
   @is_started = false
   output.decision = decision
 }
@@ -245,23 +246,29 @@ fn Node.conclude(
 fn Node.wait_for_votes(edit self, edit output: Output<V>) {
   claim if (old output).has_no_negative_delay() { output.has_no_negative_delay() }
 
-  if @safety.voted == :preliminary { @time_after_quorum(:preliminary, edit output) }
-  @time_after_quorum(:final, edit output)
-}
+  if @safety.voted == :preliminary
+      and not @checklist.has_preliminary_timer
+      and @has_quorum_reached(:preliminary) {
+    @checklist.has_preliminary_timer = true
+    @set_timer(:preliminary, edit output)
+  }
 
-fn Node.time_after_quorum(edit self, stage: Stage, edit output: Output<V>) {
-  place = Place { height: @safety.height, round: @safety.round, stage }
-  if not @timed.has(stage) and @progress.has_quorum_reached(@safety.tally.voters, place) {
-    @set_timer(stage, edit output)
+  if not @checklist.has_final_timer and @has_quorum_reached(:final) {
+    @checklist.has_final_timer = true
+    @set_timer(:final, edit output)
   }
 }
 
-fn Node.set_timer(edit self, stage: Stage, edit output: Output<V>) {
+fn Node.has_quorum_reached(self, stage: Stage) -> Bool {
+  place = Place { height: @safety.height, round: @safety.round, stage }
+  @progress.has_quorum_reached(@safety.tally.voters, place)
+}
+
+fn Node.set_timer(self, stage: Stage, edit output: Output<V>) {
   claim if (old output).has_no_negative_delay() { output.has_no_negative_delay() }
 
   base = if stage == :proposal { @options.proposal_timeout } else { @options.vote_timeout }
   delay = base + @options.timeout_growth * @safety.round
-  @timed.add(stage)
   output.timers.push(Timer { height: @safety.height, round: @safety.round, stage, delay })
 }
 
