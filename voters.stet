@@ -153,6 +153,12 @@ spec fn Rota.is_for(self, weights: [Int]) -> Bool {
   every seat in @seats { seat.voter < weights.size and weights[seat.voter] > 0 }
 }
 
+// The fractional part of the golden ratio, out of `golden_scale`. Each turn moves about that far
+// round the seats, which spreads out the turns of voters who are next to each other in the list.
+// Running networks rely on the order, so don't round it differently.
+const golden_fraction = 618_033_988_749_894_848
+const golden_scale = 1_000_000_000_000_000_000
+
 fn Rota.new(weights: [Int], total: Int) -> Rota {
   proved require every weight in weights { weight >= 0 }
   proved require total == weights.sum() and total > 0
@@ -172,7 +178,7 @@ fn Rota.new(weights: [Int], total: Int) -> Rota {
   }
 
   // A stride that shares no factor with the count visits every seat once in each lap.
-  var stride = Int(i128(count) * 618_033_988_749_894_848 / 1_000_000_000_000_000_000)
+  var stride = Int(i128(count) * golden_fraction / golden_scale)
   while stride < count - 1 and stride.gcd(count) != 1 { stride += 1 }  // count - 1 never does.
 
   Rota { seats, stride, seat_size: total }

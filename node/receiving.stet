@@ -31,7 +31,7 @@ fn Node.hear(edit self, message: Message<V>, edit output: Output<V>) {
     }
   }
 
-  @note_progress(message)  // A stale message is how a voter that's behind gets noticed.
+  @note_progress(message)  // Even a message that isn't kept counts for height_of.
   if @is_stale(message) or @is_from_before_joining(message) { return }
 
   found = match message {

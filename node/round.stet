@@ -236,7 +236,7 @@ fn Node.conclude(
   height = @safety.height
   @previous = Ending { height, round: max(@safety.round, decision.round), value: decision.value }
   @safety.enter_next_height()
-  @offers.retain((turn, _) => turn.height >= height)
+  @offers.retain((slot, _) => slot.height >= height)
   @checklist = Checklist {}
   @is_started = false
   output.decision = decision

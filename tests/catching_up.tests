@@ -112,7 +112,7 @@ test "a decision doesn't make a node believe in a vote of its own that it has no
   expect tell(edit node, vote(by: 1, :final, value, round: 5)) fails :not_sent_by_me
 }
 
-test "a node notices a voter that's behind" {
+test "a message that's too old to keep still counts for height_of" {
   var node = Node<Text>.new(four(), 1, 9, [])
   expect node.height_of(2) is none
   expect tell(edit node, vote(by: 2, :final, none, height: 4)) == Output {}
