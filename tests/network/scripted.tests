@@ -1,6 +1,7 @@
 // Steers a network, event by event, into states that a random storm is unlikely to reach.
 
 import rounds { Message, Proposal, Stage, Timer, Turn, Vote, Voter, Voters }
+import ./rules { expect_recovery }
 import ./simulator { Network }
 
 test "a liar can't fill a host's memory with signatures" {
@@ -65,7 +66,7 @@ test "voters with different locks go on deciding, though only one saw the newer 
     for me in 0..3 { network.restart(me) }
   }
 
-  network.recover_by(1000)
+  expect_recovery(edit network, deadline: 1000)
 }
 
 // Voter 1 is cut off while the others decide height 0.
@@ -92,7 +93,7 @@ test "a voter that's behind is noticed by restarted voters, though it has heard 
     expect network.hosts[1].node.height_of(me) == 1 and network.hosts[me].node.height_of(1) is none
   }
 
-  network.recover_by(1000)
+  expect_recovery(edit network, deadline: 1000)
 }
 
 test "so is one that has no room to hear that they've moved on" {
@@ -112,5 +113,5 @@ test "so is one that has no room to hear that they've moved on" {
   network.time_out(1, :proposal)
   for leaver in [2, 3] { network.stop(leaver) }
   network.restart(0)
-  network.recover_by(1000)
+  expect_recovery(edit network, deadline: 1000)
 }

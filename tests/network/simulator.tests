@@ -3,12 +3,14 @@
 
 import random
 import rounds {
-  Decision, Event, Evidence, Message, Node, Options, Output, Proposal, Rejection, Step, Vote, Voter,
-  Voters,
+  Decision, Event, Evidence, Message, Node, Options, Output, Rejection, Voter, Voters,
 }
+import ./liars
 
 const tick = 100ms
-const invalid = 0
+
+// The one value that fails the validity test.
+pub const invalid = 0
 
 const options = Options {
   proposal_timeout: 3 * tick,
@@ -65,7 +67,7 @@ pub type Network {
   // The weights at each height. The last list is for all the later heights too.
   pub lists: List<Voters>,
   pub hosts: Map<Voter, Host>,
-  faulty: List<Voter>,
+  pub readonly faulty: List<Voter>,
   pub rng: random.Rng,
   pub readonly now: Int = 0,
   pub is_stormy: Bool = true,
@@ -89,7 +91,7 @@ pub fn Network.new(weights: [Int], faulty: [Voter], seed: Int, sends_full_lists:
   network
 }
 
-fn Network.voters_at(self, height: Int) -> read Voters { @lists[min(height, @lists.size - 1)] }
+pub fn Network.voters_at(self, height: Int) -> read Voters { @lists[min(height, @lists.size - 1)] }
 
 pub fn Network.join(edit self, me: Voter) {
   if @faulty.has(me) { return }
@@ -186,13 +188,17 @@ pub fn Network.restart(edit self, me: Voter) {
 fn Network.carry_out(edit self, me: Voter, output: Output<Int>) {
   for message in output.send {
     @broadcast(me, message)
-    if @liars_speak { @lie_to(me, message) }
+    if @liars_speak and message is :vote(vote) {
+      for lie in liars.answers_to(vote, @faulty, edit @rng) { @whisper(me, lie) }
+    }
   }
 
   for timer in output.timers {
     ticks = timer.delay.ms() / tick.ms()
     @schedule(me, :timeout(timer), if @is_stormy { 1 + @rng.below(6) } else { ticks })
-    if @liars_speak and timer.stage == :proposal { @propose_falsely(me, timer.height, timer.round) }
+    if @liars_speak and timer.stage == :proposal {
+      @let_liar_propose(me, timer.height, timer.round)
+    }
   }
 
   if output.value_wanted is some(turn) { @schedule(me, :value(turn, 1 + @rng.below(1000)), 0) }
@@ -226,6 +232,10 @@ fn Network.broadcast(edit self, me: Voter, message: Message<Int>) {
   }
 }
 
+// These hosts choose which decision to send by height_of, so don't copy them. README.md once told
+// hosts to, and the package still has to work for those, which is why a voter's list can have the
+// node's own furthest message. It does here, since no host loses its saves or stops signing for
+// good. The hosts in tests/hosts.tests follow today's advice.
 fn Network.send_again(edit self, me: Voter) {
   for message in @hosts[me].node.recent_messages() {
     expect @hosts[me].can_pass_on(message)
@@ -245,130 +255,15 @@ fn Network.send_again(edit self, me: Voter) {
   }
 }
 
-// The liars mostly tell each voter that they agree with it, which is the surest way to split them.
-fn Network.lie_to(edit self, victim: Voter, message: Message<Int>) {
-  :vote(vote) = message else return
-  for liar in copy @faulty {
-    echo = Vote { ..vote, voter: liar }
-    if @rng.chance(0.85) { @whisper(victim, :vote(echo)) }
-    if @rng.chance(0.2) {
-      @whisper(victim, :vote(Vote { ..echo, value: @rng.below(3) }))
-    }
-
-    if @rng.chance(0.05) {
-      @whisper(victim, :vote(Vote { ..echo, round: vote.round + @rng.below(50) }))
-    }
-
-    if @rng.chance(0.02) {
-      @whisper(victim, :vote(Vote { ..echo, height: vote.height + 1 + @rng.below(3) }))
-    }
-
-    if @rng.chance(0.05) {
-      (height, round, value) = (vote.height + 1, @rng.below(3), @rng.below(3))
-      @whisper(victim, :proposal(Proposal { voter: liar, height, round, value }))
-    }
+fn Network.let_liar_propose(edit self, victim: Voter, height: Int, round: Int) {
+  voter = @voters_at(height).proposer(height, round)
+  if @faulty.has(voter) {
+    @whisper(victim, liars.proposal(voter, height, round, edit @rng))
   }
 }
 
-fn Network.propose_falsely(edit self, victim: Voter, height: Int, round: Int) {
-  voter = @voters_at(height).proposer(height, round)
-  if not @faulty.has(voter) { return }
-
-  quorum_round = if round > 0 and @rng.chance(0.5) { some(@rng.below(round)) } else { none }
-  @whisper(victim, :proposal(Proposal { voter, height, round, value: @rng.below(3), quorum_round }))
-}
-
+// A lie goes to just one voter, and is never lost.
 fn Network.whisper(edit self, victim: Voter, message: Message<Int>) {
   @cast.add(message)
   @schedule(victim, :message(message), 1)
-}
-
-fn Network.has_quorum(
-  self,
-  votes: [Vote<Int>],
-  height: Int,
-  round: Int,
-  step: Step,
-  value: Int,
-) -> Bool {
-  weights = @voters_at(height).weights
-  var weight = 0
-  for voter, own in weights {
-    if votes.has(Vote { voter, height, round, step, value }) { weight += own }
-  }
-
-  3 * weight > 2 * weights.sum()
-}
-
-pub fn Network.is_split(self) -> Bool {
-  var values = Map<Int, Int>()
-  for _, host in @hosts {
-    for decision in host.decisions {
-      if values.get_or_insert(decision.height, decision.value) != decision.value { return true }
-    }
-  }
-
-  false
-}
-
-pub fn Network.check_rules(self) {
-  expect not @is_split() and @rivals.is_empty()
-  for _, host in @hosts {
-    for decision in host.decisions {
-      expect decision.value != invalid and decision.is_supported(@voters_at(decision.height))
-      expect @has_quorum(decision.votes, decision.height, decision.round, :final, decision.value)
-    }
-  }
-
-  var votes = List<Vote<Int>>(), turns = Set<(Int, Int)>()
-  for message in @cast {
-    match message {
-      :vote(vote) => votes.push(vote)
-      :proposal(proposal) => if not @faulty.has(proposal.voter) {
-        expect turns.add((proposal.height, proposal.round))
-        expect proposal.voter
-          == @voters_at(proposal.height).proposer(proposal.height, proposal.round)
-      }
-    }
-  }
-
-  for _, at_height in votes.group_by(vote => vote.height) {
-    for vote in at_height {
-      if not @faulty.has(vote.voter) { @check_vote(vote, at_height) }
-    }
-  }
-}
-
-fn Network.check_vote(self, vote: Vote<Int>, votes: [Vote<Int>]) {
-  own = votes.filter(other => other.voter == vote.voter)
-  expect own.count(other => other.round == vote.round and other.step == vote.step) == 1
-
-  value = vote.value else return
-  expect value != invalid
-  if vote.step == :final {
-    expect @has_quorum(votes, vote.height, vote.round, :preliminary, value)
-    return
-  }
-
-  for lock in own {
-    if lock.step == :final
-        and lock.round < vote.round
-        and lock.value is some(locked)
-        and locked != value {
-      newer = List.filled_by(vote.round - lock.round - 1, i => lock.round + 1 + i)
-      expect newer.any(round => @has_quorum(votes, vote.height, round, :preliminary, value))
-    }
-  }
-}
-
-// Ends the storm, and expects every honest voter to decide two new heights before that tick.
-pub fn Network.recover_by(edit self, deadline: Int) {
-  @is_stormy = false
-  goal = (@hosts.values().map(host => host.decisions.size).max() else panic("no hosts")) + 2
-  while @hosts.any((_, host) => host.decisions.size < goal) {
-    expect @now < deadline
-    @step()
-  }
-
-  @check_rules()
 }

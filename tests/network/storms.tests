@@ -2,6 +2,7 @@
 
 import random
 import rounds { Voter, Voters }
+import ./rules { check_rules, expect_recovery, is_split }
 import ./simulator { Network }
 
 // In the calm the liars fall silent, so the honest voters have to manage without their weight.
@@ -10,7 +11,7 @@ fn weather_the_storm(weights: [Int], faulty: [Voter], seed: Int) {
   for _ in 0..150 { network.step() }
 
   network.liars_speak = false
-  network.recover_by(1000)
+  expect_recovery(edit network, deadline: 1000)
 }
 
 test "four equal voters with one liar keep every rule, and go on deciding" (seed: Int) {
@@ -41,7 +42,7 @@ test "so do voters of any weights, on a slow network whose liars never stop" (se
   for _ in 0..rng.below(150) { network.step() }
 
   network.calm_delay = 1 + rng.below(8)
-  network.recover_by(4000)
+  expect_recovery(edit network, deadline: 4000)
 }
 
 // Some voters have no weight, and the liars have as much as they may, or else none.
@@ -70,7 +71,7 @@ test "so do voters whose weights change at every height, while newcomers join" (
   }
 
   network.liars_speak = rng.chance(0.5)
-  network.recover_by(2000)
+  expect_recovery(edit network, deadline: 2000)
 }
 
 fn sign_on_and_off(seed: Int) {
@@ -88,7 +89,7 @@ fn sign_on_and_off(seed: Int) {
   }
 
   network.liars_speak = false
-  network.recover_by(1000)
+  expect_recovery(edit network, deadline: 1000)
 }
 
 test "so do voters that stop signing and start again, at any point in a round" (seed: Int) {
@@ -104,7 +105,7 @@ test "the voters go on deciding when every member is replaced at once" (seed: In
   set_time_limit(120s)
   var network = Network([1, 1, 1, 1], [], seed, sends_full_lists: each(true, false))
   network.lists += [Voters([1, 1, 1, 1]), Voters([0, 0, 0, 0, 1, 1, 1, 1])]
-  network.recover_by(100)
+  expect_recovery(edit network, deadline: 100)
   expect network.hosts.all((_, host) => host.decisions.size == 2)
 
   for newcomer in 4..8 { network.join(newcomer) }
@@ -113,7 +114,7 @@ test "the voters go on deciding when every member is replaced at once" (seed: In
     network.step()
   }
 
-  network.check_rules()
+  check_rules(network)
 }
 
 // README.md says that this is long enough.
@@ -135,7 +136,7 @@ test "the leavers can stop once they've decided the first height without them" (
   // Without voter 2 the others need voter 5, who has the whole record to catch up on.
   network.stop(2)
   network.join(5)
-  network.recover_by(3000)
+  expect_recovery(edit network, deadline: 3000)
 }
 
 // This shows that the storm is harsh enough to matter.
@@ -144,8 +145,8 @@ test "liars with half the weight can split the honest voters" {
   var splits = 0
   for seed in 0..40 {
     var network = Network([1, 1, 1, 1], [0, 3], seed, sends_full_lists)
-    while network.now < 150 and not network.is_split() { network.step() }
-    if network.is_split() { splits += 1 }
+    while network.now < 150 and not is_split(network) { network.step() }
+    if is_split(network) { splits += 1 }
   }
 
   expect splits > 0
@@ -156,7 +157,7 @@ test "once they have, each side's decision is a rival to the other, unless that 
   var told = 0
   for seed in 0..40 {
     var network = Network([1, 1, 1, 1], [0, 3], seed, sends_full_lists)
-    while network.now < 150 and not network.is_split() { network.step() }
+    while network.now < 150 and not is_split(network) { network.step() }
     for (me, peer) in [(1, 2), (2, 1)] {
       own = copy network.hosts[me].decisions.last() else continue
       other = copy network.hosts[peer].decisions.get(own.height) else continue
