@@ -75,7 +75,7 @@ test "messages and decisions read back as they were written" (
   expect json.try_decode<Decision<Text>>(json.encode(decision)) == decision
 }
 
-test "so does evidence" (evidence: Evidence<Text>) {
+test "evidence reads back as it was written" (evidence: Evidence<Text>) {
   expect bytes.try_decode<Evidence<Text>>(bytes.encode(evidence)) == evidence
   expect json.try_decode<Evidence<Text>>(json.encode(evidence)) == evidence
 }
@@ -105,7 +105,7 @@ test "messages that hosts have already saved still mean the same" {
   expect bytes.try_decode<Message<Text>>(codec.from_hex(hex) else panic("not hex")) == message
 }
 
-test "so do decisions" {
+test "decisions that hosts have already saved still mean the same" {
   votes = `[{"voter":1,"height":7,"round":2,"step":"final","value":"tea"}]`
   text = `{"height":7,"round":2,"value":"tea","votes":` + votes + "}"
   hex = "84c549ff6e949130ada1057248ff6e949130ad4bdd01074374656102c02dd7074374656102"

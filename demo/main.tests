@@ -54,7 +54,7 @@ fn lag_after_missing(entries: Int) -> Int {
 
 test "a member that has missed 300 entries catches up" { expect lag_after_missing(300) <= 1 }
 
-test "so does one that has missed any other number of them" (entries: u8) {
+test "a member that has missed any number of entries catches up" (entries: u8) {
   expect lag_after_missing(entries) <= 1
 }
 

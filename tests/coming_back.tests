@@ -22,7 +22,7 @@ fn four_equal_voters() -> World {
 test "a voter that's put back to an older disk, or an empty one, catches up and signs again" {
   (backed_up_at, lost_at) = each((66, 133), (0, 300))
   var world = four_equal_voters()
-  world.expect_within(1m, now => now.height_of(3) == backed_up_at)
+  world.expect_within(1m, now => now.real_height(3) == backed_up_at)
   backup = copy world.hosts[3].disk
   world.expect_within(1m, now => now.height() == lost_at)
 
@@ -63,7 +63,10 @@ test "a host that's far behind catches up and keeps up, though it has stopped si
 test "a voter signs again only past its lost height, even if it was ahead of all the others" {
   var world = World([[5, 3, 1, 1]])
   for voter in 0..4 { world.boot(voter) }
-  world.expect_within(1m, now => [0, 2, 3].all(other => now.height_of(other) < now.height_of(1)))
+  world.expect_within(
+    1m,
+    now => [0, 2, 3].all(other => now.real_height(other) < now.real_height(1)),
+  )
 
   lost = world.stop(1)
   world.boot(1, Disk { signs_from: Int.max_value() })

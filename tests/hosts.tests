@@ -75,19 +75,20 @@ fn World.sign_from(edit self, me: Voter, height: Height) {
 
 // The operator asks all the others, and must end up past all that its voter has ever signed.
 pub fn World.sign_again(edit self, me: Voter) {
-  answers = @hosts.keys().filter(peer => peer != me).map(peer => @height_of(peer))
+  answers = @hosts.keys().filter(peer => peer != me).map(peer => @real_height(peer))
   height = (answers.max() else panic("there's nobody to ask")) + 2
   expect @signed.all(message => message.sender() != me or message.height() < height)
   @sign_from(me, height)
   @handle(me, :start)
 }
 
-pub fn World.height_of(self, me: Voter) -> Height { @hosts[me].node.height() }
+// Where the host is, whatever the others have heard from it.
+pub fn World.real_height(self, me: Voter) -> Height { @hosts[me].node.height() }
 
 // The first height that nobody has decided.
 pub fn World.height(self) -> Height { @decided.size }
 
-pub fn World.has_caught_up(self, me: Voter) -> Bool { @height() - @height_of(me) <= 2 }
+pub fn World.has_caught_up(self, me: Voter) -> Bool { @height() - @real_height(me) <= 2 }
 
 pub fn World.run_for(edit self, span: Duration) {
   end = @now + span
@@ -191,7 +192,7 @@ fn World.repeat(edit self, me: Voter) {
   peers = @peers_of(me)
   for peer in peers { @send_recent_messages(me, peer) }
   for peer in Set.of(peers).union(@hosts[me].ahead) {
-    @schedule(@delay, peer, :hear_height(me, @height_of(me)))
+    @schedule(@delay, peer, :hear_height(me, @real_height(me)))
   }
 
   @hosts[me].ahead.clear()
@@ -200,8 +201,8 @@ fn World.repeat(edit self, me: Voter) {
 }
 
 fn World.hear_height(edit self, me: Voter, peer: Voter, height: Height) {
-  if height > @height_of(me) { @hosts[me].ahead.add(peer) }
-  if height >= @height_of(me) or not @hosts[me].helped.add(peer) { return }
+  if height > @real_height(me) { @hosts[me].ahead.add(peer) }
+  if height >= @real_height(me) or not @hosts[me].helped.add(peer) { return }
 
   for decision in copy @hosts[me].disk.record[height..].first_items(@limit) {
     @schedule(@delay, peer, :handle(:decision(decision)))

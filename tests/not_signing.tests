@@ -23,7 +23,7 @@ test "after the alarm, a decision waits for a quorum of votes that were signed" 
 }
 
 // Round 0 of height 3 is its turn.
-test "it neither proposes nor votes, but still goes on to the next round" {
+test "a node that isn't signing neither proposes nor votes, but still goes on to the next round" {
   var node = Node<Int>.new(four(), 1, 3, [])
   node.sign_from(each(4, Int.max_value()))
   expect feed(edit node, :start) == Output {}
@@ -58,7 +58,7 @@ test "the votes that it cast before it stopped aren't counted or sent again, eve
     == decision(by: [0, 2, 3], value: 7)
 }
 
-test "it signs again at just the height that it was given" {
+test "a node signs again at just the height that it was given" {
   var node = Node<Int>.new(four(), 1, 0, [])
   node.sign_from(2)
   for height in 0..4 {
@@ -70,7 +70,7 @@ test "it signs again at just the height that it was given" {
   }
 }
 
-test "if it signs again in the same round, it sets the timer that it ignored again" {
+test "if a node signs again in the same round, it sets the timer that it ignored again" {
   var node = Node<Int>.new(four(), 1, 0, [])
   timers = feed(edit node, :start).timers
   node.sign_from(0)

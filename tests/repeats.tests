@@ -159,7 +159,7 @@ test "a voter at a later height gets only the node's furthest message" {
   expect node.recent_messages_for(2) == [vote(by: 1, :preliminary, none, round: 2)]
 }
 
-test "so does a voter in a later round, for as long as the node has no room to hear more from it" {
+test "a voter in a later round gets the node's furthest message while its early room is full" {
   var node = between_heights(Options { max_early_messages: 2 })
   feed(edit node, :start)
   time_out(edit node, :proposal)

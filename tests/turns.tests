@@ -64,7 +64,7 @@ test "the turns follow any weights that drift steadily" (seed: Int, first_height
   expect_fair_shares(lists, first_height)
 }
 
-test "they do so even if an enemy picks each small change" (seed: Int, first_height: u32) {
+test "the turns follow weights that an enemy nudges" (seed: Int, first_height: u32) {
   var rng = random.new(seed)
   weights = random_weights(edit rng)
   choices = [Voters(weights)] + List.filled_by(9, _ => Voters(nudged(edit rng, weights)))

@@ -96,7 +96,7 @@ test "a voter that's behind is noticed by restarted voters, though it has heard 
   expect_recovery(edit network, deadline: 1000)
 }
 
-test "so is one that has no room to hear that they've moved on" {
+test "a voter that's behind is noticed, though it has no room to hear that the others moved on" {
   var network = calm_network([])
   network.lists.push(Voters([1, 1, 0, 0]))
   network.stop(1)

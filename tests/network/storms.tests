@@ -1,4 +1,5 @@
-// Runs whole networks through random storms, and then through calm weather.
+// Runs whole networks through random storms, and then through calm weather. To weather a storm, or
+// to recover, is to keep every rule and go on deciding.
 
 import random
 import rounds { Voter, Voters }
@@ -19,17 +20,17 @@ test "four equal voters with one liar keep every rule, and go on deciding" (seed
   weather_the_storm([1, 1, 1, 1], [seed.floor_mod(4)], seed)
 }
 
-test "so do unequal voters, with liars just under a third" (seed: Int) {
+test "unequal voters weather a storm, with liars just under a third" (seed: Int) {
   set_time_limit(120s)
   weather_the_storm([30, 20, 25, 13, 12, 0], [1, 3], seed)
 }
 
-test "so does an honest voter that's a quorum by itself" (seed: Int) {
+test "an honest voter that's a quorum by itself weathers a storm" (seed: Int) {
   set_time_limit(120s)
   weather_the_storm([7, 2, 1], [1], seed)
 }
 
-test "so do voters of any weights, on a slow network whose liars never stop" (seed: Int) {
+test "voters of any weights recover on a slow network whose liars never stop" (seed: Int) {
   set_time_limit(120s)
   var rng = random.new(seed)
   weights = List.filled_by(2 + rng.below(6), _ => rng.below(7)) + [1]
@@ -55,7 +56,7 @@ fn random_weights(edit rng: random.Rng, size: Int, faulty: [Voter]) -> List<Int>
   weights
 }
 
-test "so do voters whose weights change at every height, while newcomers join" (seed: Int) {
+test "voters weather a storm while newcomers join and the weights keep changing" (seed: Int) {
   set_time_limit(120s)
   var rng = random.new(seed)
   faulty: List<Voter> = [1, 3]
@@ -92,12 +93,12 @@ fn sign_on_and_off(seed: Int) {
   expect_recovery(edit network, deadline: 1000)
 }
 
-test "so do voters that stop signing and start again, at any point in a round" (seed: Int) {
+test "voters weather a storm though they pause their signing at any point in a round" (seed: Int) {
   set_time_limit(120s)
   sign_on_and_off(seed)
 }
 
-test "so do three that all ignored their first timers, and have nothing to repeat" {
+test "three voters recover though they all ignored their first timers, and have nothing to repeat" {
   sign_on_and_off(-148_908)
 }
 
@@ -152,7 +153,7 @@ test "liars with half the weight can split the honest voters" {
   expect splits > 0
 }
 
-test "once they have, each side's decision is a rival to the other, unless that has restarted" {
+test "after a split, each side's decision is a rival to the other, unless that has restarted" {
   sends_full_lists = each(true, false)
   var told = 0
   for seed in 0..40 {
