@@ -103,22 +103,15 @@ fn Member.next_entry(self, height: Height) -> Entry {
   :shipment(height + 1, @node.me())
 }
 
-// A newcomer begins where the others did, with a list that it isn't in.
-fn make_node(me: Voter, weights: [Int], height: Height, saved: [Message<Entry>]) -> Node<Entry> {
-  voters = Voters(weights)
-  if voters.has(me) { return Node.new(voters, me, height, saved) }
-  Node.newcomer(voters, me, height, saved)
-}
-
 fn World.add_member(edit self, me: Voter) {
-  @members[me] = Member { node: make_node(me, first_weights, 0, []) }
+  @members[me] = Member { node: Node.newcomer(Voters(first_weights), me, 0, []) }
   @schedule(0s, me, :handle(:start))
   @schedule(repeat_interval, me, :repeat_messages)
 }
 
 fn World.restart(edit self, me: Voter) {
   edit member = @members[me]
-  member.node = make_node(me, member.weights, member.record.size, member.saved)
+  member.node = Node.newcomer(Voters(member.weights), me, member.record.size, member.saved)
   member.node.sign_from(member.signs_from)
   @diary.retain(appointment => appointment.voter != me)
   @schedule(0s, me, :handle(:start))

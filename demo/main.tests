@@ -64,7 +64,7 @@ test "a member that loses its disk unawares stops signing, catches up, and can s
     for voter in [0, 2, 3] { world.add_member(voter) }
     world.run_until(entry => entry is :shipment(3, _))
     world.add_member(1)
-    world.members[2] = Member { node: make_node(2, first_weights, 0, []) }
+    world.members[2] = Member { node: Node.newcomer(Voters(first_weights), 2, 0, []) }
     world.restart(2)
 
     world.run_until(entry => entry is :shipment(10, _))

@@ -95,18 +95,13 @@ pub fn Network.voters_at(self, height: Int) -> read Voters { @lists[min(height, 
 
 pub fn Network.join(edit self, me: Voter) {
   if @faulty.has(me) { return }
-  @hosts[me] = Host { node: make_node(@voters_at(0), me, 0, []) }
+  @hosts[me] = Host { node: Node.newcomer(@voters_at(0), me, 0, [], options) }
   @schedule(me, :start, 0)
 }
 
 pub fn Network.stop(edit self, me: Voter) {
   @hosts.swap_remove(me)
   @queue.retain(delivery => delivery.to != me)
-}
-
-fn make_node(voters: Voters, me: Voter, height: Int, saved: [Message<Int>]) -> Node<Int> {
-  if voters.has(me) { return Node.new(voters, me, height, saved, options) }
-  Node.newcomer(voters, me, height, saved, options)
 }
 
 fn Network.schedule(edit self, to: Voter, take event: Event<Int>, ticks: Int) {
@@ -176,7 +171,7 @@ fn Network.save(edit self, me: Voter, messages: [Message<Int>]) {
 
 pub fn Network.restart(edit self, me: Voter) {
   height = @hosts[me].decisions.size
-  node = make_node(@voters_at(height), me, height, @hosts[me].saved)
+  node = Node<Int>.newcomer(@voters_at(height), me, height, @hosts[me].saved, options)
   edit host = @hosts[me]
   host.node = node
   host.restarted_at = height
