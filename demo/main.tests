@@ -1,4 +1,5 @@
 import system { FakeLog, FakeStdout }
+import ./entries { first_weights, is_valid }
 
 test "the demo expels the liar, and a newcomer and a restored member catch up and propose" {
   var stdout = FakeStdout.new()
@@ -39,17 +40,17 @@ test "an expulsion is valid only with real evidence against a member" {
 // Bank and Port are a quorum, and go on deciding. This is how far behind them Customs is, ten
 // seconds after it joins.
 fn lag_after_missing(entries: Int) -> Int {
-  var world = World {}
+  var world = World()
   with Console = FakeStdout.new(), Log = FakeLog.new() {
     for voter in 0..2 { world.add_member(voter) }
-    while world.members[0].record.size < entries { world.step() }
+    while world.members[0].disk.record.size < entries { world.step() }
 
     world.add_member(2)
-    deadline = world.now + 10s
-    while world.now < deadline { world.step() }
+    deadline = world.now() + 10s
+    while world.now() < deadline { world.step() }
   }
 
-  world.members[0].record.size - world.members[2].record.size
+  world.members[0].disk.record.size - world.members[2].disk.record.size
 }
 
 test "a member that has missed 300 entries catches up" { expect lag_after_missing(300) <= 1 }
@@ -59,13 +60,12 @@ test "a member that has missed any number of entries catches up" (entries: u8) {
 }
 
 test "a member that loses its disk unawares stops signing, catches up, and can sign again" {
-  var world = World {}
+  var world = World()
   with Console = FakeStdout.new(), Log = FakeLog.new() {
     for voter in [0, 2, 3] { world.add_member(voter) }
     world.run_until(entry => entry is :shipment(3, _))
     world.add_member(1)
-    world.members[2] = Member { node: Node.newcomer(Voters(first_weights), 2, 0, []) }
-    world.restart(2)
+    world.replace_disk(2, Disk {})
 
     world.run_until(entry => entry is :shipment(10, _))
     expect not world.members[2].node.is_signing()
