@@ -1,10 +1,23 @@
 # rounds
 
-A Stet package for agreeing on a sequence of values among weighted voters, under a third of whom (by weight) may be dishonest. It follows the Tendermint algorithm: each round has a proposer, a preliminary vote and a final vote, and a final vote locks its voter onto the value in later rounds.
+This Stet package lets independent organizations keep one shared record, even if some of them crash or lie. They vote on each new value, and so long as the faulty ones have under a third of the voting weight, the honest ones all get the same values in the same order.
 
-It does no input or output. You give each voter's `Node` its events, and it returns what to save, what to send and what has been decided.
+The package does no input or output. Your program, the *host*, tells a `Node` what has happened, and the node answers with what to save, what to send and what has been decided. You supply the network, the disk, the timers and the signatures.
 
-Add it with `stet add DIR local/rounds`. demo/main.stet is a whole network to start from, which `stet run demo/main.stet` runs. Here is the smallest one, in which a single voter is a quorum:
+## How the voters agree
+Each organization is a *voter*, known by its position in a list of weights. A *quorum* is any set of voters that has more than two thirds of the total weight, such as three of four equal voters. Any two quorums share an honest voter, which is what keeps the record from splitting.
+
+A *height* is a position in the record. The voters settle one height at a time, in *rounds* that follow the Tendermint algorithm:
+
+1. The voter whose turn it is proposes a value.
+2. Each voter casts a *preliminary vote*, which backs that value or is for nothing.
+3. A voter that sees a quorum back a value casts a *final vote* for it. That *locks* the voter, so that it backs no other value at this height unless it sees a quorum back that one in a later round.
+4. Final votes for a value from a quorum, all in one round, *decide* it. Otherwise a timer ends the round, and the turn passes on.
+
+A value can be of any type that can be a Map's key. Every vote holds a copy, so agree on a digest of anything large. Messages, decisions and evidence can be written as JSON or bytes.
+
+## A first example
+In your own project, run `stet add DIR local/rounds`, where DIR is this folder. Save this program as src/main.stet, and run it with `stet run src/main.stet`. Its only voter has all the weight, and so is a quorum by itself.
 
 ```stet
 import local/rounds { Node, Voters }
@@ -21,10 +34,10 @@ fn main() {
 }
 ```
 
-A voter is its position in the list of weights, and a *height* is a position in the sequence of values. A value can be of any type that can be a Map's key. Every vote holds a copy, so agree on a digest of anything large. Messages, decisions and evidence can be written as JSON or bytes.
-
 ## Running a node
-Pass each event to `node.handle(event, is_valid)`. It fails with a `Rejection` for an event that it can't use. Faulty voters can cause those, so catch them and carry on. At each height, `is_valid` has to give every honest voter the same answers, and not change them with time, or the height can stall.
+A host keeps one `Node`, and demo/member.stet is a whole host to copy. `stet run demo/main.stet` runs several of them on a simulated network.
+
+Pass each event to `node.handle(event, is_valid)`, where `is_valid` is your test of whether a value may go in the record. The call fails with a `Rejection` for an event that it can't use. Faulty voters can cause those, so catch them and carry on. At each height, `is_valid` has to give every honest voter the same answers, and not change them with time, or the height can stall.
 
 | Event | When |
 |-|-|
@@ -51,9 +64,47 @@ Pass each event to `node.handle(event, is_valid)`. It fails with a `Rejection` f
 - **To restart,** give `Node.new` the first height whose decision you haven't saved, that height's weights, and all that you saved from it. Then call `sign_from`.
 - **Every few seconds,** send each other voter `node.recent_messages_for(voter)` (see [What's sent again](#whats-sent-again)). Without this *repeat*, one lost message can stall a height for good. Every host also has to follow [Coming back](#coming-back).
 - **Keep signatures,** since saves, decisions, evidence and recent messages all pass on other voters' votes. An event's own Output may need the signature of its message, or of each vote in its decision. Keep one for longer only if `node.holds(message)`, or a liar could fill your memory. Once you've acted on an Output with a decision, drop those that the node no longer holds. Save each message and decision with its signatures. Have signatures cover your network's name too, so that they can't be replayed in another.
-- **Someone who doesn't vote** can check a decision with `decision.is_supported(voters)`, by the weights of its height, and evidence with `evidence.is_conflict()`.
+- **Someone who doesn't vote** can check a decision with `decision.is_supported(voters)`, by the weights of its height, and evidence with `evidence.is_conflict()`. Neither call checks signatures.
 
-### Coming back
+## What's proved
+proved.stet runs real nodes on a network that loses, repeats and reorders messages, fires any timer, crashes nodes, pauses their signing, and lets the faulty voters say anything. Newcomers join it, and the weights may change at every height. These hold for every such run:
+
+- **The record doesn't split.** With under a third of a height's weight faulty, honest voters never decide that height differently, or report a `rival_decision` for it.
+- **Every decision can be checked.** It comes with final votes that a quorum of its height really signed for its value, in one round. The value has passed your validity test.
+- **The record has no gaps.** A voter decides each height once and in order, even across a restart, if you restart it at the height where it left off.
+- **An honest voter keeps its word, even after a crash.** It never casts two different votes in one step, makes two different proposals in one round, or breaks its lock.
+- **An honest voter is never blamed,** however many others are faulty. No evidence accuses it, and it's never told of an `unremembered_vote`.
+- **Bad input can't crash a node.** Nothing in the package panics, whatever the events, weights or saved messages, and a rejected event changes nothing. That leaves out running out of memory, and a panic in your validity test.
+
+Finer claims cover single calls, such as what `is_supported` and `is_conflict` accept, when an alarm is raised, and what a voter's list of repeats may leave out. `stet prove --list-claims` prints them.
+
+### What the proofs assume
+- Signatures can't be forged, only one copy of each honest voter runs at a time, and nothing saved is lost. Your host has to see to those.
+- Each `save` is written all or none, before anything is sent.
+- All honest hosts give a height the same weights, at each start and restart. Hosts that go by the record alone will, since they've agreed on every height before, but that last step isn't part of the proof.
+- A voter is either honest or faulty for a whole run.
+- The values are Ints, and the validity test accepts just those in a list, which may be any list. To rule out panics for your own type, put `claim never panics` on your function that calls the node, as test/importer.sh does.
+
+Two of Stet's messages may seem to say otherwise. `stet add` says that some guards could panic, because it doesn't read the claims that rule those out. `stet prove` lists some loop invariants and steps as "Not proved, since this program doesn't build their code", but the same run does prove them, and fails if any one of them is made false.
+
+## What's only tested
+- **Nothing proves that the voters go on deciding** once messages get through, or even that a node ever proposes or votes. tests/network/ runs whole networks through changes of members, liars, partitions, pauses in signing and crashes, some of them partway through a save that's written in order.
+- **Nothing proves that a voter that's behind catches up.** The hosts in tests/coming_back.tests follow [Coming back](#coming-back) through absences, replaced members, backups and lost disks, on networks that lose nothing. They catch up, save only decisions that were really signed, and sign again only past all their lost votes.
+- The order of the proposers and their shares of the turns are only tested. So are what a proposer offers, when timers are set, how long they last, and when a node skips to a later round.
+- It's only tested that a voter who votes or proposes twice is caught, and that messages which came early are acted on at the start.
+- Some of the finer claims go by what a node has noted: how far each voter has got, which quorum is the newest, and the round in which the last height ended. That it notes those rightly is only tested, as are `height_of` and the exact contents of the repeats.
+- The limits on a node's memory are mostly just tested, as is the advice on which signatures to keep.
+- Only tests show that a restart accepts what the node saved, that JSON and bytes read back, and that your validity test is asked just between a `:start` and the next decision.
+
+## Limits
+- **A split can heal with no alarm.** If a third of the weight is faulty, voters can decide some heights differently and then carry on together. To catch that, put a digest of the last value in each one, and have your validity test check it.
+- **A quiet network is slow to wake,** since each round waits longer than the last. After two days with nothing proposed, a decision took 7 minutes. A host with nothing to enter should propose an empty value.
+- **A voter that loses its saves unnoticed can vote twice** before any alarm.
+- **Liars can swell the repeats.** In one round, 33 liars among 100 voters put 4,356 votes in the full list, where honest voters would put 200.
+- **A `max_early_messages` of 100,000 lets one liar waste seconds** of a node's time. That option is how many messages for later rounds and heights a node holds from each voter, before it rejects more as `:too_early`. It's 64 by default.
+- **Catching up through many changes of weights is much slower** while the node holds early votes. It took 20 times as long among 100 voters.
+
+## Coming back
 These steps bring back a voter that has been away, lost its saves or stopped signing.
 
 1. **At each repeat, tell the others your `node.height()`,** whether or not you sign. Tell everyone in your latest list, and any other host that has told you a greater height since your last repeat, even a stranger: the members may have been replaced. A height isn't a vote and doesn't go to the node, but use a channel on which nobody can tell one in a member's name.
@@ -64,11 +115,11 @@ These steps bring back a voter that has been away, lost its saves or stopped sig
 
 The answers in step 5 have to come from others who have kept their saves, and have over two thirds of the weight at the height after the highest answer. If the weights may change, wait until a record shows them. Any such answers will do, so you can leave out one that's absurdly high.
 
-Until it signs again, a voter counts as down. If the others aren't a quorum without it, the network stalls.
+Until it signs again, a voter counts as down. If the others aren't a quorum without it, the network stalls, and the package offers no way out.
 
 `node.height_of(voter)` is no substitute for steps 1 and 2. It goes by the furthest vote or proposal that the node has heard, so it's wrong about a voter that has gone back or doesn't sign.
 
-### What's sent again
+## What's sent again
 `node.recent_messages()` is the full list, which you can still send to everyone. `node.recent_messages_for(voter)` is that list, in the same order, less the voter's own messages and those from steps that it has been through. Going by the furthest message that the node has heard from it, a voter has been through:
 
 - a round's proposal, once it has voted in that round;
@@ -82,7 +133,7 @@ A voter that the node hasn't heard, or doesn't know, gets the full list. Two kin
 
 A voter isn't sent its own messages back, so these lists won't tell it that it has lost its saves. A double vote is also less likely to be noticed once the voters are past its step.
 
-### Changing the members
+## Changing the members
 After applying a decision, start the next height with `:start_with(weights)`. **Work the weights out from the record alone,** so that every host gets the same ones. They last until the next change, and a plain `:start` keeps them. Positions are permanent: a newcomer goes at the end, and a leaver gets weight 0.
 
 Here the only member hands over to a newcomer, and then an outsider checks the whole record, each decision by the weights that the ones before it lead to:
@@ -138,14 +189,14 @@ fn main() {
 - **A leaver keeps serving decisions** at least until it has decided the first height at which it has no weight. It starts that height with the new list, or it wouldn't know the newcomers. That decision shows that honest members of the new list have the record, and before it, the leavers may have the only copies. If those members may have begun from a later height, make sure that someone keeps the earlier decisions.
 - **A leaver's key still counts at the heights where it had weight.** Whoever gathers the keys of over two thirds of an old height's weight can forge another record from there on, which an outsider or a newcomer would accept. So a leaver has to guard its key or destroy it, and one that leaks counts as faulty at those heights.
 
-### Whose turn it is
+## Whose turn it is
 `voters.proposer(height, round)` depends on nothing but those and the weights. Equal weights take strict turns. Other fixed weights get shares that are a few turns from exact, or at times a few dozen among a hundred voters or more, and even a voter with under a third of the weight may get a few turns in a row. The turns go on following the weights while those drift, since changes that add up to a hundredth of the total weight can gain or lose a voter only about a hundredth of all the turns.
 
 **Whoever can make large changes, or add and drop voters, can still steer the turns.** That includes moving any weight to or from 0, however small it is. Your rule for the weights has to keep that power from any one member.
 
 **Hosts must upgrade to this version together, between heights.** Earlier ones gave unequal weights another order, and hosts that disagree on it reject each other's proposals. Have every host stop once it has saved the same decision, before it starts the next height. Messages saved under the old order may be refused as `:saved_under_other_weights`, but the decisions are as good as ever.
 
-### Alarms
+## Alarms
 Each of these two alarms is only in the Output of the `:decision` that causes it, and comes again if that event is repeated. The node carries on just as it would without it, so it's up to you to act.
 
 **`unremembered_vote`** is a vote in this voter's name that the node has no record of, and would reject as `:not_sent_by_me` if it came by itself. It was in a decision whose votes are a quorum by its height's weights. The node takes the decision and doesn't adopt the vote, but it may go on to vote twice, and be punished.
@@ -170,71 +221,3 @@ fn is_rival(decision: Decision<Text>, record: [Decision<Text>], voters: Voters) 
   decision.value != own.value and decision.is_supported(voters)
 }
 ```
-
-## What's proved
-proved.stet runs real nodes on a network that loses, repeats and reorders messages, fires any timer, crashes and restarts nodes, has hosts stop signing and start again, and lets the faulty voters say anything. Newcomers join it, and the weights may change at every height. For any weights and any such run:
-
-- With under a third of a height's weight faulty, honest voters never decide that height differently, and none ever reports a `rival_decision` for it.
-- A voter's decisions come one for each height, in order and with no gap. That holds across a restart if you restart it at the height where it left off.
-- Each decision comes with final votes that were really signed for its value, in one round, by more than two thirds of its height's weight, and by nobody outside that height's list. So does each `invalid_decision`.
-- An honest voter never casts two different votes in one step of a round, or makes two different proposals in one round, even across restarts.
-- It gives a final vote only to a value for which it has seen a quorum of preliminary votes in that round. After that, it backs another value at that height only once it has seen a quorum for that one in a newer round. Both quorums go by that height's weights. It has *seen* the messages in the events that it accepted, and its own, including those from before a restart.
-- Evidence is two conflicting votes or proposals that were really signed, and so never accuses an honest voter, however many are faulty.
-- An honest voter is never told of an `unremembered_vote`, however many are faulty.
-- `recent_messages()` has only messages that were really signed, and `holds` is true only of a message that the voter has seen.
-
-The rules below hold for any one call, even with forged messages. In them, a node *knows* the weights of its own height once they're fixed, and those of the height that it decided last, unless it has restarted since.
-
-**Events and Outputs**
-- Nothing in the package panics, whatever the events, weights or saved messages. That leaves out running out of memory, and a panic in your validity test.
-- A rejected event changes nothing.
-- A node never rejects a timeout or a valid value. Nor does it reject another listed voter's message, unless that's for a later round or height, or is a proposal that's out of turn or cites a quorum that isn't from an earlier round.
-- It sends and decides nothing, and sets no timer, until its start. Once started, it adopts any decision for its height that has a quorum and a valid value.
-- It proposes, votes for and decides only values that pass the validity test that it's given, and an `invalid_decision`'s value fails it.
-- Neither a `decision` nor an `invalid_decision` lists a voter twice.
-- No timer has a negative delay.
-- Below the height given to `sign_from`, an Output has nothing to save or send, and wants no value. Its `decision` or `invalid_decision` has a vote of the node's own only if the event is a decision with that vote, and `recent_messages()` has none of its messages.
-
-**Weights and turns**
-- Only a `:start_with` changes a node's weights. Below the largest height, it's accepted just when its list is the one that the node has, or else `Voters.new` accepts the list, it's no shorter, and the height's weights aren't fixed yet.
-- A round's proposer is a voter with some weight.
-- A listed voter's proposal is rejected as `:not_the_proposer` just when the node knows its height's weights, and it's out of turn by them.
-- A node holds no proposal that it knows to be out of turn. Fixing a height's weights drops no other message.
-
-**Alarms and evidence**
-- A vote is rejected as `:not_sent_by_me` just when it's in the node's own name, the node doesn't hold it, and it isn't old enough to be ignored.
-- An Output has an `unremembered_vote` just when its event is a decision with such a vote, and with a quorum by weights that the node knows for that height. It's that vote.
-- An Output has a `rival_decision` just when its event is a decision with a quorum for another value at the height that the node decided last, and the node knows that height's weights. It's that decision, with each voter listed once.
-- If a node accepts a proposal that differs in any way from the one that it has kept for that voter and round, it gives both as evidence, unless the round is too old, or it has marked the round as reported.
-- `is_supported` is true just when all of a decision's votes are listed voters' final votes for its value, height and round, and come from more than two thirds of the weight. `is_conflict` is true just for two different votes by one voter in one step, or two different proposals by one voter in one round. Neither checks signatures.
-
-**What's kept and sent again**
-- Of the heights that are over, a node comes to hold messages only for the one that it decided last, up to the round that it noted as that height's last.
-- `holds` is true for each message of the full list, `recent_messages()`.
-- A voter's list has only messages from the full list, in the same order, and none of that voter's own. Asking for one can't change the node.
-- Apart from the voter's own, it has every message of the full list from a step that the voter hasn't been through.
-- From steps that the voter has been through, it has only the node's own messages, and votes of the newest quorum.
-- It keeps that quorum's votes from the full list, other than the voter's own, if the voter is at the node's height and the node holds no lock of the voter's from that round on.
-- If the voter is at a later height, its list has one of the node's own messages whenever the full list does.
-
-### Where the proofs stop
-- **Nothing proves that the voters go on deciding, or that one that's behind catches up.**
-- The proofs about a network assume that signatures can't be forged, that only one copy of each honest voter runs at a time, and that nothing saved is lost. Your host has to see to those.
-- They assume that each `save` is written all or none, before anything is sent. A crash partway through one that's written in order is only tested.
-- They assume that all honest hosts give a height the same weights, at each start and restart. Hosts that go by the record alone will, since they've agreed on every height before, but that last step isn't part of the proof. A voter is either honest or faulty for a whole run.
-- Several rules go by what the node has noted: how far each voter has got, which quorum is the newest, and the round in which the last height ended. That it notes those rightly is only tested, and so is the answer of `height_of`. The sums of weight behind a skip or a step's timer are proved right for what was noted, but acting on them is only tested.
-- The proofs use Int as the value's type, and a validity test that accepts just the values in a list, which may be any list. `stet add` says that some guards could panic, because it doesn't read the claims that rule those out. To rule them out for your own type, put `claim never panics` on your function that calls the node, as test/importer.sh does.
-- `stet prove` lists some loop invariants and steps as "Not proved, since this program doesn't build their code". That line is mistaken: the same run does prove them, and fails if any one of them is made false.
-
-## What's only tested
-- That the voters go on deciding once messages get through. tests/network.tests runs whole networks through changes of members, liars, partitions, pauses in signing and crashes, some of them partway through a save that's written in order. It also replaces every member at once. The networks run with each voter's list, and again with the full list. No claim says that a node ever proposes or votes, or decides on votes that come one by one.
-- That the steps of [Coming back](#coming-back) work. The hosts in tests/coming_back.tests follow them through absences, replaced members, backups and lost disks, at the least limit that step 2 allows, on networks that lose nothing. The voter catches up, saves only decisions that were really signed, and signs again only past all its lost votes.
-- The proposers' exact order and their shares of the turns, whether the weights are fixed, drift or are nudged by an enemy.
-- When timers are set and how long they are, what a proposer offers, which messages are in the full list, and the other limits on memory.
-- That an unheard or unknown voter gets the whole of the full list, and that the newest quorum and the node's furthest message stay in a voter's list only when they're due.
-- That early votes which are a quorum by the new weights are acted on at the start, that an early proposal counts toward a skip only if it's in turn, and that another voter's vote from outside the last height's list isn't held.
-- That a double vote is noticed, even across a change of weights, that a round's first proposal is kept, that the round is marked only once it has been reported, and that a vote counts the same in a decision as by itself.
-- That an Output needs no signatures but its event's, and those of messages that the node holds.
-- That a node rejects a proposal in its own name that it has no record of, and ignores a late `:value`.
-- That the validity test is only asked between a `:start` and the next decision.
-- That a restart accepts what the node saved, and that messages, decisions and evidence read back from JSON and bytes.
