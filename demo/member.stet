@@ -98,6 +98,8 @@ fn Member.handle(edit self, event: Event<Entry>) {
   }
 
   @carry_out(output)
+
+  // allow(may-not-terminate): a start decides only on early votes, and a node holds few of those.
   if output.decision is some(decision) { @finish_height(decision) }
 }
 
